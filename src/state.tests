@@ -1,0 +1,25 @@
+// These tests break each rule in `State.rules` on purpose. The routes never do, so nothing else
+// would notice if a rule were weakened or removed.
+
+fn example_state() -> State {
+  var state = State {}
+  state.plates.insert("P1", Grid { rows: 8, columns: 12 })
+  state
+}
+
+// Returns the name of the rule that this edit of the example breaks, or "" if it's allowed.
+fn broken_rule(make_edit: fn(edit State)) -> Text {
+  before = example_state()
+  var after = copy before, tx = saved_state.fake_tx("ann", Moment.epoch())
+  make_edit(edit after)
+  saved_state.run_rules(before, after, edit tx)
+  if tx.broken_rule is some(failure) { "{failure.text()}" } else { "" }
+}
+
+test "a plate keeps its shape" {
+  rule = "a plate keeps its shape"
+  small = Grid { rows: 2, columns: 3 }
+  expect broken_rule(state => state.plates.put("P2", small)) == ""
+  expect broken_rule(state => state.plates.put("P1", small)) == rule
+  expect broken_rule(state => state.plates.remove("P1")) == rule
+}
