@@ -8,8 +8,32 @@ pub fn with_server(scene: fn()) {
 }
 
 pub fn log_in(name: Str) -> TestClient {
-  as_user(name)
-    .with_login(anonymous().post("/login", "name={name}&password={name}+password", :form))
+  as_user(name).with_login(try_login(name, "{name} password"))
+}
+
+pub fn try_login(name: Str, password: Str) -> Reply {
+  anonymous().post("/login", json.object().put("name", name).put("password", password).finish())
+}
+
+pub fn add_user(client: TestClient, name: Str, role: Str) -> Reply {
+  user = json.object().put("name", name).put("password", "{name} password").put("role", role)
+  client.post("/users", user.finish())
+}
+
+pub data Lab { admin: TestClient, curator: TestClient, tech: TestClient, researcher: TestClient }
+
+// Runs the scene in a lab that has a person in each role, and two empty plates of 8 rows by 12.
+pub fn with_lab(scene: fn(Lab)) {
+  with_server(() => {
+    admin = log_in("root")
+    for (name, role) in [("cora", "curator"), ("tom", "technician"), ("rita", "researcher")] {
+      expect add_user(admin, name, role).status() == 201
+    }
+
+    tech = log_in("tom")
+    for plate in ["P1", "P2"] { expect add_plate(tech, plate).status() == 201 }
+    scene(Lab { admin, curator: log_in("cora"), tech, researcher: log_in("rita") })
+  })
 }
 
 pub fn add_plate(client: TestClient, name: Str, rows: Int = 8, columns: Int = 12) -> Reply {
