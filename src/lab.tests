@@ -2,6 +2,7 @@
 import json
 import server/scenarios { Reply, TestClient, anonymous, as_user }
 import ./main
+import ./plants
 
 pub fn with_server(scene: fn()) {
   scenarios.run(main.main, settings: ["ADMIN_NAME=root", "ADMIN_PASSWORD=root password"], scene)
@@ -39,4 +40,10 @@ pub fn with_lab(scene: fn(Lab)) {
 pub fn add_plate(client: TestClient, name: Str, rows: Int = 8, columns: Int = 12) -> Reply {
   plate = json.object().put("name", name).put("rows", rows).put("columns", columns)
   client.post("/plates", plate.finish())
+}
+
+// The file's bytes name its plate and well. `calls` has a character for each marker.
+pub fn upload(client: TestClient, plate: Str, well: Str, sample: Str, calls: Str) -> Reply {
+  path = "/files?plate={plate}&well={well}&sample={sample}&markers={plants.spelled(calls)}"
+  client.call_with_bytes("POST", path, "reads of {plate} {well}")
 }

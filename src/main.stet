@@ -4,12 +4,14 @@
 import cores
 import settings
 import system
+import server/attachments
 import server/auth
 import server/config
 import server/http
 import server/members
 import server/saved_state
 import ./accounts
+import ./files
 import ./plates
 import ./roles { Role }
 import ./state { database }
@@ -17,6 +19,7 @@ import ./state { database }
 fn add_routes(edit router: http.Router<Text>) {
   accounts.add_routes(edit router)
   plates.add_routes(edit router)
+  files.add_routes(edit router)
   router.health("/healthz", () => true)
 }
 
@@ -28,11 +31,20 @@ fn main() {
   system.private_file_modes()  // so that this machine's other users can't read what it saves
   host = settings.host("HOST") else "127.0.0.1"
   port = settings.port("PORT") else 8080
-  http_config = http.Config { max_body: 65_536, logged_params: ["id"], staff_role: Role.admin.rank }
+  http_config = http.Config {
+    max_body: 65_536,
+    max_path_bytes: 49_152,  // An upload lists its markers in the query.
+    max_header_bytes: 65_536,
+    logged_params: ["id"],
+    staff_role: Role.admin.rank,
+  }
+
+  // The library's usual quota is smaller than one sequencing run.
+  quota = attachments.Options { max_bytes_per_owner: 1 << 50, max_files_per_owner: 1_000_000 }
 
   // Check the settings first, since opening the data may upgrade it, and that can't be undone.
   http_config.validate(host)
-  with saved_state.Store = database.open() {
+  with saved_state.Store = database.open(saved_state.Options { files: quota }) {
     members.add_admin_from_env("ADMIN_NAME", "ADMIN_PASSWORD", database, role: Role.admin.rank)
     cores.each(config.core_count(port), _ => {
       http.serve(

@@ -1,9 +1,26 @@
 // These tests break each rule in `State.rules` on purpose. The routes never do, so nothing else
 // would notice if a rule were weakened or removed.
 
+import ./plants
+
+fn example_file(column: grid.Column, calls: Str) -> SampleFile {
+  upload = Upload {
+    contents: attachments.fake_file("reads"),
+    plate: "P1",
+    well: Well { row: 0, column },
+    sample: "S1",
+    profile: Frozen.of(plants.profile(calls)),
+    by: "tom",
+    at: Moment.epoch(),
+  }
+
+  SampleFile { upload }
+}
+
 fn example_state() -> State {
   var state = State {}
   state.plates.insert("P1", Grid { rows: 8, columns: 12 })
+  state.files.insert("f1", example_file(0, "AAAAAAAA"))
   state
 }
 
@@ -22,4 +39,15 @@ test "a plate keeps its shape" {
   expect broken_rule(state => state.plates.put("P2", small)) == ""
   expect broken_rule(state => state.plates.put("P1", small)) == rule
   expect broken_rule(state => state.plates.remove("P1")) == rule
+}
+
+test "an upload is never changed or removed" {
+  rule = "an upload is never changed or removed"
+  expect broken_rule(state => state.files.insert("f2", example_file(1, "AAAAAAAA"))) == ""
+  expect broken_rule(state => state.files.remove("f1")) == rule
+  expect broken_rule(state => {
+    _ = state.files.update("f1", file => {
+      file.upload.contents = attachments.fake_file("other reads")
+    })
+  }) == rule
 }

@@ -1,0 +1,143 @@
+// The routes that upload sequencing files and describe them.
+import error
+import json { Json }
+import server/attachments
+import server/http { Created, Reply, Request, SignedIn }
+import server/rules
+import server/verbs { Verbs }
+import ./access { Technician }
+import ./grid { Well }
+import ./marker_text
+import ./markers { Profile }
+import ./names { Name }
+import ./paging { Page, PageSize }
+import ./state { database, SampleFile, State, Upload }
+
+const max_file_bytes = 256 << 30
+
+pub fn add_routes(edit router: http.Router<Text>) {
+  router.with(http.Options { max_body: max_file_bytes, stream_body: true }, group => {
+    group.write_stream("POST /files", receive)
+  })
+
+  router.read("GET /files", list)
+  router.read("GET /files/:id", show)
+}
+
+data FileView {
+  id: Text,
+  sample: Text,
+  plate: Text,
+  well: Text,
+  size: Int,
+  sha256: Text,
+  uploaded_at: Moment,
+  markers: Map<Text, Text?>,
+}
+
+FileView is Json { writes_null = true }
+
+fn view_of(id: Str, file: SampleFile) -> FileView {
+  var calls = Map<Text, Text?>()
+  for marker, call in file.upload.profile.calls {
+    calls[marker] = if call is :genotype(alleles) { some(alleles) } else { none }
+  }
+
+  FileView {
+    id,
+    sample: file.upload.sample,
+    plate: file.upload.plate,
+    well: file.upload.well.name(),
+    size: file.upload.contents.blob.size,
+    sha256: file.upload.contents.sha256,
+    uploaded_at: file.upload.at,
+    markers: calls,
+  }
+}
+
+// The body is the file itself, so all that's known about it comes in the query.
+data Described is http.Query { plate: Name, well: Text, sample: Name, markers: Text }
+
+fn receive(technician: Technician, edit out: http.Stream, request: Request, described: Described) {
+  Described { plate, sample, .. } = described
+  well = error.check_field("well", grid.parse_well(described.well), "must be a well such as B7")
+  profile = parse_markers(described.markers)
+  attachments.receive(
+    request,
+    rules.caller(technician.caller),
+    database.upload_folder(),
+    max_file_bytes,
+    edit out,
+    database,
+    // This runs before the body is read, and again in the change that saves it.
+    (state, tx) => {
+      check_well_is_free(state, plate, well)
+      tx.user_id
+    },
+    (state, tx, contents) => {
+      id = tx.new_id()
+      new = Upload {
+        contents,
+        plate,
+        well,
+        sample,
+        profile: Frozen.of(profile),
+        by: tx.user_id,
+        at: tx.now,
+      }
+
+      file = SampleFile { upload: new }
+      state.files.insert(id, file)
+      Created(view_of(id, file)).respond()
+    },
+  )
+}
+
+fn parse_markers(text: Str) -> Profile {
+  marker_text.parse(text) catch problem {
+    message = match problem {
+      :too_many => error.bad_request("may list at most {marker_text.max_markers} markers")
+      :bad_name => error.bad_request("must be a list such as m1:AG,m2:120/124,m3:-")
+      :bad_genotype => error.bad_request("must give each marker bases, numbers, or - if unread")
+      :repeated_marker => error.bad_request("must name each marker once")
+    }
+
+    fail error.with_field(message, "markers")
+  }
+}
+
+fn check_well_is_free(state: State, plate: Str, well: Well) {
+  shape = error.check_field("plate", state.plates.get(plate), "isn't a registered plate")
+  if not shape.has(well) {
+    fail error.with_field(error.bad_request("isn't on that plate"), "well")
+  }
+
+  if state.files.count_by(it => it.well, (plate, well)) > 0 {
+    fail error.conflict("That well already has a file.", code: "well_taken")
+  }
+}
+
+fn show(_: SignedIn<Text>, request: Request, id: Str) -> FileView {
+  database.read(request, state => view_of(id, error.found(state.files.get(id))))
+}
+
+data Wanted is http.Query {
+  plate: Name? = none,
+  from: Text = "",
+  limit: PageSize = paging.usual_size,
+}
+
+fn list(_: SignedIn<Text>, request: Request, wanted: Wanted) -> Page<FileView> {
+  Wanted { from, limit, .. } = wanted
+  database.read(request, state => {
+    paging.reply(
+      if wanted.plate is some(plate) {
+        state.files
+          .all_with_key(it => it.plate, plate)
+          .page(from, limit, (id, file) => view_of(id, file))
+      } else {
+        state.files.all().page(from, limit, (id, file) => view_of(id, file))
+      }
+    )
+  })
+}

@@ -1,0 +1,46 @@
+import codec
+import sha256
+import tasks
+import server/scenarios
+import ./lab { upload, with_lab }
+
+test "an upload is described as it was sent" with scenarios {
+  with_lab(lab => {
+    path = "/files?plate=P1&well=b07&sample=Col-0&markers=m1:GA,m2:-"
+    uploaded = lab.tech.call_with_bytes("POST", path, [0, 255, 10])
+    expect uploaded.status() == 201
+
+    shown = lab.researcher.get("/files/{uploaded.text_at("id")}")
+    expect shown.text_at("sample") == "Col-0" and shown.text_at("well") == "B7"
+    expect shown.json_at("markers") == `{"m1":"A/G","m2":null}`
+    expect shown.text_at("sha256") == codec.hex(sha256.sha256([0, 255, 10]))
+    expect shown.int_at("size") == 3
+    expect lab.researcher.get("/files?plate=P1").int_at("items.size") == 1
+    expect lab.researcher.get("/files?plate=P2").int_at("items.size") == 0
+  })
+}
+
+test "an upload needs a technician, a well on a known plate, and markers that can be read"
+    with scenarios {
+  with_lab(lab => {
+    expect upload(lab.researcher, "P1", "A1", "S1", "A").status() == 403
+    expect upload(lab.tech, "P9", "A1", "S1", "A").text_at("field") == "plate"
+    for well in ["I1", "A13", "7"] {
+      expect upload(lab.tech, "P1", well, "S1", "A").text_at("field") == "well"
+    }
+
+    expect upload(lab.tech, "P1", "A1", "S%201", "A").text_at("field") == "sample"
+    expect upload(lab.tech, "P1", "A1", "S1", "X").text_at("field") == "markers"
+    expect lab.tech.get("/files").int_at("items.size") == 0
+  })
+}
+
+test "of two uploads to one well at the same time, one is refused" with scenarios {
+  with_lab(lab => {
+    statuses = simulate(only: [], () => {
+      tasks.map_index(2, i => upload(lab.tech, "P1", "A1", "S{i}", "A").status())
+    })
+
+    expect statuses.sorted() == [201, 409]
+  })
+}
