@@ -7,6 +7,7 @@ import server/rules
 import server/verbs { Verbs }
 import ./access { Technician }
 import ./grid { Well }
+import ./labels { Standing, Status }
 import ./marker_text
 import ./markers { Profile }
 import ./names { Name }
@@ -24,9 +25,13 @@ pub fn add_routes(edit router: http.Router<Text>) {
   router.read("GET /files/:id", show)
 }
 
+data ComparedWith { file: Text, shared: Int, differing: Int }
+
 data FileView {
   id: Text,
   sample: Text,
+  status: Status,
+  compared_with: ComparedWith?,
   plate: Text,
   well: Text,
   size: Int,
@@ -37,15 +42,20 @@ data FileView {
 
 FileView is Json { writes_null = true }
 
-fn view_of(id: Str, file: SampleFile) -> FileView {
+fn view_of(state: State, id: Str, file: SampleFile) -> FileView {
   var calls = Map<Text, Text?>()
   for marker, call in file.upload.profile.calls {
     calls[marker] = if call is :genotype(alleles) { some(alleles) } else { none }
   }
 
+  Standing { status, witness } = labels.standing(state, id, file)
   FileView {
     id,
-    sample: file.upload.sample,
+    sample: file.label.sample(),
+    status,
+    compared_with: witness.map(((other, found)) => {
+      ComparedWith { file: other, shared: found.shared, differing: found.differing }
+    }),
     plate: file.upload.plate,
     well: file.upload.well.name(),
     size: file.upload.contents.blob.size,
@@ -86,9 +96,9 @@ fn receive(technician: Technician, edit out: http.Stream, request: Request, desc
         at: tx.now,
       }
 
-      file = SampleFile { upload: new }
+      file = SampleFile { upload: new, label: labels.label_for(state, id, profile, sample) }
       state.files.insert(id, file)
-      Created(view_of(id, file)).respond()
+      Created(view_of(state, id, file)).respond()
     },
   )
 }
@@ -117,27 +127,42 @@ fn check_well_is_free(state: State, plate: Str, well: Well) {
   }
 }
 
-fn show(_: SignedIn<Text>, request: Request, id: Str) -> FileView {
-  database.read(request, state => view_of(id, error.found(state.files.get(id))))
+fn show(caller: SignedIn<Text>, request: Request, id: Str) -> FileView {
+  database.read(request, state => view_of(state, id, access.visible_file(state, caller.role, id)))
 }
 
 data Wanted is http.Query {
   plate: Name? = none,
+  sample: Name? = none,
+  status: Status? = none,
   from: Text = "",
   limit: PageSize = paging.usual_size,
 }
 
-fn list(_: SignedIn<Text>, request: Request, wanted: Wanted) -> Page<FileView> {
-  Wanted { from, limit, .. } = wanted
+fn Wanted.includes(self, state: State, id: Str, file: SampleFile) -> Bool {
+  (@plate is none or @plate == file.upload.plate)
+    and (@sample is none or @sample == file.label.sample())
+    and (@status is none or @status == labels.standing(state, id, file).status)
+}
+
+fn list(caller: SignedIn<Text>, request: Request, wanted: Wanted) -> Page<FileView> {
   database.read(request, state => {
-    paging.reply(
-      if wanted.plate is some(plate) {
-        state.files
-          .all_with_key(it => it.plate, plate)
-          .page(from, limit, (id, file) => view_of(id, file))
-      } else {
-        state.files.all().page(from, limit, (id, file) => view_of(id, file))
+    // An index only narrows the search, and `includes` decides.
+    candidates = if wanted.sample is some(sample) {
+      state.files.all_with_key(it => it.sample, sample)
+    } else if wanted.plate is some(plate) {
+      state.files.all_with_key(it => it.plate, plate)
+    } else {
+      is_held = wanted.status is some(status) and not status.is_released()
+      state.files.all_with_key(it => it.listed_in, if is_held { "held" } else { "all" })
+    }
+
+    paging.reply(candidates.page(wanted.from, wanted.limit, (id, file) => {
+      if not access.may_see(caller.role, file) or not wanted.includes(state, id, file) {
+        return none
       }
-    )
+
+      view_of(state, id, file)
+    }))
   })
 }

@@ -12,20 +12,37 @@ pub data Upload {
   contents: attachments.File,
   plate: Name,
   well: Well,
-  sample: Name,
+  sample: Name,  // The name that it came with. Its label has the one that it goes by now.
   profile: Frozen<Profile>,
   by: Text,  // an account's id
   at: Moment,
 }
 
-pub data SampleFile { upload: Upload }
+pub type Label = released(Name) | quarantined(Name)
 
-pub data FileIndexes { plate: store.Index<Text>, well: store.Index<(Text, Well)> }
+pub fn Label.sample(self) -> Name {
+  match self {
+    :released(name) | :quarantined(name) => name
+  }
+}
+
+pub data SampleFile { upload: Upload, label: Label }
+
+pub data FileIndexes {
+  plate: store.Index<Text>,
+  well: store.Index<(Text, Well)>,
+  sample: store.Index<Text>,
+  released_as: store.Index<Text>,
+  listed_in: store.Index<Text>,  // "all", and "held" too for a file that isn't released
+}
 
 pub FileIndexes is store.Indexes<Text, SampleFile> {
   fn add_keys(edit self, _id: Text, file: SampleFile) {
     @plate.add(file.upload.plate)
     @well.add_unique((file.upload.plate, file.upload.well))
+    @sample.add(file.label.sample())
+    @listed_in.add("all")
+    if file.label is :released(name) { @released_as.add(name) } else { @listed_in.add("held") }
   }
 }
 
@@ -37,6 +54,17 @@ pub type State {
 pub State is store.Tables
 
 pub const database = saved_state.Database<State>.new()
+
+// This doesn't use labels.stet, so that it can catch a slip there.
+fn State.has_released_rival(self, id: Str, file: SampleFile) -> Bool {
+  :released(sample) = file.label else return false
+  for row in @files.all_with_key(it => it.released_as, sample) {
+    verdict = markers.verdict(file.upload.profile, row.value().upload.profile)
+    if row.key() != id and verdict is :disagrees { return true }
+  }
+
+  false
+}
 
 pub State is saved_state.Stored {
   keeps_members = true
@@ -54,5 +82,11 @@ pub State is saved_state.Stored {
     })
 
     tx.guard_rule("an upload is never changed or removed", uploads_kept)
+
+    none_disagree = files.all_changes(before.files, (id, _, new_file) => {
+      new_file is not some(file) or not after.has_released_rival(id, file)
+    })
+
+    tx.guard_rule("released files of one sample never disagree", none_disagree)
   }
 }

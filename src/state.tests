@@ -14,7 +14,7 @@ fn example_file(column: grid.Column, calls: Str) -> SampleFile {
     at: Moment.epoch(),
   }
 
-  SampleFile { upload }
+  SampleFile { upload, label: :released("S1") }
 }
 
 fn example_state() -> State {
@@ -50,4 +50,12 @@ test "an upload is never changed or removed" {
       file.upload.contents = attachments.fake_file("other reads")
     })
   }) == rule
+}
+
+test "released files of one sample never disagree" {
+  rule = "released files of one sample never disagree"
+  rival = example_file(1, "AAAAAAAC")
+  expect broken_rule(state => state.files.insert("f2", rival)) == rule
+  label: Label = each(Label.quarantined("S1"), Label.released("S2"))
+  expect broken_rule(state => state.files.insert("f2", SampleFile { ..rival, label })) == ""
 }

@@ -1,0 +1,67 @@
+import json
+import tasks
+import server/scenarios
+import ./lab { Lab, upload, with_lab }
+
+fn status_of(lab: Lab, well: Str, calls: Str) -> Text {
+  upload(lab.tech, "P1", well, "S1", calls).text_at("status")
+}
+
+test "a sample's first file is unverified until another agrees with it" with scenarios {
+  with_lab(lab => {
+    first = upload(lab.tech, "P1", "A1", "S1", "ACGTACGT")
+    expect first.text_at("status") == "unverified" and first.json_at("compared_with") == "null"
+    expect status_of(lab, "A2", "ACGTACGT") == "verified"
+    expect lab.researcher.get("/files/{first.text_at("id")}").text_at("status") == "verified"
+  })
+}
+
+test "a disagreement is quarantined, and only staff see it" with scenarios {
+  with_lab(lab => {
+    first = upload(lab.tech, "P1", "A1", "S1", "ACGTACGTA").text_at("id")
+    second = upload(lab.tech, "P2", "A1", "S1", "ACGTACGC-")
+    expect second.status() == 201 and second.text_at("status") == "quarantined"
+    expect second.json_at("compared_with")
+      == json.object().put("file", first).put("shared", 8).put("differing", 1).finish()
+
+    id = second.text_at("id")
+    expect lab.curator.get("/files?status=quarantined").text_at("items.0.id") == id
+    expect lab.tech.get("/files?sample=S1").int_at("items.size") == 2
+    expect lab.tech.get("/files?sample=S1&plate=P2&status=unverified").int_at("items.size") == 0
+    expect lab.researcher.get("/files/{id}").status() == 404
+    for query in ["", "sample=S1", "plate=P2", "status=quarantined"] {
+      listed = lab.researcher.get("/files?{query}")
+      expect listed.status() == 200 and not listed.contains(id)
+    }
+  })
+}
+
+test "too few shared markers leave a file unverified, whatever they say" with scenarios {
+  with_lab(lab => {
+    expect status_of(lab, "A1", "AAAAAAAA") == "unverified"
+    expect status_of(lab, "A2", "AAAAAAA-") == "unverified"
+    expect status_of(lab, "A3", "-CCCCCCC") == "unverified"
+    expect status_of(lab, "A4", "") == "unverified"
+  })
+}
+
+test "a quarantined file is no evidence, and one agreement doesn't outweigh a disagreement"
+    with scenarios {
+  with_lab(lab => {
+    expect status_of(lab, "A1", "AAAAAAAA--------") == "unverified"
+    expect status_of(lab, "A2", "--------CCCCCCCC") == "unverified"
+    expect status_of(lab, "A3", "AAAAAAAAGGGGGGGG") == "quarantined"
+    expect status_of(lab, "A4", "AAAAAAAAGGGGGGGG") == "quarantined"
+    expect status_of(lab, "A5", "AAAAAAAACCCCCCCC") == "verified"
+  })
+}
+
+test "of two first files that disagree and arrive together, one is quarantined" with scenarios {
+  with_lab(lab => {
+    (a, b) = simulate(only: [], () => {
+      tasks.all(() => status_of(lab, "A1", "AAAAAAAA"), () => status_of(lab, "A2", "CCCCCCCC"))
+    })
+
+    expect Set.of([a, b]) == Set<Text>.of(["quarantined", "unverified"])
+  })
+}
