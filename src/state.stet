@@ -46,9 +46,15 @@ pub FileIndexes is store.Indexes<Text, SampleFile> {
   }
 }
 
+// One person's downloads of one file under one name.
+pub data Download { first_at: Moment, last_at: Moment }
+
 pub type State {
   pub plates: store.Table<Text, Grid> = store.Table(),  // by name
   pub files: store.Table<Text, SampleFile, store.InMemory, FileIndexes> = store.Table(),
+
+  // By the file's id, the sample name that it was sent under, and the account's id.
+  pub downloads: store.Table<(Text, Text, Text), Download> = store.Table(),
 }
 
 pub State is store.Tables
@@ -72,7 +78,7 @@ pub State is saved_state.Stored {
 
   // This runs after every change, whichever route made it. If a rule is broken, nothing is saved.
   fn rules(before: State, after: State, edit tx: Tx) {
-    State { plates, files } = after  // A new table won't compile until it's listed here.
+    State { plates, files, downloads } = after  // A new table won't compile until it's listed here.
 
     tx.guard_rule("a plate keeps its shape", plates.all_old_rows(before.plates, _ => false))
 
@@ -88,5 +94,9 @@ pub State is saved_state.Stored {
     })
 
     tx.guard_rule("released files of one sample never disagree", none_disagree)
+
+    downloads_kept =
+      downloads.all_changes(before.downloads, (_, _, download) => download is not none)
+    tx.guard_rule("a download is never forgotten", downloads_kept)
   }
 }

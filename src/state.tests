@@ -17,10 +17,13 @@ fn example_file(column: grid.Column, calls: Str) -> SampleFile {
   SampleFile { upload, label: :released("S1") }
 }
 
+const example_download = Download { first_at: Moment.epoch(), last_at: Moment.epoch() }
+
 fn example_state() -> State {
   var state = State {}
   state.plates.insert("P1", Grid { rows: 8, columns: 12 })
   state.files.insert("f1", example_file(0, "AAAAAAAA"))
+  state.downloads.insert(("f1", "S1", "rita"), example_download)
   state
 }
 
@@ -58,4 +61,10 @@ test "released files of one sample never disagree" {
   expect broken_rule(state => state.files.insert("f2", rival)) == rule
   label: Label = each(Label.quarantined("S1"), Label.released("S2"))
   expect broken_rule(state => state.files.insert("f2", SampleFile { ..rival, label })) == ""
+}
+
+test "a download is never forgotten" {
+  rule = "a download is never forgotten"
+  expect broken_rule(state => state.downloads.put(("f1", "S1", "tom"), example_download)) == ""
+  expect broken_rule(state => state.downloads.remove(("f1", "S1", "rita"))) == rule
 }

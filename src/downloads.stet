@@ -1,0 +1,45 @@
+// Sends files, and keeps track of who got each one under which label.
+import server/attachments
+import server/http { Request, SignedIn }
+import server/verbs { Verbs }
+import ./access
+import ./state { database, Download, SampleFile, State }
+
+pub fn add_routes(edit router: http.Router<Text>) {
+  router.write_stream("GET /files/:id/content", send)
+}
+
+// The record is on disk before the first byte is sent, so a download that's cut off still counts.
+fn send(caller: SignedIn<Text>, edit out: http.Stream, request: Request, id: Str) {
+  file = save_download(caller, id)
+  attachments.send(
+    request,
+    database.upload_folder(),
+    file.upload.contents,
+    "application/octet-stream",
+    download_name(id, file),
+    edit out,
+  )
+}
+
+// The label is read and recorded in one change, so a correction can't come between the two.
+fn save_download(caller: SignedIn<Text>, id: Str) -> SampleFile {
+  database.change(caller, (state, tx) => {
+    file = access.visible_file(state, tx.role, id)
+    record(edit state, id, file.label.sample(), tx.user_id, tx.now)
+    file
+  })
+}
+
+fn record(edit state: State, id: Str, sample: Str, user: Str, now: Moment) {
+  key: (Text, Text, Text) = (id, sample, user)
+  first_at = state.downloads.get(key)?.first_at else now
+  state.downloads.put(key, Download { first_at, last_at: now })
+}
+
+fn download_name(id: Str, file: SampleFile) -> Text {
+  match file.label {
+    :released(sample) => "{sample}_{id}"
+    :quarantined(sample) => "QUARANTINED_{sample}_{id}"
+  }
+}

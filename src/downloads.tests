@@ -1,0 +1,37 @@
+import server/scenarios { anonymous, power_loss, set_disk_fault, start, stored_rows }
+import ./lab { upload, with_lab }
+
+test "a download has the bytes that were uploaded, under the sample's name" with scenarios {
+  with_lab(lab => {
+    contents = List.filled_by(256, i => u8(i))
+    uploaded =
+      lab.tech.call_with_bytes("POST", "/files?plate=P1&well=A1&sample=S1&markers=", contents)
+    id = uploaded.text_at("id")
+
+    power_loss()
+    start([])
+    got = lab.researcher.get("/files/{id}/content")
+    expect got.bytes() == contents and got.header("content-disposition").contains("\"S1_{id}\"")
+    expect anonymous().get("/files/{id}/content").status() == 401
+  })
+}
+
+test "only staff can download a quarantined file, and its name warns them" with scenarios {
+  with_lab(lab => {
+    _ = upload(lab.tech, "P1", "A1", "S1", "AAAAAAAA")
+    path = "/files/{upload(lab.tech, "P1", "A2", "S1", "CCCCCCCC").text_at("id")}/content"
+    expect lab.researcher.get(path).status() == 404
+    expect stored_rows("downloads").is_empty()
+    expect lab.curator.get(path).header("content-disposition").contains("QUARANTINED_S1_")
+    expect stored_rows("downloads").size == 1
+  })
+}
+
+test "a download that can't be recorded isn't sent" with scenarios {
+  with_lab(lab => {
+    path = "/files/{upload(lab.tech, "P1", "A1", "S1", "A").text_at("id")}/content"
+    set_disk_fault(:full)
+    expect lab.researcher.get(path).status() == 507
+    set_disk_fault(:ok)
+  })
+}
