@@ -5,12 +5,14 @@ import server/verbs
 import ./roles { Role }
 import ./state { SampleFile, State }
 
-// A type can only name a plain number, so this repeats a rank in roles.stet.
+// A type can only name a plain number, so these repeat the ranks in roles.stet.
 const technician_rank = 1
-expect technician_rank == Role.technician.rank
+const curator_rank = 2
+expect technician_rank == Role.technician.rank and curator_rank == Role.curator.rank
 
 // A handler that takes one of these refuses every lower role with 403.
 pub type Technician = verbs.HasRole<Text, technician_rank>
+pub type Curator = verbs.HasRole<Text, curator_rank>
 pub type Admin = http.Staff<Text>
 
 pub fn may_see(rank: Int, file: SampleFile) -> Bool {

@@ -30,6 +30,10 @@ fn user_of(member: Member) -> User {
   User { id: member.id, name: member.name, role, disabled: member.disabled }
 }
 
+pub fn name_of(people: members.Members, id: Str) -> Text {
+  people.get(id)?.name else panic("accounts are never removed")
+}
+
 data Credentials is Json { name: Text, password: Password }
 
 // server/members limits the rate of logins itself.

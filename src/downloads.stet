@@ -26,7 +26,7 @@ fn send(caller: SignedIn<Text>, edit out: http.Stream, request: Request, id: Str
 fn save_download(caller: SignedIn<Text>, id: Str) -> SampleFile {
   database.change(caller, (state, tx) => {
     file = access.visible_file(state, tx.role, id)
-    record(edit state, id, file.label.sample(), tx.user_id, tx.now)
+    if file.label.sample() is some(sample) { record(edit state, id, sample, tx.user_id, tx.now) }
     file
   })
 }
@@ -41,5 +41,6 @@ fn download_name(id: Str, file: SampleFile) -> Text {
   match file.label {
     :released(sample) => "{sample}_{id}"
     :quarantined(sample) => "QUARANTINED_{sample}_{id}"
+    :unlabeled => "UNLABELED_{id}"
   }
 }

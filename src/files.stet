@@ -29,7 +29,7 @@ data ComparedWith { file: Text, shared: Int, differing: Int }
 
 data FileView {
   id: Text,
-  sample: Text,
+  sample: Text?,
   status: Status,
   compared_with: ComparedWith?,
   plate: Text,
@@ -37,6 +37,8 @@ data FileView {
   size: Int,
   sha256: Text,
   uploaded_at: Moment,
+  uploaded_as: Text,
+  corrections: List<Text>,
   markers: Map<Text, Text?>,
 }
 
@@ -61,6 +63,8 @@ fn view_of(state: State, id: Str, file: SampleFile) -> FileView {
     size: file.upload.contents.blob.size,
     sha256: file.upload.contents.sha256,
     uploaded_at: file.upload.at,
+    uploaded_as: file.upload.sample,
+    corrections: file.corrections,
     markers: calls,
   }
 }
@@ -81,7 +85,7 @@ fn receive(technician: Technician, edit out: http.Stream, request: Request, desc
     database,
     // This runs before the body is read, and again in the change that saves it.
     (state, tx) => {
-      check_well_is_free(state, plate, well)
+      check_position(state, plate, well)
       tx.user_id
     },
     (state, tx, contents) => {
@@ -116,15 +120,13 @@ fn parse_markers(text: Str) -> Profile {
   }
 }
 
-fn check_well_is_free(state: State, plate: Str, well: Well) {
+fn check_position(state: State, plate: Str, well: Well) {
   shape = error.check_field("plate", state.plates.get(plate), "isn't a registered plate")
   if not shape.has(well) {
     fail error.with_field(error.bad_request("isn't on that plate"), "well")
   }
 
-  if state.files.count_by(it => it.well, (plate, well)) > 0 {
-    fail error.conflict("That well already has a file.", code: "well_taken")
-  }
+  state.check_well_is_free(plate, well)
 }
 
 fn show(caller: SignedIn<Text>, request: Request, id: Str) -> FileView {

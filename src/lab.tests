@@ -47,3 +47,32 @@ pub fn upload(client: TestClient, plate: Str, well: Str, sample: Str, calls: Str
   path = "/files?plate={plate}&well={well}&sample={sample}&markers={plants.spelled(calls)}"
   client.call_with_bytes("POST", path, "reads of {plate} {well}")
 }
+
+// Uploads a file as the technician, and returns its id.
+pub fn add_file(lab: Lab, plate: Str, well: Str, sample: Str, calls: Str) -> Text {
+  upload(lab.tech, plate, well, sample, calls).text_at("id")
+}
+
+// As in "S1 verified", or "null unlabeled".
+pub fn label_of(lab: Lab, id: Str) -> Text {
+  file = lab.curator.get("/files/{id}")
+  "{file.json_at("sample").replace("\"", "")} {file.text_at("status")}"
+}
+
+data Change { file: Text, from: Text?, to: Text? }
+Change is json.Json { writes_null = true }
+
+// Each change is a file's id, its name and its new name. "" is no label.
+pub fn relabel(client: TestClient, changes: [(Str, Str, Str)]) -> Reply {
+  sent = changes.map(((file, from, to)) => Change {
+    file,
+    from: name_or_none(from),
+    to: name_or_none(to),
+  })
+
+  client.post("/corrections", json.object().put("reason", "by hand").put("changes", sent).finish())
+}
+
+fn name_or_none(name: Str) -> Text? {
+  if name.is_empty() { none } else { some(name) }
+}

@@ -30,7 +30,7 @@ pub fn label_for(state: State, id: Str, profile: Profile, sample: Name) -> Label
   }
 }
 
-pub type Status = verified | unverified | quarantined
+pub type Status = verified | unverified | quarantined | unlabeled
 pub Status is Json
 
 pub fn Status.is_released(self) -> Bool { self is :verified | :unverified }
@@ -49,5 +49,6 @@ pub fn standing(state: State, id: Str, file: SampleFile) -> Standing {
       witness = find_witness(state, id, file.upload.profile, sample, :disagrees)
       Standing { status: :quarantined, witness }
     }
+    :unlabeled => Standing { status: :unlabeled, witness: none }
   }
 }

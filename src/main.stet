@@ -11,6 +11,7 @@ import server/http
 import server/members
 import server/saved_state
 import ./accounts
+import ./corrections
 import ./downloads
 import ./files
 import ./plates
@@ -22,6 +23,7 @@ fn add_routes(edit router: http.Router<Text>) {
   plates.add_routes(edit router)
   files.add_routes(edit router)
   downloads.add_routes(edit router)
+  corrections.add_routes(edit router)
   router.health("/healthz", () => true)
 }
 

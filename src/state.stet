@@ -1,5 +1,6 @@
 // The stored data, and the rules that it follows. Rows are kept in memory, and each change is
 // synced to a log on disk before its response is sent.
+import error
 import server/attachments
 import server/saved_state { Tx }
 import server/store
@@ -18,15 +19,23 @@ pub data Upload {
   at: Moment,
 }
 
-pub type Label = released(Name) | quarantined(Name)
+pub type Label = released(Name) | quarantined(Name) | unlabeled
 
-pub fn Label.sample(self) -> Name {
+pub fn Label.sample(self) -> Name? {
   match self {
     :released(name) | :quarantined(name) => name
+    :unlabeled => none
   }
 }
 
-pub data SampleFile { upload: Upload, label: Label }
+// `corrections` has the ids of those that included this file, oldest first.
+pub data SampleFile { upload: Upload, label: Label, corrections: List<Text> = [] }
+
+pub type Reason = Text where 1 <= it.size <= 2_000
+pub data LabelChange { before: Label, after: Label }
+
+// `changes` is by the file's id.
+pub data Correction { by: Text, at: Moment, reason: Reason, changes: Map<Text, LabelChange> }
 
 pub data FileIndexes {
   plate: store.Index<Text>,
@@ -39,8 +48,11 @@ pub data FileIndexes {
 pub FileIndexes is store.Indexes<Text, SampleFile> {
   fn add_keys(edit self, _id: Text, file: SampleFile) {
     @plate.add(file.upload.plate)
-    @well.add_unique((file.upload.plate, file.upload.well))
-    @sample.add(file.label.sample())
+    if file.label.sample() is some(name) {
+      @well.add_unique((file.upload.plate, file.upload.well))
+      @sample.add(name)
+    }
+
     @listed_in.add("all")
     if file.label is :released(name) { @released_as.add(name) } else { @listed_in.add("held") }
   }
@@ -52,6 +64,7 @@ pub data Download { first_at: Moment, last_at: Moment }
 pub type State {
   pub plates: store.Table<Text, Grid> = store.Table(),  // by name
   pub files: store.Table<Text, SampleFile, store.InMemory, FileIndexes> = store.Table(),
+  pub corrections: store.Table<Text, Correction> = store.Table(),
 
   // By the file's id, the sample name that it was sent under, and the account's id.
   pub downloads: store.Table<(Text, Text, Text), Download> = store.Table(),
@@ -60,6 +73,12 @@ pub type State {
 pub State is store.Tables
 
 pub const database = saved_state.Database<State>.new()
+
+pub fn State.check_well_is_free(self, plate: Str, well: Well) {
+  if @files.count_by(it => it.well, (plate, well)) > 0 {
+    fail error.conflict("That well already has a file.", code: "well_taken")
+  }
+}
 
 // This doesn't use labels.stet, so that it can catch a slip there.
 fn State.has_released_rival(self, id: Str, file: SampleFile) -> Bool {
@@ -78,7 +97,8 @@ pub State is saved_state.Stored {
 
   // This runs after every change, whichever route made it. If a rule is broken, nothing is saved.
   fn rules(before: State, after: State, edit tx: Tx) {
-    State { plates, files, downloads } = after  // A new table won't compile until it's listed here.
+    // A new table won't compile until it's listed here.
+    State { plates, files, corrections: _, downloads } = after
 
     tx.guard_rule("a plate keeps its shape", plates.all_old_rows(before.plates, _ => false))
 

@@ -1,0 +1,98 @@
+// The routes by which a curator corrects labels, and staff see what was corrected.
+import error
+import json { Json }
+import server/http { Created, Reply, Request, Response }
+import server/members { Members }
+import server/saved_state { Tx }
+import server/verbs { Verbs }
+import ./access { Curator, Technician }
+import ./accounts
+import ./names { Name }
+import ./paging { Page, PageSize }
+import ./relabeling { Relabel }
+import ./state { Correction, database, Reason, State }
+
+pub fn add_routes(edit router: http.Router<Text>) {
+  router.with(
+    http.Options { max_body: 1 << 20 },
+    group => group.write("POST /corrections", correct),
+  )
+  router.read("GET /corrections", list)
+  router.read("GET /corrections/:id", show)
+}
+
+data ChangeView { file: Text, from: Text?, to: Text?, released: Bool }
+ChangeView is Json { writes_null = true }
+
+data CorrectionView is Json {
+  id: Text,
+  approved_by: Text,
+  approved_at: Moment,
+  reason: Text,
+  changes: List<ChangeView>,
+}
+
+fn view_of(people: Members, id: Str, correction: Correction) -> CorrectionView {
+  CorrectionView {
+    id,
+    approved_by: accounts.name_of(people, correction.by),
+    approved_at: correction.at,
+    reason: correction.reason,
+    changes: correction.changes.map((file, change) => ChangeView {
+      file,
+      from: change.before.sample(),
+      to: change.after.sample(),
+      released: change.after is :released(_),
+    }),
+  }
+}
+
+// Applies the relabels and records them as one correction, by whoever the change is for.
+pub fn approve(edit state: State, edit tx: Tx, reason: Reason, relabels: [Relabel]) -> Response {
+  id = tx.new_id()
+  changes = relabeling.apply(edit state, id, relabels)
+  correction = Correction { by: tx.user_id, at: tx.now, reason, changes }
+  state.corrections.insert(id, correction)
+  Created(view_of(tx.members, id, correction)).respond()
+}
+
+// Both names have to be sent, even as null, so that a forgotten field can't take a label off.
+data WantedChange { file: Text, from: Name??, to: Name?? }
+type WantedChanges = List<WantedChange> where 1 <= it.size <= 2_000
+data NewCorrection is Json { reason: Reason, changes: WantedChanges }
+
+fn correct(curator: Curator, request: Request, new: NewCorrection) -> Response {
+  relabels = new.changes.map(change => Relabel {
+    file: change.file,
+    from: error.check_field("changes", change.from, "each need a from"),
+    to: error.check_field("changes", change.to, "each need a to"),
+  })
+
+  database.write(
+    request,
+    curator.caller,
+    (state, tx) => approve(edit state, edit tx, new.reason, relabels),
+  )
+}
+
+fn show(_: Technician, request: Request, id: Str) -> CorrectionView {
+  correction = database.read(request, state => error.found(state.corrections.get(id)))
+  view_of(database.members(), id, correction)
+}
+
+data Wanted is http.Query { from: Text = "", limit: PageSize = paging.usual_size }
+
+// The newest come first.
+fn list(_: Technician, request: Request, wanted: Wanted) -> Page<CorrectionView> {
+  page = database.read(request, state => {
+    state.corrections.all()
+      .reversed()
+      .page(wanted.from, wanted.limit, (id, correction) => (id, correction))
+  })
+
+  people = database.members()
+  Page {
+    items: page.items.map(((id, correction)) => view_of(people, id, correction)),
+    next: page.next,
+  }
+}
