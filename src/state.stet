@@ -7,6 +7,7 @@ import server/store
 import ./grid { Grid, Well }
 import ./markers { Profile }
 import ./names { Name }
+import ./roles { Role }
 
 // What a technician sent, which never changes.
 pub data Upload {
@@ -98,7 +99,7 @@ pub State is saved_state.Stored {
   // This runs after every change, whichever route made it. If a rule is broken, nothing is saved.
   fn rules(before: State, after: State, edit tx: Tx) {
     // A new table won't compile until it's listed here.
-    State { plates, files, corrections: _, downloads } = after
+    State { plates, files, corrections, downloads } = after
 
     tx.guard_rule("a plate keeps its shape", plates.all_old_rows(before.plates, _ => false))
 
@@ -114,6 +115,34 @@ pub State is saved_state.Stored {
     })
 
     tx.guard_rule("released files of one sample never disagree", none_disagree)
+
+    by_curator = files.all_changes(before.files, (_, old_file, new_file) => {
+      old_file is none or old_file?.label == new_file?.label or tx.role >= Role.curator.rank
+    })
+
+    tx.guard_rule("only a curator changes a label", by_curator)
+
+    is_recorded = files.all_changes(before.files, (id, old_file, new_file) => {
+      (some(was), some(file)) = (old_file, new_file) else return true
+      if file.label == was.label { return true }
+      correction_id = file.corrections.last() else return false
+      change = LabelChange { before: was.label, after: file.label }
+      not before.corrections.has(correction_id)
+        and corrections.read(correction_id, correction => correction.changes.get(id) == change)
+          == true
+    })
+
+    tx.guard_rule("a label changes only as a new correction says", is_recorded)
+
+    is_whole = corrections.all_changes(before.corrections, (_, _, correction) => {
+      correction is not some(saved)
+        or saved.changes.all((id, change) => files.get(id)?.label == change.after)
+    })
+
+    tx.guard_rule("a correction changes all of its labels", is_whole)
+
+    corrections_kept = corrections.all_old_rows(before.corrections, _ => false)
+    tx.guard_rule("a correction is never changed or removed", corrections_kept)
 
     downloads_kept =
       downloads.all_changes(before.downloads, (_, _, download) => download is not none)

@@ -19,18 +19,30 @@ fn example_file(column: grid.Column, calls: Str) -> SampleFile {
 
 const example_download = Download { first_at: Moment.epoch(), last_at: Moment.epoch() }
 
+// It renames f1 from S1 to S2.
+fn example_correction() -> Correction {
+  change = LabelChange { before: :released("S1"), after: :released("S2") }
+  Correction {
+    by: "cora",
+    at: Moment.epoch(),
+    reason: "typo",
+    changes: Map.of_pairs([("f1", change)]),
+  }
+}
+
 fn example_state() -> State {
   var state = State {}
   state.plates.insert("P1", Grid { rows: 8, columns: 12 })
   state.files.insert("f1", example_file(0, "AAAAAAAA"))
   state.downloads.insert(("f1", "S1", "rita"), example_download)
+  state.corrections.insert("c0", example_correction())
   state
 }
 
 // Returns the name of the rule that this edit of the example breaks, or "" if it's allowed.
-fn broken_rule(make_edit: fn(edit State)) -> Text {
+fn broken_rule(role: Role = :curator, make_edit: fn(edit State)) -> Text {
   before = example_state()
-  var after = copy before, tx = saved_state.fake_tx("ann", Moment.epoch())
+  var after = copy before, tx = saved_state.fake_tx("ann", Moment.epoch(), role.rank)
   make_edit(edit after)
   saved_state.run_rules(before, after, edit tx)
   if tx.broken_rule is some(failure) { "{failure.text()}" } else { "" }
@@ -67,4 +79,38 @@ test "a download is never forgotten" {
   rule = "a download is never forgotten"
   expect broken_rule(state => state.downloads.put(("f1", "S1", "tom"), example_download)) == ""
   expect broken_rule(state => state.downloads.remove(("f1", "S1", "rita"))) == rule
+}
+
+fn rename(edit state: State, sample: Name, correction_id: Str) {
+  _ = state.files.update("f1", file => {
+    file.label = :released(sample)
+    file.corrections.push(correction_id)
+  })
+}
+
+fn correct(edit state: State, sample: Name) {
+  rename(edit state, sample, "c1")
+  state.corrections.insert("c1", example_correction())
+}
+
+test "only a curator changes a label" {
+  expect broken_rule(:curator, state => correct(edit state, "S2")) == ""
+  expect broken_rule(:technician, state => correct(edit state, "S2"))
+    == "only a curator changes a label"
+}
+
+test "a label changes only as a new correction says" {
+  rule = "a label changes only as a new correction says"
+  expect broken_rule(state => rename(edit state, "S2", each("c0", "c1"))) == rule
+  expect broken_rule(state => correct(edit state, "S3")) == rule
+}
+
+test "a correction changes all of its labels" {
+  rule = "a correction changes all of its labels"
+  expect broken_rule(state => state.corrections.insert("c1", example_correction())) == rule
+}
+
+test "a correction is never changed or removed" {
+  rule = "a correction is never changed or removed"
+  expect broken_rule(state => state.corrections.remove("c0")) == rule
 }
