@@ -25,6 +25,7 @@ fn send(caller: SignedIn<Text>, edit out: http.Stream, request: Request, id: Str
 // The label is read and recorded in one change, so a correction can't come between the two.
 fn save_download(caller: SignedIn<Text>, id: Str) -> SampleFile {
   database.change(caller, (state, tx) => {
+    tx.allow_when_full()  // Uploads that fill the disk shouldn't stop downloads too.
     file = access.visible_file(state, tx.role, id)
     if file.label.sample() is some(sample) { record(edit state, id, sample, tx.user_id, tx.now) }
     file

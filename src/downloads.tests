@@ -1,4 +1,4 @@
-import server/scenarios { anonymous, power_loss, set_disk_fault, start, stored_rows }
+import server/scenarios { anonymous, becomes_true, power_loss, set_disk_fault, start, stored_rows }
 import ./lab { upload, with_lab }
 
 test "a download has the bytes that were uploaded, under the sample's name" with scenarios {
@@ -31,7 +31,12 @@ test "a download that can't be recorded isn't sent" with scenarios {
   with_lab(lab => {
     path = "/files/{upload(lab.tech, "P1", "A1", "S1", "A").text_at("id")}/content"
     set_disk_fault(:full)
-    expect lab.researcher.get(path).status() == 507
+    refused = lab.researcher.get(path)
+    expect refused.status() == 507 and not refused.contains("reads of")
+
     set_disk_fault(:ok)
+    expect stored_rows("downloads").is_empty()
+    expect becomes_true(1m, () => lab.researcher.get(path).body == "reads of P1 A1")
+    expect stored_rows("downloads").size == 1
   })
 }

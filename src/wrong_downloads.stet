@@ -1,0 +1,82 @@
+// Lists the people who downloaded a file under a wrong label. The list is worked out from the
+// labels as they are now, so it follows a correction that's later corrected itself.
+import error
+import json { Json }
+import server/http { Request, SignedIn }
+import server/verbs { Verbs }
+import ./access { Curator }
+import ./accounts
+import ./paging { Page, PageSize }
+import ./state { database, Label }
+
+pub fn add_routes(edit router: http.Router<Text>) {
+  router.read("GET /wrong-downloads", list_everyones)
+  router.read("GET /me/wrong-downloads", list_mine)
+}
+
+// A name that's in quarantine counts as wrong, since the file's markers disagreed with it.
+fn is_wrong(downloaded_as: Str, label: Label) -> Bool {
+  claim result == not (label is :released(name) and name == downloaded_as)
+
+  match label {
+    :released(sample) => sample != downloaded_as
+    :quarantined(_) | :unlabeled => true
+  }
+}
+
+// `released_as` is none while the file isn't released.
+data WrongDownload {
+  user: Text,
+  file: Text,
+  downloaded_as: Text,
+  released_as: Text?,
+  first_at: Moment,
+  last_at: Moment,
+}
+
+WrongDownload is Json { writes_null = true }
+
+data Wanted is http.Query {
+  correction: Text? = none,  // only the files that this correction included
+  from: Text = "",
+  limit: PageSize = paging.usual_size,
+}
+
+fn list_everyones(_: Curator, request: Request, wanted: Wanted) -> Page<WrongDownload> {
+  list(request, wanted, only_user: none)
+}
+
+fn list_mine(caller: SignedIn<Text>, request: Request, wanted: Wanted) -> Page<WrongDownload> {
+  list(request, wanted, only_user: some(caller.id))
+}
+
+fn list(request: Request, wanted: Wanted, only_user: Text?) -> Page<WrongDownload> {
+  var page = database.read(request, state => {
+    // A mistyped id mustn't look like a correction that harmed nobody.
+    if wanted.correction is some(id) and not state.corrections.has(id) { fail error.not_found() }
+
+    paging.reply(
+      state.downloads.all().page(wanted.from, wanted.limit, ((id, sample, user), download) => {
+        if only_user is not none and only_user != user { return none }
+        file = state.files.get(id) else panic("files are never removed")
+        if wanted.correction is some(correction) and not file.corrections.has(correction) {
+          return none
+        }
+
+        if not is_wrong(sample, file.label) { return none }
+        WrongDownload {
+          user,
+          file: id,
+          downloaded_as: sample,
+          released_as: if file.label is :released(name) { some(name) } else { none },
+          first_at: download.first_at,
+          last_at: download.last_at,
+        }
+      })
+    )
+  })
+
+  people = database.members()
+  for edit item in page.items { item.user = accounts.name_of(people, item.user) }
+  page
+}

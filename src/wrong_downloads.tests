@@ -1,0 +1,82 @@
+import tasks
+import server/scenarios { TestClient }
+import ./lab { add_file, relabel, try_login, with_lab }
+
+// As in ["rita S1"], sorted.
+fn listed(client: TestClient, path: Str = "/wrong-downloads") -> List<Text> {
+  page = json.decode<Page<WrongDownload>>(client.get(path).body)
+  page.items.map(item => "{item.user} {item.downloaded_as}").sorted()
+}
+
+fn download(client: TestClient, id: Str) {
+  expect client.get("/files/{id}/content").status() == 200
+}
+
+test "everyone who had the old label is listed once, and nobody else" with scenarios {
+  with_lab(lab => {
+    (wrong, right) = (add_file(lab, "P1", "A1", "S1", ""), add_file(lab, "P1", "A2", "S3", ""))
+    for client in [lab.researcher, lab.researcher, lab.tech] { download(client, wrong) }
+    download(lab.curator, right)
+    expect listed(lab.curator).is_empty()
+
+    _ = relabel(lab.curator, [(wrong, "S1", "S2")])
+    download(lab.curator, wrong)
+    download(lab.researcher, wrong)
+    expect listed(lab.curator) == ["rita S1", "tom S1"]
+    expect listed(lab.researcher, "/me/wrong-downloads") == ["rita S1"]
+    expect lab.researcher.get("/me/wrong-downloads").text_at("items.0.released_as") == "S2"
+    expect lab.tech.get("/wrong-downloads").status() == 403
+
+    tom = try_login("tom", "tom password").text_at("id")
+    expect lab.admin.put("/users/{tom}", `{"role":"technician","disabled":true}`).status() == 200
+    expect listed(lab.curator) == ["rita S1", "tom S1"]
+  })
+}
+
+test "undoing a correction lists those who downloaded in between" with scenarios {
+  with_lab(lab => {
+    id = add_file(lab, "P1", "A1", "S1", "")
+    download(lab.researcher, id)
+    _ = relabel(lab.curator, [(id, "S1", "S2")])
+    download(lab.tech, id)
+    _ = relabel(lab.curator, [(id, "S2", "S1")])
+    expect listed(lab.curator) == ["tom S2"]
+  })
+}
+
+test "a file that loses its label, or its release, lists those who had it" with scenarios {
+  with_lab(lab => {
+    first = add_file(lab, "P1", "A1", "S1", "AAAAAAAA")
+    second = add_file(lab, "P2", "A1", "S1", "CCCCCCCC")
+    other = add_file(lab, "P1", "A2", "S2", "")
+    for id in [first, other] { download(lab.researcher, id) }
+
+    recheck = relabel(lab.curator, [(second, "S1", "S1"), (first, "S1", "S1")]).text_at("id")
+    _ = relabel(lab.curator, [(other, "S2", "")])
+    expect listed(lab.curator) == ["rita S1", "rita S2"]
+    expect listed(lab.curator, "/wrong-downloads?correction={recheck}") == ["rita S1"]
+    expect lab.curator.get("/wrong-downloads?correction=typo").status() == 404
+    expect lab.researcher.get("/me/wrong-downloads").json_at("items.0.released_as") == "null"
+  })
+}
+
+// With :disk_full, a simulation insists that every GET works. A download has to be refused then,
+// since it can't be recorded, and downloads.tests checks that.
+test "whatever fails, a download that races a correction is listed if it had the old name"
+    with scenarios {
+  with_lab(lab => {
+    id = add_file(lab, "P1", "A1", "S1", "")
+    (got, _) = simulate(except: [:disk_full], () => {
+      tasks.all(
+        () => lab.researcher.get("/files/{id}/content"),
+        () => relabel(lab.curator, [(id, "S1", "S2")]),
+      )
+    })
+
+    _ = relabel(lab.curator, [(id, "S1", "S2")])  // in case the first one was lost
+
+    // A download that was cut off counts too, once its headers have arrived.
+    if got.header_text.contains("S1_{id}") { expect listed(lab.curator) == ["rita S1"] }
+    if got.header_text.contains("S2_{id}") { expect listed(lab.curator).is_empty() }
+  })
+}
