@@ -18,6 +18,11 @@ pub Well is Ordered
 
 pub fn Grid.has(self, well: Well) -> Bool { well.row < @rows and well.column < @columns }
 
+// Returns none if that place is off the plate.
+pub fn Grid.well_at(self, row: Int, column: Int) -> Well? {
+  if 0 <= row < @rows and 0 <= column < @columns { Well { row, column } } else { none }
+}
+
 // The rows after Z are AA to AF, as they're printed on a plate of 1,536 wells.
 pub fn row_name(row: Row) -> Text {
   letter = Char(u8(Int('A') + row % 26))
