@@ -8,3 +8,10 @@ pub fn spelled(calls: Str) -> Text {
 }
 
 pub fn profile(calls: Str) -> Profile { marker_text.parse(spelled(calls)) }
+
+// The calls of the plant that a character stands for, which differ from every other plant's. "-" is
+// a well that failed.
+pub fn calls_of(plant: u8) -> Text {
+  if plant == '-' { return "--------" }
+  List.filled_by(8, bit => if (plant >> bit) & 1 == 1 { "A" } else { "C" }).join("")
+}

@@ -1,0 +1,128 @@
+// Tests which mistakes explain a quarantined file. Each mistake says what every file on the plate
+// should have been called, and the markers then say whether those names fit.
+import ./grid { Grid, Well }
+import ./markers { Profile, Verdict }
+import ./mistakes { Mistake }
+import ./names { Name }
+
+pub data Entry { file: Text, sample: Name, profile: Frozen<Profile> }
+
+// A released file. It has a well only if it's on the plate that's being explained.
+pub data Witness { well: Well?, profile: Frozen<Profile> }
+
+// A plate's labeled files, and the released files of each sample that they name.
+pub data Sheet { shape: Grid, entries: Map<Well, Entry>, witnesses: Map<Text, List<Witness>> }
+
+// What the markers say of a file's new name.
+// - `confirmed`: they agree with it, and didn't with the old one.
+// - `contradicted`: they disagree with it, so the file will be in quarantine.
+// - `undecided`: they can't tell the two names apart, or there's no new name.
+pub type Finding = confirmed | contradicted | undecided
+
+pub data Move { well: Well, file: Text, from: Name, to: Name?, finding: Finding }
+pub data Explanation { mistake: Mistake, moves: List<Move> }
+
+pub fn Explanation.count(self, finding: Finding) -> Size {
+  @moves.count(move => move.finding == finding)
+}
+
+// One failed or contaminated well shouldn't hide a mistake that explains all the others.
+fn Explanation.support(self) -> Int { Int(@count(:confirmed)) - @count(:contradicted) }
+
+// The best supported come first, and among those the ones that change the fewest labels.
+pub fn Sheet.explanations(self, well: Well) -> List<Explanation> {
+  var found = List<Explanation>()
+  for mistake in mistakes.candidates(@shape, well, @entries.keys()) {
+    explanation = @explain(mistake, well) else continue
+    if not found.any(simpler => simpler.moves == explanation.moves) { found.push(explanation) }
+  }
+
+  found.sort_by(explanation => (-explanation.support(), explanation.moves.size))
+  found
+}
+
+// Returns none unless the markers support this mistake, and it changes the label in `asked`.
+pub fn Sheet.explain(self, mistake: Mistake, asked: Well) -> Explanation? {
+  spare_names = @spare_names(mistake)
+  var moves = List<Move>()
+  for well, entry in @entries {
+    if not mistake.involves(well) { continue }
+    match @outcome(mistake, well, entry, spare_names) {
+      :stays => {}
+      :moves(move) => moves.push(move)
+      :refutes => return none
+    }
+  }
+
+  explanation = Explanation { mistake, moves }
+  if explanation.support() > 0 and moves.any(move => move.well == asked) {
+    explanation
+  } else {
+    none
+  }
+}
+
+type Outcome = stays | moves(Move) | refutes
+
+fn Sheet.outcome(self, mistake: Mistake, well: Well, entry: Entry, spare_names: [Name]) -> Outcome {
+  source = mistake.source(@shape, well)
+  planned = if source is some(other) { @entries.get(other)?.sample } else { none }
+  if planned == entry.sample { return :stays }
+
+  fits_now = @verdict(mistake, entry.profile, entry.sample) is :agrees
+
+  // The well at the start of a shift may have been filled twice from its own sample.
+  if fits_now and source is none { return :stays }
+
+  to = planned else @only_fitting(mistake, entry.profile, spare_names)
+  verdict: Verdict = if to is some(name) {
+    @verdict(mistake, entry.profile, name)
+  } else {
+    :too_few_markers
+  }
+
+  if fits_now and verdict is not :agrees { return :refutes }
+
+  finding: Finding = match verdict {
+    :agrees => if fits_now { :undecided } else { :confirmed }
+    :disagrees => :contradicted
+    :too_few_markers => :undecided
+  }
+
+  :moves(Move { well, file: entry.file, from: entry.sample, to, finding })
+}
+
+// The names that a shift leaves with no file. They may have been lost off the row's end or have
+// wrapped around to its start, and only the markers can tell which.
+fn Sheet.spare_names(self, mistake: Mistake) -> List<Name> {
+  :shifted_row(row, offset) = mistake else return []
+  var spare = List<Name>()
+  for well, entry in @entries {
+    if well.row != row { continue }
+    has_file = @shape.well_at(row, well.column + offset) is some(target) and @entries.has(target)
+    if not has_file { spare.push_unique(entry.sample) }
+  }
+
+  spare
+}
+
+fn Sheet.only_fitting(self, mistake: Mistake, profile: Profile, choices: [Name]) -> Name? {
+  fitting = choices.filter(name => @verdict(mistake, profile, name) is :agrees)
+  if fitting.size == 1 { fitting[0] } else { none }
+}
+
+// The files that the mistake involves are all in doubt, so they aren't evidence for or against it.
+fn Sheet.verdict(self, mistake: Mistake, profile: Profile, sample: Str) -> Verdict {
+  witnesses = @witnesses.get(sample) else return :too_few_markers
+  var found = Verdict.too_few_markers
+  for witness in witnesses {
+    if witness.well is some(well) and mistake.involves(well) { continue }
+    match markers.verdict(profile, witness.profile) {
+      :disagrees => return :disagrees
+      :agrees => found = :agrees
+      :too_few_markers => {}
+    }
+  }
+
+  found
+}
