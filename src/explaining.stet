@@ -1,5 +1,6 @@
 // Tests which mistakes explain a quarantined file. Each mistake says what every file on the plate
 // should have been called, and the markers then say whether those names fit.
+import json { Json }
 import ./grid { Grid, Well }
 import ./markers { Profile, Verdict }
 import ./mistakes { Mistake }
@@ -18,6 +19,7 @@ pub data Sheet { shape: Grid, entries: Map<Well, Entry>, witnesses: Map<Text, Li
 // - `contradicted`: they disagree with it, so the file will be in quarantine.
 // - `undecided`: they can't tell the two names apart, or there's no new name.
 pub type Finding = confirmed | contradicted | undecided
+pub Finding is Json
 
 pub data Move { well: Well, file: Text, from: Name, to: Name?, finding: Finding }
 pub data Explanation { mistake: Mistake, moves: List<Move> }

@@ -17,6 +17,7 @@ import ./files
 import ./plates
 import ./roles { Role }
 import ./state { database }
+import ./suggestions
 import ./wrong_downloads
 
 fn add_routes(edit router: http.Router<Text>) {
@@ -25,6 +26,7 @@ fn add_routes(edit router: http.Router<Text>) {
   files.add_routes(edit router)
   downloads.add_routes(edit router)
   corrections.add_routes(edit router)
+  suggestions.add_routes(edit router)
   wrong_downloads.add_routes(edit router)
   router.health("/healthz", () => true)
 }

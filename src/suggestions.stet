@@ -1,0 +1,150 @@
+// The routes that suggest the mistake behind a quarantined file, and approve a suggestion.
+// Suggestions aren't stored, so each is worked out from the files as they are now.
+import codec
+import error
+import json { Json }
+import sha256
+import server/http { Request, Response }
+import server/verbs { Verbs }
+import ./access { Curator, Technician }
+import ./corrections
+import ./explaining { Entry, Explanation, Finding, Sheet, Witness }
+import ./grid { Well }
+import ./mistakes { Mistake }
+import ./relabeling { Relabel }
+import ./state { database, Reason, State }
+
+pub fn add_routes(edit router: http.Router<Text>) {
+  router.read("GET /files/:id/suggestions", list)
+  router.write("POST /files/:id/suggestions/:suggestion/approve", approve)
+}
+
+fn sheet_of(state: State, plate: Str) -> Sheet {
+  shape = state.plates.get(plate) else panic("a file's plate is never removed")
+  var sheet = Sheet { shape, entries: Map(), witnesses: Map() }
+  for row in state.files.all_with_key(it => it.plate, plate) {
+    file = row.value()
+    sample = file.label.sample() else continue
+    sheet.entries[file.upload.well] = Entry {
+      file: row.key(),
+      sample,
+      profile: file.upload.profile,
+    }
+
+    if not sheet.witnesses.has(sample) {
+      sheet.witnesses[sample] = witnesses_of(state, sample, plate)
+    }
+  }
+
+  sheet
+}
+
+fn witnesses_of(state: State, sample: Str, plate: Str) -> List<Witness> {
+  state.files.all_with_key(it => it.released_as, sample).values().map(file => Witness {
+    well: if file.upload.plate == plate { some(file.upload.well) } else { none },
+    profile: file.upload.profile,
+  })
+}
+
+data ChangeView { file: Text, well: Text, from: Text, to: Text?, finding: Finding }
+ChangeView is Json { writes_null = true }
+
+data Suggestion {
+  id: Text,
+  kind: Text,
+  summary: Text,
+  confirmed: Int,
+  contradicted: Int,
+  changes: List<ChangeView>,
+}
+
+data Suggestions is Json { suggestions: List<Suggestion> }
+
+// A suggestion's id is its mistake's code and a hash of its changes. So an approval only goes
+// through while the suggestion is exactly what the curator saw.
+fn suggestion_of(explanation: Explanation) -> Suggestion {
+  changes = explanation.moves.map(move => ChangeView {
+    file: move.file,
+    well: move.well.name(),
+    from: move.from,
+    to: move.to,
+    finding: move.finding,
+  })
+
+  digest = codec.hex(sha256.sha256(json.encode(changes))[..16])
+  Suggestion {
+    id: "{code_of(explanation.mistake)}.{digest}",
+    kind: kind_of(explanation.mistake),
+    summary: summary_of(explanation.mistake),
+    confirmed: explanation.count(:confirmed),
+    contradicted: explanation.count(:contradicted),
+    changes,
+  }
+}
+
+fn kind_of(mistake: Mistake) -> Text {
+  match mistake {
+    :pair_swap(_, _) => "pair_swap"
+    :shifted_row(_, _) => "shifted_row"
+    :rotated_plate(_) => "rotated_plate"
+  }
+}
+
+fn code_of(mistake: Mistake) -> Text {
+  match mistake {
+    :pair_swap(a, b) => "swap-{a.name()}-{b.name()}"
+    :shifted_row(row, offset) => "shift-{grid.row_name(row)}-{side_of(offset)}-{offset.abs()}"
+    :rotated_plate(turn) => "turn-{turn.degrees}"
+  }
+}
+
+fn summary_of(mistake: Mistake) -> Text {
+  match mistake {
+    :pair_swap(a, b) => "The samples in {a.name()} and {b.name()} were swapped."
+    :shifted_row(row, offset) => {
+      distance = offset.abs().with_noun("well", "wells")
+      "The samples in row {grid.row_name(row)} were shifted {distance} to the {side_of(offset)}."
+    }
+    :rotated_plate(turn) => "The plate was rotated {turn.degrees} degrees clockwise."
+  }
+}
+
+fn side_of(offset: Int) -> Str {
+  if offset > 0 { "right" } else { "left" }
+}
+
+// Returns none for a file that isn't quarantined, which has nothing to explain.
+fn case_of(state: State, id: Str) -> (Sheet, Well)? {
+  file = error.found(state.files.get(id))
+  if file.label is not :quarantined(_) { return none }
+  (sheet_of(state, file.upload.plate), file.upload.well)
+}
+
+fn list(_: Technician, request: Request, id: Str) -> Suggestions {
+  database.read(request, state => {
+    (sheet, well) = case_of(state, id) else return Suggestions { suggestions: [] }
+    Suggestions { suggestions: sheet.explanations(well).map(suggestion_of) }
+  })
+}
+
+fn approve(curator: Curator, request: Request, id: Str, suggestion: Str) -> Response {
+  database.write(request, curator.caller, (state, tx) => {
+    explanation = current_explanation(state, id, suggestion)
+      else fail error.conflict("That isn't one of this file's suggestions now.", code: "stale")
+
+    // Confirmed names go on first, so that a less certain file can't push one into quarantine.
+    moves = explanation.moves.sorted_by(move => move.finding is not :confirmed)
+    relabels = moves.map(move => Relabel { file: move.file, from: move.from, to: move.to })
+    reason = Reason.of(summary_of(explanation.mistake)) else panic("a summary is one sentence")
+    corrections.approve(edit state, edit tx, reason, relabels)
+  })
+}
+
+fn current_explanation(state: State, id: Str, suggestion: Str) -> Explanation? {
+  (sheet, well) = try case_of(state, id)
+  (code, _) = suggestion.cut('.')
+  candidates = mistakes.candidates(sheet.shape, well, sheet.entries.keys())
+  explanation =
+    try sheet.explain(try candidates.first_where(mistake => code_of(mistake) == code), well)
+  if suggestion_of(explanation).id == suggestion { explanation } else { none }
+}

@@ -1,0 +1,113 @@
+import tasks
+import server/scenarios { Reply, TestClient }
+import ./lab { Lab, add_file, add_plate, label_of, relabel, with_lab }
+import ./plants { calls_of }
+
+// Fills a new plate of 2 rows by 3 with files labeled a to f, which really hold these plants.
+// Returns their ids.
+fn fill(lab: Lab, plate: Str, found: Str) -> List<Text> {
+  expect add_plate(lab.tech, plate, rows: 2, columns: 3).status() == 201
+  List.filled_by(found.size, i => {
+    well = Well { row: i / 3, column: i % 3 }
+    add_file(lab, plate, well.name(), "abcdef"[i..i + 1], calls_of(found[i]))
+  })
+}
+
+// The same, after a plate that was right.
+fn fill_second(lab: Lab, found: Str) -> List<Text> {
+  _ = fill(lab, "first", "abcdef")
+  fill(lab, "second", found)
+}
+
+fn best(lab: Lab, id: Str, field: Str) -> Text {
+  lab.tech.get("/files/{id}/suggestions").text_at("suggestions.0.{field}")
+}
+
+fn send_approval(client: TestClient, id: Str, suggestion: Str) -> Reply {
+  client.post("/files/{id}/suggestions/{suggestion}/approve", "")
+}
+
+fn approve_best(lab: Lab, id: Str) -> Text {
+  send_approval(lab.curator, id, best(lab, id, "id")).text_at("reason")
+}
+
+// The names that a researcher sees on the second plate.
+fn seen(lab: Lab) -> Text {
+  page = lab.researcher.get("/files?plate=second")
+  List.filled_by(page.int_at("items.size"), i => page.text_at("items.{i}.sample")).join("")
+}
+
+test "a swap is suggested, and researchers see it once a curator approves" with scenarios {
+  with_lab(lab => {
+    ids = fill_second(lab, "ebcdaf")
+    expect best(lab, ids[0], "kind") == "pair_swap" and best(lab, ids[0], "changes.0.to") == "e"
+    expect lab.tech.get("/files/{ids[1]}/suggestions").body == `{"suggestions":[]}`
+    expect lab.researcher.get("/files/{ids[0]}/suggestions").status() == 403
+    expect send_approval(lab.tech, ids[0], best(lab, ids[0], "id")).status() == 403
+    expect seen(lab) == "bcdf"
+
+    expect approve_best(lab, ids[4]) == "The samples in A1 and B2 were swapped."
+    expect seen(lab) == "ebcdaf"
+  })
+}
+
+test "an approved shift leaves a stranger in the first well with no label" with scenarios {
+  with_lab(lab => {
+    ids = fill_second(lab, "abczde")
+    expect approve_best(lab, ids[3]) == "The samples in row B were shifted 1 well to the right."
+    expect seen(lab) == "abcde" and label_of(lab, ids[3]) == "null unlabeled"
+  })
+}
+
+test "a swap on a rotated plate is found after the rotation is approved" with scenarios {
+  with_lab(lab => {
+    ids = fill_second(lab, "efdcba")
+    expect approve_best(lab, ids[5]) == "The plate was rotated 180 degrees clockwise."
+    expect seen(lab) == "dcba"
+    expect approve_best(lab, ids[0]) == "The samples in A1 and A2 were swapped."
+    expect seen(lab) == "efdcba"
+  })
+}
+
+test "a swap with a new sample lists whoever downloaded its unverified half" with scenarios {
+  with_lab(lab => {
+    _ = fill(lab, "first", "a")
+    ids = fill(lab, "second", "ba")
+    expect lab.researcher.get("/files/{ids[1]}/content").status() == 200
+    _ = approve_best(lab, ids[0])
+    expect label_of(lab, ids[0]) == "b unverified" and label_of(lab, ids[1]) == "a verified"
+
+    wrong = lab.curator.get("/wrong-downloads")
+    expect wrong.text_at("items.0.user") == "rita" and wrong.text_at("items.0.downloaded_as") == "b"
+    expect lab.researcher.get("/files/{ids[1]}/content").body == "reads of second A2"
+  })
+}
+
+test "an approval is refused once an upload or a correction has changed the suggestion"
+    with scenarios {
+  with_lab(lab => {
+    ids = fill_second(lab, "fedcb")
+    incomplete = best(lab, ids[1], "id")
+    expect incomplete.starts_with("turn-180.")
+    last = add_file(lab, "second", "B3", "f", calls_of('a'))
+    expect send_approval(lab.curator, ids[1], incomplete).text_at("error") == "stale"
+
+    whole = best(lab, ids[1], "id")
+    _ = relabel(lab.curator, [(last, "f", "g")])
+    expect send_approval(lab.curator, ids[1], whole).text_at("error") == "stale"
+    expect send_approval(lab.curator, ids[1], "nonsense").status() == 409
+    expect label_of(lab, ids[1]) == "b quarantined"
+  })
+}
+
+test "a swap that's approved twice at the same time isn't swapped back" with scenarios {
+  with_lab(lab => {
+    ids = fill_second(lab, "ba")
+    suggestion = best(lab, ids[0], "id")
+    statuses = simulate(only: [], () => {
+      tasks.map_index(2, i => send_approval(lab.curator, ids[i], suggestion).status())
+    })
+
+    expect statuses.sorted() == [201, 409] and seen(lab) == "ba"
+  })
+}
