@@ -64,11 +64,17 @@ test "whatever fails, an acknowledged upload is kept and a retry doesn't save it
       if reply.end is :status(201) { expect saved.contains(reply.text_at("id")) }
     }
 
-    for well in wells {
-      id = upload_once(lab.tech, well).text_at("id")
-      expect lab.researcher.get("/files/{id}/content").body == "reads of P1 {well}"
-    }
-
+    for well in wells { expect upload_once(lab.tech, well).status() == 201 }
     expect lab.tech.get("/files").int_at("items.size") == 2
+  })
+}
+
+// This is apart from the test above because :disk_full insists that every GET works, and a download
+// has to be refused when it can't be recorded.
+test "whatever fails, a file that's listed has all of its bytes" with scenarios {
+  with_lab(lab => {
+    _ = simulate(except: [:disk_full], () => upload_once(lab.tech, "A1"))
+    id = upload_once(lab.tech, "A1").text_at("id")
+    expect lab.researcher.get("/files/{id}/content").body == "reads of P1 A1"
   })
 }
