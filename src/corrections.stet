@@ -12,9 +12,12 @@ import ./paging { Page, PageSize }
 import ./relabeling { Relabel }
 import ./state { Correction, database, Reason, State }
 
+// A correction is one change, however many files it has to compare.
+pub const max_cpu = 30s
+
 pub fn add_routes(edit router: http.Router<Text>) {
   router.with(
-    http.Options { max_body: 1 << 20 },
+    http.Options { max_body: 1 << 20, cpu: max_cpu },
     group => group.write("POST /corrections", correct),
   )
   router.read("GET /corrections", list)

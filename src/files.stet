@@ -9,7 +9,7 @@ import ./access { Technician }
 import ./grid { Well }
 import ./labels { Standing, Status }
 import ./marker_text
-import ./markers { Profile }
+import ./markers { Readings }
 import ./names { Name }
 import ./paging { Page, PageSize }
 import ./state { database, SampleFile, State, Upload }
@@ -17,7 +17,7 @@ import ./state { database, SampleFile, State, Upload }
 const max_file_bytes = 256 << 30
 
 pub fn add_routes(edit router: http.Router<Text>) {
-  router.with(http.Options { max_body: max_file_bytes, stream_body: true }, group => {
+  router.with(http.Options { max_body: max_file_bytes, stream_body: true, cpu: 2s }, group => {
     group.write_stream("POST /files", receive)
   })
 
@@ -39,17 +39,12 @@ data FileView {
   uploaded_at: Moment,
   uploaded_as: Text,
   corrections: List<Text>,
-  markers: Map<Text, Text?>,
+  markers: Readings,
 }
 
 FileView is Json { writes_null = true }
 
 fn view_of(state: State, id: Str, file: SampleFile) -> FileView {
-  var calls = Map<Text, Text?>()
-  for marker, call in file.upload.profile.calls {
-    calls[marker] = if call is :genotype(alleles) { some(alleles) } else { none }
-  }
-
   Standing { status, witness } = labels.standing(state, id, file)
   FileView {
     id,
@@ -65,7 +60,7 @@ fn view_of(state: State, id: Str, file: SampleFile) -> FileView {
     uploaded_at: file.upload.at,
     uploaded_as: file.upload.sample,
     corrections: file.corrections,
-    markers: calls,
+    markers: file.upload.readings.value,
   }
 }
 
@@ -75,7 +70,8 @@ data Described is http.Query { plate: Name, well: Text, sample: Name, markers: T
 fn receive(technician: Technician, edit out: http.Stream, request: Request, described: Described) {
   Described { plate, sample, .. } = described
   well = error.check_field("well", grid.parse_well(described.well), "must be a well such as B7")
-  profile = parse_markers(described.markers)
+  readings = Frozen.of(parse_markers(described.markers))
+  profile = Frozen.of(markers.profile_of(readings))
   attachments.receive(
     request,
     rules.caller(technician.caller),
@@ -90,15 +86,7 @@ fn receive(technician: Technician, edit out: http.Stream, request: Request, desc
     },
     (state, tx, contents) => {
       id = tx.new_id()
-      new = Upload {
-        contents,
-        plate,
-        well,
-        sample,
-        profile: Frozen.of(profile),
-        by: tx.user_id,
-        at: tx.now,
-      }
+      new = Upload { contents, plate, well, sample, readings, profile, by: tx.user_id, at: tx.now }
 
       file = SampleFile { upload: new, label: labels.label_for(state, id, profile, sample) }
       state.files.insert(id, file)
@@ -107,7 +95,7 @@ fn receive(technician: Technician, edit out: http.Stream, request: Request, desc
   )
 }
 
-fn parse_markers(text: Str) -> Profile {
+fn parse_markers(text: Str) -> Readings {
   marker_text.parse(text) catch problem {
     message = match problem {
       :too_many => error.bad_request("may list at most {marker_text.max_markers} markers")

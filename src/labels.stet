@@ -13,9 +13,8 @@ pub fn find_witness(
   wanted: Verdict,
 ) -> (Text, Comparison)? {
   for row in state.files.all_with_key(it => it.released_as, sample) {
-    if row.key() == id { continue }
-    comparison = markers.compare(profile, row.value().upload.profile)
-    if comparison.verdict() == wanted { return (row.key(), comparison) }
+    comparison = row.read(other => markers.compare(profile, other.upload.profile))
+    if comparison.verdict() == wanted and row.key() != id { return (row.key(), comparison) }
   }
 
   none

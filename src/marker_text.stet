@@ -1,5 +1,5 @@
 // Reads a profile as a technician writes it, as in "m1:AG,m2:120/124,m3:-".
-import ./markers { Call, Profile }
+import ./markers { Readings }
 import ./names
 
 pub const max_markers = 128
@@ -8,9 +8,9 @@ const max_allele_digits = 4
 
 pub type BadMarkers = too_many | bad_name | bad_genotype | repeated_marker
 
-pub fn parse(text: Str) -> Profile {
-  var calls = Map<Text, Call>()
-  if text.is_empty() { return Profile { calls } }
+pub fn parse(text: Str) -> Readings {
+  var calls = Map<Text, Text?>()
+  if text.is_empty() { return calls }
   for item in text.split(',') {
     if calls.size == max_markers { fail BadMarkers.too_many }
     (marker, written) = item.cut(':')
@@ -19,11 +19,12 @@ pub fn parse(text: Str) -> Profile {
     calls[marker] = parse_call(written else fail BadMarkers.bad_genotype)
   }
 
-  Profile { calls }
+  calls
 }
 
-// Spellings that aren't known here are refused, since a guess could quarantine a good file.
-fn parse_call(written: Str) -> Call {
+// Returns none if it's unread. Spellings that aren't known here are refused, since a guess
+// could quarantine a good file.
+fn parse_call(written: Str) -> Text? {
   var alleles = List<Text>()
   parts = split_alleles(written.upper_ascii())
   if parts.size > max_alleles { fail BadMarkers.bad_genotype }
@@ -32,10 +33,10 @@ fn parse_call(written: Str) -> Call {
   }
 
   // Half of a genotype would look like a difference, so it's as good as none.
-  if alleles.is_empty() or alleles.size < parts.size { return :unread }
+  if alleles.is_empty() or alleles.size < parts.size { return none }
   alleles.sort()
   if alleles.all(allele => allele == alleles[0]) { alleles.truncate(1) }
-  :genotype(alleles.join("/"))
+  alleles.join("/")
 }
 
 // Bases need no slashes between them, but numbers do.

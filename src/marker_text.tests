@@ -1,14 +1,14 @@
 test "every spelling of a genotype is read as the same one" {
-  expect parse_call(each("AG", "GA", "a/g", "G/A")) == :genotype("A/G")
-  expect parse_call(each("A", "AA", "a/a", "AAAA")) == :genotype("A")
-  expect parse_call(each("120/124", "124/0120")) == :genotype("120/124")
+  expect parse_call(each("AG", "GA", "a/g", "G/A")) == "A/G"
+  expect parse_call(each("A", "AA", "a/a", "AAAA")) == "A"
+  expect parse_call(each("120/124", "124/0120")) == "120/124"
 }
 
-expect parse_call("GAAA") == :genotype("A/A/A/G")
-expect parse_call("120") == :genotype("120")
+expect parse_call("GAAA") == "A/A/A/G"
+expect parse_call("120") == "120"
 
 test "a genotype with any unread allele is unread" {
-  expect parse_call(each("", "-", "--", "?", "N", "nn", "NA", "./.", "A/N", "120/-")) == :unread
+  expect parse_call(each("", "-", "--", "?", "N", "nn", "NA", "./.", "A/N", "120/-")) is none
 }
 
 test "an unknown spelling is refused" {
@@ -18,14 +18,14 @@ test "an unknown spelling is refused" {
 }
 
 test "a list has up to 128 named markers, each once" {
-  expect parse("").calls.is_empty()
-  expect parse("m1:GA,m2:").calls == Map.of_pairs([("m1", Call.genotype("A/G")), ("m2", :unread)])
+  expect parse("").is_empty()
+  expect parse("m1:GA,m2:") == Readings.of_pairs([("m1", some("A/G")), ("m2", none)])
   expect parse("m1") fails :bad_genotype
   expect parse(each("m1:A,", "m1:A, m2:A", ":A")) fails :bad_name
   expect parse("m1:-,m1:A") fails :repeated_marker
 
   longest = List.filled_by(128, i => "m{i}:A").join(",")
-  expect parse(longest).calls.size == 128
+  expect parse(longest).size == 128
   expect parse("{longest},last:A") fails :too_many
 }
 

@@ -1,42 +1,82 @@
 // Marker profiles, and how two of them compare.
 
+import sha256
+
 // With fewer markers than this that both profiles have read, a comparison says nothing.
 pub const min_shared = 8
 
-// A genotype is in the one spelling that marker_text.stet gives it, so equal ones have equal text.
-pub type Call = genotype(Text) | unread
+// Each marker's genotype, or none if it's unread. marker_text.stet gives a genotype one spelling.
+pub type Readings = Map<Text, Text?>
 
-pub data Profile { calls: Map<Text, Call> }  // by the marker's name
+// Correcting a plate can take a million comparisons, so they're made on hashes in place of text.
+// Profiles are stored, so the hash can't change.
+pub type Fingerprint = u64
+
+// `genotype` is none if the marker is unread.
+pub data Call { marker: Fingerprint, genotype: Fingerprint? }
+
+pub data Profile { calls: List<Call> }
+  where every j in 0..calls.size {
+    every i in 0..j { calls[i].marker < calls[j].marker }
+  }
+
+pub fn profile_of(readings: Readings) -> Profile {
+  calls = readings.map((marker, genotype) => Call {
+    marker: fingerprint(marker),
+    genotype: genotype.map(text => fingerprint(text)),
+  })
+
+  Profile { calls: calls.sorted_by(call => call.marker) }
+}
+
+fn fingerprint(text: Str) -> Fingerprint {
+  sha256.sha256(text).be64(0) else panic("a digest has 32 bytes")
+}
 
 pub data Comparison { shared: Size, differing: Size }
 
 pub type Verdict = agrees | disagrees | too_few_markers
 
-spec fn is_read_in_both(marker: Str, call: Call, other: Profile) -> Bool {
-  call is :genotype(_) and other.calls.get(marker) is some(:genotype(_))
+spec fn is_shared(mine: Call, theirs: Call) -> Bool {
+  mine.marker == theirs.marker and mine.genotype is not none and theirs.genotype is not none
 }
 
-spec fn is_read_differently(marker: Str, call: Call, other: Profile) -> Bool {
-  call is :genotype(mine) and other.calls.get(marker) is some(:genotype(theirs)) and mine != theirs
+spec fn is_difference(mine: Call, theirs: Call) -> Bool {
+  is_shared(mine, theirs) and mine.genotype != theirs.genotype
 }
 
-pub spec fn shared_count(a: Profile, b: Profile) -> Int {
-  a.calls.count((marker, call) => is_read_in_both(marker, call, b))
+pub spec fn shared_count(calls: [Call], others: [Call]) -> Int {
+  calls.count(mine => others.any(theirs => is_shared(mine, theirs)))
 }
 
-pub spec fn differing_count(a: Profile, b: Profile) -> Int {
-  a.calls.count((marker, call) => is_read_differently(marker, call, b))
+pub spec fn differing_count(calls: [Call], others: [Call]) -> Int {
+  calls.count(mine => others.any(theirs => is_difference(mine, theirs)))
 }
 
 pub fn compare(a: Profile, b: Profile) -> Comparison {
-  claim result.shared == shared_count(a, b)
-  claim result.differing == differing_count(a, b)
+  claim result.shared == shared_count(a.calls, b.calls)
+  claim result.differing == differing_count(a.calls, b.calls)
 
-  var shared = 0, differing = 0
-  for marker, call in a.calls {
-    if call is :genotype(mine) and b.calls.get(marker) is some(:genotype(theirs)) {
+  var shared = 0, differing = 0, next = 0
+  for at, mine in a.calls {
+    invariant 0 <= next <= b.calls.size
+    invariant if at < a.calls.size {
+      every i in 0..next { b.calls[i].marker < a.calls[at].marker }
+    }
+
+    invariant shared == shared_count(a.calls[..at], b.calls)
+    invariant differing == differing_count(a.calls[..at], b.calls)
+
+    while next < b.calls.size and b.calls[next].marker < mine.marker {
+      invariant every i in 0..next { b.calls[i].marker < mine.marker }
+
+      next += 1
+    }
+
+    theirs = b.calls.get(next) else continue
+    if theirs.marker == mine.marker and mine.genotype is some(x) and theirs.genotype is some(y) {
       shared += 1
-      if mine != theirs { differing += 1 }
+      if x != y { differing += 1 }
     }
   }
 
@@ -54,8 +94,9 @@ pub fn Comparison.verdict(self) -> Verdict {
 }
 
 pub fn verdict(a: Profile, b: Profile) -> Verdict {
-  claim (result is :too_few_markers) == (shared_count(a, b) < 8)
-  claim (result is :agrees) == (shared_count(a, b) >= 8 and differing_count(a, b) == 0)
+  claim (result is :too_few_markers) == (shared_count(a.calls, b.calls) < 8)
+  claim (result is :agrees)
+    == (shared_count(a.calls, b.calls) >= 8 and differing_count(a.calls, b.calls) == 0)
 
   compare(a, b).verdict()
 }

@@ -17,6 +17,29 @@ test "an unread marker is neither an agreement nor a disagreement" {
   expect compare(profile("AC--T"), profile("AGA-")) == Comparison { shared: 2, differing: 1 }
 }
 
-test "the order of two profiles doesn't matter" (a: Profile, b: Profile) {
-  expect compare(a, b) == compare(b, a)
+type Marker = m1 | m2 | m3 | m4 | m5
+type Genotype = first | second
+
+fn readings_of(listed: [(Marker, Genotype?)]) -> Readings {
+  var readings = Readings()
+  for (marker, genotype) in listed { readings[marker.name] = genotype.map(it => "{it.name}") }
+  readings
 }
+
+test "comparing fingerprints is comparing the readings, in either order" (
+  left: List<(Marker, Genotype?)>,
+  right: List<(Marker, Genotype?)>,
+) {
+  (a, b) = (readings_of(left), readings_of(right))
+  expected = Comparison {
+    shared: a.count((marker, mine) => mine is not none and b.get(marker) is some(some(_))),
+    differing: a.count((marker, mine) => {
+      mine is some(x) and b.get(marker) is some(some(y)) and x != y
+    }),
+  }
+
+  expect compare(profile_of(a), profile_of(b)) == expected
+  expect compare(profile_of(b), profile_of(a)) == expected
+}
+
+expect fingerprint("abc") == 0xba7816bf8f01cfea

@@ -7,7 +7,7 @@ pub fn spelled(calls: Str) -> Text {
   List.filled_by(calls.size, i => "m{i}:{Char(calls[i])}").join(",")
 }
 
-pub fn profile(calls: Str) -> Profile { marker_text.parse(spelled(calls)) }
+pub fn profile(calls: Str) -> Profile { markers.profile_of(marker_text.parse(spelled(calls))) }
 
 // The calls of the plant that a character stands for, which differ from every other plant's. "-" is
 // a well that failed.

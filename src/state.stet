@@ -5,7 +5,7 @@ import server/attachments
 import server/saved_state { Tx }
 import server/store
 import ./grid { Grid, Well }
-import ./markers { Profile }
+import ./markers { Profile, Readings }
 import ./names { Name }
 import ./roles { Role }
 
@@ -15,6 +15,7 @@ pub data Upload {
   plate: Name,
   well: Well,
   sample: Name,  // The name that it came with. Its label has the one that it goes by now.
+  readings: Frozen<Readings>,
   profile: Frozen<Profile>,
   by: Text,  // an account's id
   at: Moment,
@@ -85,8 +86,8 @@ pub fn State.check_well_is_free(self, plate: Str, well: Well) {
 fn State.has_released_rival(self, id: Str, file: SampleFile) -> Bool {
   :released(sample) = file.label else return false
   for row in @files.all_with_key(it => it.released_as, sample) {
-    verdict = markers.verdict(file.upload.profile, row.value().upload.profile)
-    if row.key() != id and verdict is :disagrees { return true }
+    verdict = row.read(other => markers.verdict(file.upload.profile, other.upload.profile))
+    if verdict is :disagrees and row.key() != id { return true }
   }
 
   false

@@ -1,6 +1,7 @@
 // These tests break each rule in `State.rules` on purpose. The routes never do, so nothing else
 // would notice if a rule were weakened or removed.
 
+import ./marker_text
 import ./plants
 
 fn example_file(column: grid.Column, calls: Str) -> SampleFile {
@@ -9,6 +10,7 @@ fn example_file(column: grid.Column, calls: Str) -> SampleFile {
     plate: "P1",
     well: Well { row: 0, column },
     sample: "S1",
+    readings: Frozen.of(marker_text.parse(plants.spelled(calls))),
     profile: Frozen.of(plants.profile(calls)),
     by: "tom",
     at: Moment.epoch(),

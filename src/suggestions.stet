@@ -16,7 +16,9 @@ import ./state { database, Reason, State }
 
 pub fn add_routes(edit router: http.Router<Text>) {
   router.read("GET /files/:id/suggestions", list)
-  router.write("POST /files/:id/suggestions/:suggestion/approve", approve)
+  router.with(http.Options { cpu: corrections.max_cpu }, group => {
+    group.write("POST /files/:id/suggestions/:suggestion/approve", approve)
+  })
 }
 
 fn sheet_of(state: State, plate: Str) -> Sheet {
