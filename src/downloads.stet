@@ -10,7 +10,11 @@ pub fn add_routes(edit router: http.Router<Text>) {
 }
 
 // The record is on disk before the first byte is sent, so a download that's cut off still counts.
-fn send(caller: SignedIn<Text>, edit out: http.Stream, request: Request, id: Str) {
+pub fn send(caller: SignedIn<Text>, edit out: http.Stream, request: Request, id: Str) {
+  claim before attachments.send(_, _, contents, _, _, _) {
+    any save_download(_, _) returned saved { identical(saved.upload.contents, contents) }
+  }
+
   file = save_download(caller, id)
   attachments.send(
     request,
@@ -33,6 +37,8 @@ fn save_download(caller: SignedIn<Text>, id: Str) -> SampleFile {
 }
 
 fn record(edit state: State, id: Str, sample: Str, user: Str, now: Moment) {
+  claim state.downloads.row((id, sample, user)) is not none
+
   key: (Text, Text, Text) = (id, sample, user)
   first_at = state.downloads.get(key)?.first_at else now
   state.downloads.put(key, Download { first_at, last_at: now })

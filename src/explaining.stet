@@ -45,6 +45,12 @@ pub fn Sheet.explanations(self, well: Well) -> List<Explanation> {
 
 // Returns none unless the markers support this mistake, and it changes the label in `asked`.
 pub fn Sheet.explain(self, mistake: Mistake, asked: Well) -> Explanation? {
+  claim if result is some(explanation) {
+    explanation.count(:confirmed) > 0 and every move in explanation.moves {
+      @entries.get(move.well) is some(entry) and @is_safe(mistake, entry, move)
+    }
+  }
+
   spare_names = @spare_names(mistake)
   var moves = List<Move>()
   for well, entry in @entries {
@@ -64,9 +70,21 @@ pub fn Sheet.explain(self, mistake: Mistake, asked: Well) -> Explanation? {
   }
 }
 
+// A name that the markers support is only ever traded for another that they support, and a name is
+// only called confirmed if they do.
+spec fn Sheet.is_safe(self, mistake: Mistake, entry: Entry, move: Move) -> Bool {
+  is_supported = move.to is some(name) and @supports(mistake, entry.profile, name)
+  move.file == entry.file
+    and move.from == entry.sample
+    and (is_supported or not @supports(mistake, entry.profile, entry.sample))
+    and (is_supported or move.finding is not :confirmed)
+}
+
 type Outcome = stays | moves(Move) | refutes
 
 fn Sheet.outcome(self, mistake: Mistake, well: Well, entry: Entry, spare_names: [Name]) -> Outcome {
+  claim if result is :moves(move) { move.well == well and @is_safe(mistake, entry, move) }
+
   source = mistake.source(@shape, well)
   planned = if source is some(other) { @entries.get(other)?.sample } else { none }
   if planned == entry.sample { return :stays }
@@ -113,11 +131,30 @@ fn Sheet.only_fitting(self, mistake: Mistake, profile: Profile, choices: [Name])
   if fitting.size == 1 { fitting[0] } else { none }
 }
 
+// Whether the markers support that name, going by the files that the mistake leaves alone.
+spec fn Sheet.supports(self, mistake: Mistake, profile: Profile, sample: Str) -> Bool {
+  @witnesses.get(sample) is some(witnesses)
+    and witnesses.any(witness => witness.says(:agrees, mistake, profile))
+    and not witnesses.any(witness => witness.says(:disagrees, mistake, profile))
+}
+
+spec fn Witness.says(self, verdict: Verdict, mistake: Mistake, profile: Profile) -> Bool {
+  not (@well is some(well) and mistake.involves(well))
+    and markers.expected_verdict(profile, @profile) == verdict
+}
+
 // The files that the mistake involves are all in doubt, so they aren't evidence for or against it.
 fn Sheet.verdict(self, mistake: Mistake, profile: Profile, sample: Str) -> Verdict {
+  claim (result is :agrees) == @supports(mistake, profile, sample)
+
   witnesses = @witnesses.get(sample) else return :too_few_markers
   var found = Verdict.too_few_markers
-  for witness in witnesses {
+  for at, witness in witnesses {
+    invariant found is not :disagrees
+    invariant (found is :agrees)
+      == witnesses[..at].any(seen => seen.says(:agrees, mistake, profile))
+    invariant not witnesses[..at].any(seen => seen.says(:disagrees, mistake, profile))
+
     if witness.well is some(well) and mistake.involves(well) { continue }
     match markers.verdict(profile, witness.profile) {
       :disagrees => return :disagrees

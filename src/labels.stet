@@ -4,6 +4,20 @@ import ./markers { Comparison, Profile, Verdict }
 import ./names { Name }
 import ./state { Label, SampleFile, State }
 
+// Whether `other` is a released file of the sample, whose profile gives that verdict on this one.
+spec fn is_witness(
+  state: State,
+  other: Text,
+  profile: Profile,
+  sample: Str,
+  wanted: Verdict,
+) -> Bool {
+  state.files.row(other) is some(file)
+    and file.label is :released(name)
+    and name == sample
+    and markers.expected_verdict(profile, file.upload.profile) == wanted
+}
+
 // Returns the first released file of the sample, other than `id`, whose profile gives that verdict.
 pub fn find_witness(
   state: State,
@@ -12,6 +26,16 @@ pub fn find_witness(
   sample: Str,
   wanted: Verdict,
 ) -> (Text, Comparison)? {
+  claim if result is some((other, _)) {
+    other != id and is_witness(state, other, profile, sample, wanted)
+  }
+
+  claim if result is none {
+    every other: Text {
+      other == id or not is_witness(state, other, profile, sample, wanted)
+    }
+  }
+
   for row in state.files.all_with_key(it => it.released_as, sample) {
     comparison = row.read(other => markers.compare(profile, other.upload.profile))
     if comparison.verdict() == wanted and row.key() != id { return (row.key(), comparison) }
@@ -22,6 +46,11 @@ pub fn find_witness(
 
 // The label that the file `id` earns if it's given this sample's name.
 pub fn label_for(state: State, id: Str, profile: Profile, sample: Name) -> Label {
+  claim result.sample() == sample
+  claim (result is :quarantined(_)) == any other: Text {
+    other != id and is_witness(state, other, profile, sample, :disagrees)
+  }
+
   if find_witness(state, id, profile, sample, :disagrees) is none {
     :released(sample)
   } else {
@@ -39,6 +68,13 @@ pub data Standing { status: Status, witness: (Text, Comparison)? }
 
 // Being verified isn't stored, so that it can't outlast the file that it rests on.
 pub fn standing(state: State, id: Str, file: SampleFile) -> Standing {
+  claim result.status.is_released() == (file.label is :released(_))
+  claim if file.label is :released(sample) {
+    (result.status is :verified) == any other: Text {
+      other != id and is_witness(state, other, file.upload.profile, sample, :agrees)
+    }
+  }
+
   match file.label {
     :released(sample) => {
       witness = find_witness(state, id, file.upload.profile, sample, :agrees)

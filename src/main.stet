@@ -20,6 +20,9 @@ import ./state { database }
 import ./suggestions
 import ./wrong_downloads
 
+// A file's bytes only leave by the route that records who gets them.
+claim never uses attachments.send except [downloads.send]
+
 fn add_routes(edit router: http.Router<Text>) {
   accounts.add_routes(edit router)
   plates.add_routes(edit router)

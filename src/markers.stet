@@ -93,10 +93,13 @@ pub fn Comparison.verdict(self) -> Verdict {
   }
 }
 
+pub spec fn expected_verdict(a: Profile, b: Profile) -> Verdict {
+  if shared_count(a.calls, b.calls) < 8 { return :too_few_markers }
+  if differing_count(a.calls, b.calls) == 0 { :agrees } else { :disagrees }
+}
+
 pub fn verdict(a: Profile, b: Profile) -> Verdict {
-  claim (result is :too_few_markers) == (shared_count(a.calls, b.calls) < 8)
-  claim (result is :agrees)
-    == (shared_count(a.calls, b.calls) >= 8 and differing_count(a.calls, b.calls) == 0)
+  claim result == expected_verdict(a, b)
 
   compare(a, b).verdict()
 }
