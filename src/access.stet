@@ -1,6 +1,7 @@
 // Who may do what. Everyone with an account works in the same lab, so only their role matters.
 import error
 import server/http
+import server/saved_state { Tx }
 import server/verbs
 import ./roles { Role }
 import ./state { SampleFile, State }
@@ -14,6 +15,11 @@ expect technician_rank == Role.technician.rank and curator_rank == Role.curator.
 pub type Technician = verbs.HasRole<Text, technician_rank>
 pub type Curator = verbs.HasRole<Text, curator_rank>
 pub type Admin = http.Staff<Text>
+
+// For a change that relabels, whichever route it comes from.
+pub fn check_is_curator(tx: Tx) {
+  if tx.role < Role.curator.rank { fail error.forbidden() }
+}
 
 pub fn may_see(rank: Int, file: SampleFile) -> Bool {
   file.label is :released(_) or rank >= Role.technician.rank

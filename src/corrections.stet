@@ -52,6 +52,7 @@ fn view_of(people: Members, id: Str, correction: Correction) -> CorrectionView {
 
 // Applies the relabels and records them as one correction, by whoever the change is for.
 pub fn approve(edit state: State, edit tx: Tx, reason: Reason, relabels: [Relabel]) -> Response {
+  access.check_is_curator(tx)
   id = tx.new_id()
   changes = relabeling.apply(edit state, id, relabels)
   correction = Correction { by: tx.user_id, at: tx.now, reason, changes }

@@ -102,14 +102,17 @@ pub State is saved_state.Stored {
     // A new table won't compile until it's listed here.
     State { plates, files, corrections, downloads } = after
 
-    tx.guard_rule("a plate keeps its shape", plates.all_old_rows(before.plates, _ => false))
+    shapes_kept = plates.all_old_rows(before.plates, _ => false)
+    shapes_rule = tx.keeps_rule("a plate keeps its shape", shapes_kept)
+    proved require shapes_rule
 
     uploads_kept = files.all_changes(before.files, (_, old_file, new_file) => {
       was = old_file else return true
       new_file is some(file) and file.upload == was.upload
     })
 
-    tx.guard_rule("an upload is never changed or removed", uploads_kept)
+    uploads_rule = tx.keeps_rule("an upload is never changed or removed", uploads_kept)
+    proved require uploads_rule
 
     none_disagree = files.all_changes(before.files, (id, _, new_file) => {
       new_file is not some(file) or not after.has_released_rival(id, file)
@@ -121,7 +124,8 @@ pub State is saved_state.Stored {
       old_file is none or old_file?.label == new_file?.label or tx.role >= Role.curator.rank
     })
 
-    tx.guard_rule("only a curator changes a label", by_curator)
+    curator_rule = tx.keeps_rule("only a curator changes a label", by_curator)
+    proved require curator_rule
 
     is_recorded = files.all_changes(before.files, (id, old_file, new_file) => {
       (some(was), some(file)) = (old_file, new_file) else return true
@@ -143,10 +147,12 @@ pub State is saved_state.Stored {
     tx.guard_rule("a correction changes all of its labels", is_whole)
 
     corrections_kept = corrections.all_old_rows(before.corrections, _ => false)
-    tx.guard_rule("a correction is never changed or removed", corrections_kept)
+    corrections_rule = tx.keeps_rule("a correction is never changed or removed", corrections_kept)
+    proved require corrections_rule
 
     downloads_kept =
       downloads.all_changes(before.downloads, (_, _, download) => download is not none)
-    tx.guard_rule("a download is never forgotten", downloads_kept)
+    downloads_rule = tx.keeps_rule("a download is never forgotten", downloads_kept)
+    proved require downloads_rule
   }
 }
