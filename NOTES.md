@@ -8,7 +8,9 @@ Each has the answer that the program gives today.
   quarantines a file, and a curator can't overrule the markers. For a miscalled marker, a curator
   takes the label off, and the file is uploaded again.
 - **Which earlier profiles count?** Those of all released files with the same sample name, one at a
-  time. So a sample's first file is trusted until a curator relabels it.
+  time. So a sample's first file is trusted until a curator relabels it. If the first plate was the
+  swapped one, the suggestion blames the second, and only a curator can know better.
+- **Does `0` mean unread?** No. It's an allele, as in VCF's `0/1`, so PLINK's `00` has to be sent as `-`.
 - **Can a well have several files?** It has one labeled file. Paired reads go in one archive, and a
   plate that's run again is registered as a new plate.
 - **What is a shifted row?** A whole row's samples, slid left or right by up to half its length.
@@ -25,4 +27,27 @@ Each has the answer that the program gives today.
 4. Only a curator changes a label, and a correction changes all of its labels or none.
 5. A file's bytes never change, and no file is lost.
 6. Everyone who downloaded a file under a wrong label is listed.
-7. A suggestion never trades a name that the markers support for one that they don't.
+7. A suggestion never trades a name that the markers support for one that they don't, going by the
+   files that its mistake doesn't involve.
+
+## Other rules
+- A name has 1 to 64 ASCII letters, digits, dots, dashes or underscores. Case matters, since `phyB`
+  and `PHYB` mean different things to a geneticist.
+- `A`, `AA` and `A/A` are one genotype, but `AAAG` and `AAGG` differ. A genotype has up to 8 alleles,
+  and is unread if any of them is. A spelling that isn't known, such as an IUPAC code, gets 400.
+- A corrected name is checked as an upload's is, in the order that the changes are listed. A file
+  that disagrees with its new name is quarantined under it.
+- A file leaves quarantine only by a correction that lists it, even if the file that it disagreed
+  with has gone. To have it checked again, list it with the same `from` and `to`.
+- A correction by hand has up to 2,000 changes, and gets 409 if any `from` is out of date.
+- An unlabeled file frees its well, and can't be given a label while another file has that well.
+- A mistake is suggested if it confirms more names than it contradicts. The greatest margin comes
+  first, and then the fewest changes. Quarter turns are tried only on square plates.
+- In a shift, a file with no source well keeps its name if it's at the row's edge and the markers
+  support that. Otherwise it takes a name that the shift left over if exactly one fits, or gets none.
+- A download counts as wrong unless the file is now released under the name that it was sent with.
+  So staff who download a quarantined file are listed too. An unlabeled file's download has no name,
+  and isn't recorded.
+- A download counts even if it's cut off, and is refused if it can't be recorded, as on a full disk.
+- Accounts are disabled, never removed. An admin chooses a person's first password, and can't change
+  an admin's access. There's no reset for a forgotten password.
