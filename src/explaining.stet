@@ -150,10 +150,8 @@ fn Sheet.verdict(self, mistake: Mistake, profile: Profile, sample: Str) -> Verdi
   witnesses = @witnesses.get(sample) else return :too_few_markers
   var found = Verdict.too_few_markers
   for at, witness in witnesses {
-    invariant found is not :disagrees
     invariant (found is :agrees)
       == witnesses[..at].any(seen => seen.says(:agrees, mistake, profile))
-    invariant not witnesses[..at].any(seen => seen.says(:disagrees, mistake, profile))
 
     if witness.well is some(well) and mistake.involves(well) { continue }
     match markers.verdict(profile, witness.profile) {

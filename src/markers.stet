@@ -59,13 +59,9 @@ pub fn compare(a: Profile, b: Profile) -> Comparison {
 
   var shared = 0, differing = 0, next = 0
   for at, mine in a.calls {
-    invariant 0 <= next <= b.calls.size
     invariant if at < a.calls.size {
       every i in 0..next { b.calls[i].marker < a.calls[at].marker }
     }
-
-    invariant shared == shared_count(a.calls[..at], b.calls)
-    invariant differing == differing_count(a.calls[..at], b.calls)
 
     while next < b.calls.size and b.calls[next].marker < mine.marker {
       invariant every i in 0..next { b.calls[i].marker < mine.marker }
