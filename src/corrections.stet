@@ -52,6 +52,14 @@ fn view_of(people: Members, id: Str, correction: Correction) -> CorrectionView {
 
 // Applies the relabels and records them as one correction, by whoever the change is for.
 pub fn approve(edit state: State, edit tx: Tx, reason: Reason, relabels: [Relabel]) -> Response {
+  claim if succeeds {
+    any id: Text {
+      (old state).corrections.row(id) is none
+        and state.corrections.row(id) is some(saved)
+        and relabeling.is_exactly_done(relabels, old state, state, id, saved.changes)
+    }
+  }
+
   access.check_is_curator(tx)
   id = tx.new_id()
   changes = relabeling.apply(edit state, id, relabels)
@@ -66,6 +74,16 @@ type WantedChanges = List<WantedChange> where 1 <= it.size <= 2_000
 data NewCorrection is Json { reason: Reason, changes: WantedChanges }
 
 fn correct(curator: Curator, request: Request, new: NewCorrection) -> Response {
+  // No change that the curator sent is dropped, altered or moved.
+  claim if succeeds { saved_state.Database.write returned _ }
+  claim before approve(_, _, _, relabels) {
+    relabels.size == new.changes.size and every i, sent in new.changes {
+      relabels[i].file == sent.file
+        and some(relabels[i].from) == sent.from
+        and some(relabels[i].to) == sent.to
+    }
+  }
+
   relabels = new.changes.map(change => Relabel {
     file: change.file,
     from: error.check_field("changes", change.from, "each need a from"),

@@ -2,18 +2,69 @@
 import error
 import ./labels
 import ./names { Name }
-import ./state { Label, LabelChange, State }
+import ./state { Label, LabelChange, SampleFile, State }
 
 // `from` is the name that the curator saw. None means no label, on either side.
 pub data Relabel { file: Text, from: Name?, to: Name? }
 
+// Whether the file went from the name that the curator saw to the one that they asked for, as
+// `changes` says, and has the correction in its history.
+spec fn is_carried_out(
+  relabel: Relabel,
+  before: State,
+  after: State,
+  correction_id: Str,
+  changes: Map<Text, LabelChange>,
+) -> Bool {
+  before.files.row(relabel.file) is some(was)
+    and after.files.row(relabel.file) is some(file)
+    and changes.get(relabel.file) is some(change)
+    and was.label.sample() == relabel.from
+    and file.label.sample() == relabel.to
+    and change.before == was.label
+    and change.after == file.label
+    and file.corrections == was.corrections + [correction_id]
+    and identical(file.upload, was.upload)
+}
+
+// Whether every one of the relabels was carried out, and no other file was changed or recorded.
+pub spec fn is_exactly_done(
+  relabels: [Relabel],
+  before: State,
+  after: State,
+  correction_id: Str,
+  changes: Map<Text, LabelChange>,
+) -> Bool {
+  relabels.all(relabel => is_carried_out(relabel, before, after, correction_id, changes))
+    and every id: Text {
+      relabels.any(relabel => relabel.file == id)
+        or (not changes.has(id) and identical(after.files.row(id), before.files.row(id)))
+    }
+}
+
 // Returns what happened to each file. A new name is checked as an upload's is, so a file stays in
 // quarantine if its markers disagree with that name too.
 pub fn apply(edit state: State, correction_id: Str, relabels: [Relabel]) -> Map<Text, LabelChange> {
+  claim identical(state, State { ..old state, files: state.files })
+  claim if succeeds {
+    is_exactly_done(relabels, old state, state, correction_id, result)
+  }
+
   // All the old labels come off first. Otherwise one half of a swap would be judged against the
   // other half's wrong name.
   var changes = Map<Text, LabelChange>()
-  for relabel in relabels {
+  for done, relabel in relabels {
+    invariant every id: Text { changes.has(id) == relabels[..done].any(it => it.file == id) }
+    invariant every id: Text {
+      changes.has(id) or identical(state.files.row(id), (old state).files.row(id))
+    }
+
+    invariant every j in 0..done {
+      every i in 0..j { relabels[i].file != relabels[j].file }
+    }
+
+    invariant every i in 0..done { is_half_done(relabels[i], old state, state, changes) }
+
     if changes.has(relabel.file) { fail error.bad_request("A file is listed twice.") }
     changes[relabel.file] = LabelChange {
       before: take_label_off(edit state, relabel),
@@ -21,12 +72,38 @@ pub fn apply(edit state: State, correction_id: Str, relabels: [Relabel]) -> Map<
     }
   }
 
-  for relabel in relabels {
+  for done, relabel in relabels {
+    invariant every id: Text { changes.has(id) == relabels.any(it => it.file == id) }
+    invariant every id: Text {
+      changes.has(id) or identical(state.files.row(id), (old state).files.row(id))
+    }
+
+    invariant every i in done..relabels.size {
+      is_half_done(relabels[i], old state, state, changes)
+    }
+
+    invariant every i in 0..done {
+      is_carried_out(relabels[i], old state, state, correction_id, changes)
+    }
+
     edit change = changes.get(relabel.file) else panic("the first loop added every file")
     change.after = put_label_on(edit state, correction_id, relabel)
   }
 
   changes
+}
+
+// Whether the file's old label has come off, and its new one isn't on yet.
+spec fn is_half_done(
+  relabel: Relabel,
+  before: State,
+  now: State,
+  changes: Map<Text, LabelChange>,
+) -> Bool {
+  before.files.row(relabel.file) is some(was)
+    and was.label.sample() == relabel.from
+    and changes.get(relabel.file)?.before == was.label
+    and identical(now.files.row(relabel.file), some(SampleFile { ..was, label: :unlabeled }))
 }
 
 fn take_label_off(edit state: State, relabel: Relabel) -> Label {

@@ -137,14 +137,16 @@ pub State is saved_state.Stored {
           == true
     })
 
-    tx.guard_rule("a label changes only as a new correction says", is_recorded)
+    recorded_rule = tx.keeps_rule("a label changes only as a new correction says", is_recorded)
+    proved require recorded_rule
 
     is_whole = corrections.all_changes(before.corrections, (_, _, correction) => {
       correction is not some(saved)
         or saved.changes.all((id, change) => files.get(id)?.label == change.after)
     })
 
-    tx.guard_rule("a correction changes all of its labels", is_whole)
+    whole_rule = tx.keeps_rule("a correction changes all of its labels", is_whole)
+    proved require whole_rule
 
     corrections_kept = corrections.all_old_rows(before.corrections, _ => false)
     corrections_rule = tx.keeps_rule("a correction is never changed or removed", corrections_kept)

@@ -8,7 +8,7 @@ import server/http { Request, Response }
 import server/verbs { Verbs }
 import ./access { Curator, Technician }
 import ./corrections
-import ./explaining { Entry, Explanation, Finding, Sheet, Witness }
+import ./explaining { Entry, Explanation, Finding, Move, Sheet, Witness }
 import ./grid { Well }
 import ./mistakes { Mistake }
 import ./relabeling { Relabel }
@@ -131,15 +131,37 @@ fn list(_: Technician, request: Request, id: Str) -> Suggestions {
 
 fn approve(curator: Curator, request: Request, id: Str, suggestion: Str) -> Response {
   database.write(request, curator.caller, (state, tx) => {
+    claim before corrections.approve(_, _, _, relabels) {
+      any current_explanation(_, _, _) returned some(approved) {
+        are_moves(relabels, approved.moves)
+      }
+    }
+
     explanation = current_explanation(state, id, suggestion)
       else fail error.conflict("That isn't one of this file's suggestions now.", code: "stale")
 
-    // Confirmed names go on first, so that a less certain file can't push one into quarantine.
-    moves = explanation.moves.sorted_by(move => move.finding is not :confirmed)
-    relabels = moves.map(move => Relabel { file: move.file, from: move.from, to: move.to })
     reason = Reason.of(summary_of(explanation.mistake)) else panic("a summary is one sentence")
-    corrections.approve(edit state, edit tx, reason, relabels)
+    corrections.approve(edit state, edit tx, reason, relabels_for(explanation.moves))
   })
+}
+
+spec fn is_move(relabel: Relabel, move: Move) -> Bool {
+  relabel.file == move.file and relabel.from == move.from and relabel.to == move.to
+}
+
+// Whether the relabels are all of the moves, and nothing else.
+spec fn are_moves(relabels: [Relabel], moves: [Move]) -> Bool {
+  moves.all(move => relabels.any(relabel => is_move(relabel, move)))
+    and relabels.all(relabel => moves.any(move => is_move(relabel, move)))
+}
+
+// Confirmed names go on first, so that a less certain file can't push one into quarantine.
+fn relabels_for(moves: [Move]) -> List<Relabel> {
+  claim are_moves(result, moves)
+
+  moves
+    .sorted_by(move => move.finding is not :confirmed)
+    .map(move => Relabel { file: move.file, from: move.from, to: move.to })
 }
 
 fn current_explanation(state: State, id: Str, suggestion: Str) -> Explanation? {
