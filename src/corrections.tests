@@ -99,3 +99,12 @@ test "whatever fails, a correction changes all of its labels or none" with scena
     }
   })
 }
+
+test "of two files that disagree and get one new name, the first that's listed is released"
+    with scenarios {
+  with_lab(lab => {
+    (a, b) = upload_swapped_pair(lab)
+    expect relabel(lab.curator, [(b, "S2", "S9"), (a, "S1", "S9")]).status() == 201
+    expect label_of(lab, b) == "S9 unverified" and label_of(lab, a) == "S9 quarantined"
+  })
+}

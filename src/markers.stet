@@ -99,3 +99,39 @@ pub fn verdict(a: Profile, b: Profile) -> Verdict {
 
   compare(a, b).verdict()
 }
+
+// It doesn't matter which of two files came first.
+pub proof fn verdict_is_mutual(a: Profile, b: Profile) {
+  about expected_verdict(a, b)
+  claim expected_verdict(a, b) == expected_verdict(b, a)
+
+  sharing_is_mutual(a.calls, b.calls)
+  prove (differing_count(a.calls, b.calls) == 0) == (differing_count(b.calls, a.calls) == 0)
+}
+
+spec fn has_no_repeats(calls: [Call]) -> Bool {
+  every j in 0..calls.size {
+    every i in 0..j { calls[i].marker != calls[j].marker }
+  }
+}
+
+proof fn sharing_is_mutual(calls: [Call], others: [Call]) {
+  require has_no_repeats(calls), has_no_repeats(others)
+  claim shared_count(calls, others) == shared_count(others, calls)
+
+  if calls.last() is some(last) {
+    earlier = calls[..calls.size - 1]
+    sharing_is_mutual(earlier, others)
+    one_more_call(others, calls)
+  }
+}
+
+// The last of `calls` is shared with at most one of `others`, which no earlier call is shared with.
+proof fn one_more_call(others: [Call], calls: [Call]) {
+  require has_no_repeats(calls), has_no_repeats(others), calls.size > 0
+  claim shared_count(others, calls)
+    == shared_count(others, calls[..calls.size - 1])
+      + if others.any(theirs => is_shared(calls[calls.size - 1], theirs)) { 1 } else { 0 }
+
+  if others.size > 0 { one_more_call(others[..others.size - 1], calls) }
+}

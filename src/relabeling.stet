@@ -42,12 +42,22 @@ pub spec fn is_exactly_done(
     }
 }
 
+// Whether the file is in quarantine if a released file of its sample disagrees, and only then.
+spec fn has_earned_label(state: State, id: Str) -> Bool {
+  state.files.row(id) is some(file)
+    and (file.label is :quarantined(_)) == state.is_disputed(id, file)
+}
+
 // Returns what happened to each file. A new name is checked as an upload's is, so a file stays in
 // quarantine if its markers disagree with that name too.
 pub fn apply(edit state: State, correction_id: Str, relabels: [Relabel]) -> Map<Text, LabelChange> {
   claim identical(state, State { ..old state, files: state.files })
   claim if succeeds {
     is_exactly_done(relabels, old state, state, correction_id, result)
+  }
+
+  claim if succeeds {
+    every relabel in relabels { has_earned_label(state, relabel.file) }
   }
 
   // All the old labels come off first. Otherwise one half of a swap would be judged against the
@@ -85,6 +95,8 @@ pub fn apply(edit state: State, correction_id: Str, relabels: [Relabel]) -> Map<
     invariant every i in 0..done {
       is_carried_out(relabels[i], old state, state, correction_id, changes)
     }
+
+    invariant every i in 0..done { has_earned_label(state, relabels[i].file) }
 
     edit change = changes.get(relabel.file) else panic("the first loop added every file")
     change.after = put_label_on(edit state, correction_id, relabel)

@@ -82,9 +82,32 @@ pub fn State.check_well_is_free(self, plate: Str, well: Well) {
   }
 }
 
+// Whether another file is released under this one's name, and their markers disagree.
+pub spec fn State.is_disputed(self, id: Str, file: SampleFile) -> Bool {
+  any other: Text {
+    other != id and @files.row(other) is some(rival) and disputes(rival, file)
+  }
+}
+
+spec fn disputes(rival: SampleFile, file: SampleFile) -> Bool {
+  rival.label is :released(name)
+    and file.label.sample() == name
+    and markers.expected_verdict(file.upload.profile, rival.upload.profile) is :disagrees
+}
+
+spec fn State.releases_no_disputed_file(self) -> Bool {
+  every id: Text {
+    if @files.row(id) is some(file) and file.label is :released(_) { not @is_disputed(id, file) }
+  }
+}
+
+pub proof fn new_state_releases_no_disputed_file() { claim State {}.releases_no_disputed_file() }
+
 // This doesn't use labels.stet, so that it can catch a slip there.
 fn State.has_released_rival(self, id: Str, file: SampleFile) -> Bool {
-  :released(sample) = file.label else return false
+  claim result == @is_disputed(id, file)
+
+  sample = file.label.sample() else return false
   for row in @files.all_with_key(it => it.released_as, sample) {
     verdict = row.read(other => markers.verdict(file.upload.profile, other.upload.profile))
     if verdict is :disagrees and row.key() != id { return true }
@@ -115,10 +138,17 @@ pub State is saved_state.Stored {
     proved require uploads_rule
 
     none_disagree = files.all_changes(before.files, (id, _, new_file) => {
-      new_file is not some(file) or not after.has_released_rival(id, file)
+      file = new_file else return true
+      file.label is not :released(_) or not after.has_released_rival(id, file)
     })
 
-    tx.guard_rule("released files of one sample never disagree", none_disagree)
+    agreement_rule = tx.keeps_rule("released files of one sample never disagree", none_disagree)
+    proved require agreement_rule
+
+    // That rule only reads the files that changed. This is the same of all the files.
+    if not tx.skips_proof {
+      proved require if before.releases_no_disputed_file() { after.releases_no_disputed_file() }
+    }
 
     by_curator = files.all_changes(before.files, (_, old_file, new_file) => {
       old_file is none or old_file?.label == new_file?.label or tx.role >= Role.curator.rank
