@@ -21,6 +21,11 @@ pub data Profile { calls: List<Call> }
   }
 
 pub fn profile_of(readings: Readings) -> Profile {
+  // No marker is lost or added, and one that's unread stays unread.
+  claim result.calls.size == readings.size
+  claim result.calls.count(call => call.genotype is none)
+    == readings.entry_list().count(reading => reading.value is none)
+
   calls = readings.map((marker, genotype) => Call {
     marker: fingerprint(marker),
     genotype: genotype.map(text => fingerprint(text)),

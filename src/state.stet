@@ -24,6 +24,10 @@ pub data Upload {
 pub type Label = released(Name) | quarantined(Name) | unlabeled
 
 pub fn Label.sample(self) -> Name? {
+  // The rules and the code both call this, so only these would notice a mistake in it.
+  claim (result is none) == (self is :unlabeled)
+  claim if self is :released(name) | :quarantined(name) { result == name }
+
   match self {
     :released(name) | :quarantined(name) => name
     :unlabeled => none
@@ -149,6 +153,25 @@ pub State is saved_state.Stored {
     if not tx.skips_proof {
       proved require if before.releases_no_disputed_file() { after.releases_no_disputed_file() }
     }
+
+    named_as_sent = files.all_changes(before.files, (_, old_file, new_file) => {
+      (none, some(file)) = (old_file, new_file) else return true
+      file.label.sample() == file.upload.sample
+    })
+
+    naming_rule = tx.keeps_rule("a new file has the name that it came with", named_as_sent)
+    proved require naming_rule
+
+    // A file may stay in quarantine after its rival has gone, so this is only about going in.
+    has_cause = files.all_changes(before.files, (id, old_file, new_file) => {
+      file = new_file else return true
+      file.label is not :quarantined(_)
+        or old_file?.label == file.label
+        or after.has_released_rival(id, file)
+    })
+
+    quarantine_rule = tx.keeps_rule("only a disagreement quarantines a file", has_cause)
+    proved require quarantine_rule
 
     by_curator = files.all_changes(before.files, (_, old_file, new_file) => {
       old_file is none or old_file?.label == new_file?.label or tx.role >= Role.curator.rank

@@ -73,8 +73,31 @@ test "released files of one sample never disagree" {
   rule = "released files of one sample never disagree"
   rival = example_file(1, "AAAAAAAC")
   expect broken_rule(state => state.files.insert("f2", rival)) == rule
-  label: Label = each(Label.quarantined("S1"), Label.released("S2"))
-  expect broken_rule(state => state.files.insert("f2", SampleFile { ..rival, label })) == ""
+  held = SampleFile { ..rival, label: :quarantined("S1") }
+  other_sample = SampleFile {
+    upload: Upload { ..rival.upload, sample: "S2" },
+    label: :released("S2"),
+  }
+
+  expect broken_rule(state => state.files.insert("f2", each(held, other_sample))) == ""
+}
+
+test "a new file has the name that it came with" {
+  file = SampleFile { ..example_file(1, "AAAAAAAA"), label: each(Label.released("S2"), :unlabeled) }
+  expect broken_rule(state => state.files.insert("f2", file))
+    == "a new file has the name that it came with"
+}
+
+test "only a disagreement quarantines a file" {
+  rule = "only a disagreement quarantines a file"
+
+  // These agree, share too few markers, and differ only in one that's unread.
+  calls = each("AAAAAAAA", "CCCCCCC", "CCCCCCC-", "AAAAAAAAC")
+  file = SampleFile { ..example_file(1, calls), label: :quarantined("S1") }
+  expect broken_rule(state => state.files.insert("f2", file)) == rule
+  expect broken_rule(state => {
+    _ = state.files.update("f1", alone => alone.label = :quarantined("S1"))
+  }) == rule
 }
 
 test "a download is never forgotten" {
