@@ -48,6 +48,8 @@ Each has the answer that the program gives today.
 - A download counts as wrong unless the file is now released under the name that it was sent with.
   So staff who download a quarantined file are listed too. An unlabeled file's download has no name,
   and isn't recorded.
+- A person's own list of wrong downloads still names a file that they may no longer see, with only
+  what they were sent. It ignores `correction`, which would tell them what was done to that file.
 - A download counts even if it's cut off, and is refused if it can't be recorded, as on a full disk.
 - Accounts are disabled, never removed. An admin chooses a person's first password, and can't change
   an admin's access. There's no reset for a forgotten password.

@@ -24,17 +24,17 @@ pub fn add_user(client: TestClient, name: Str, role: Str) -> Reply {
 pub data Lab { admin: TestClient, curator: TestClient, tech: TestClient, researcher: TestClient }
 
 // Runs the scene in a lab that has a person in each role, and two empty plates of 8 rows by 12.
-pub fn with_lab(scene: fn(Lab)) {
-  with_server(() => {
-    admin = log_in("root")
-    for (name, role) in [("cora", "curator"), ("tom", "technician"), ("rita", "researcher")] {
-      expect add_user(admin, name, role).status() == 201
-    }
+pub fn with_lab(scene: fn(Lab)) { with_server(() => scene(set_up_lab())) }
 
-    tech = log_in("tom")
-    for plate in ["P1", "P2"] { expect add_plate(tech, plate).status() == 201 }
-    scene(Lab { admin, curator: log_in("cora"), tech, researcher: log_in("rita") })
-  })
+pub fn set_up_lab() -> Lab {
+  admin = log_in("root")
+  for (name, role) in [("cora", "curator"), ("tom", "technician"), ("rita", "researcher")] {
+    expect add_user(admin, name, role).status() == 201
+  }
+
+  tech = log_in("tom")
+  for plate in ["P1", "P2"] { expect add_plate(tech, plate).status() == 201 }
+  Lab { admin, curator: log_in("cora"), tech, researcher: log_in("rita") }
 }
 
 pub fn add_plate(client: TestClient, name: Str, rows: Int = 8, columns: Int = 12) -> Reply {

@@ -46,8 +46,12 @@ fn list_everyones(_: Curator, request: Request, wanted: Wanted) -> Page<WrongDow
   list(request, wanted, only_user: none)
 }
 
-fn list_mine(caller: SignedIn<Text>, request: Request, wanted: Wanted) -> Page<WrongDownload> {
-  list(request, wanted, only_user: some(caller.id))
+// There's no filter by correction here, since it would tell a researcher what has been done to
+// files that they may not see.
+data WantedPage is http.Query { from: Text = "", limit: PageSize = paging.usual_size }
+
+fn list_mine(caller: SignedIn<Text>, request: Request, page: WantedPage) -> Page<WrongDownload> {
+  list(request, Wanted { from: page.from, limit: page.limit }, only_user: some(caller.id))
 }
 
 fn list(request: Request, wanted: Wanted, only_user: Text?) -> Page<WrongDownload> {

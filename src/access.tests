@@ -1,0 +1,65 @@
+// Each scene is played twice, with a difference among the files that a researcher may not see. They
+// call every route in both, including new ones, and have to be sent the same bytes.
+import server/scenarios { anonymous }
+import server/two_worlds { Worlds }
+import ./lab { Lab, add_file, relabel, set_up_lab, upload, with_server }
+
+with scenarios
+
+// Reads each list one item at a time, so that every `next` is compared too.
+fn read_in_pages(lab: Lab) {
+  for query in [
+    "/files?",
+    "/files?plate=P1&",
+    "/files?sample=S1&",
+    "/files?status=verified&",
+    "/files?status=unverified&",
+    "/files?status=quarantined&",
+    "/files?status=unlabeled&",
+    "/me/wrong-downloads?",
+  ] {
+    var page = lab.researcher.get("{query}limit=1")
+    while page.json_at("next") != "null" {
+      page = lab.researcher.get("{query}limit=1&from={page.text_at("next")}")
+    }
+  }
+}
+
+test "a researcher can't tell that an upload was quarantined" {
+  is_last = each(false, true)
+  two_worlds.run(with_server, worlds => {
+    lab = set_up_lab()
+    _ = add_file(lab, "P1", "A1", "S1", "AAAAAAAA--------")
+    _ = add_file(lab, "P1", "A2", "S1", "--------GGGGGGGG")
+
+    // It disagrees with the first file, and would verify the second if it counted.
+    _ = worlds.secretly(owner: lab.tech, outsiders: [lab.researcher, anonymous()], () => {
+      upload(lab.tech, "P1", "A3", "S1", "CCCCCCCCGGGGGGGG")
+    })
+
+    if not is_last { _ = add_file(lab, "P1", "A4", "S1", "AAAAAAAA--------") }
+    read_in_pages(lab)
+  })
+}
+
+test "a researcher can't tell that a file in quarantine was corrected" {
+  to = each("S2", "S1", "")
+  two_worlds.run(with_server, worlds => {
+    lab = set_up_lab()
+    first = add_file(lab, "P1", "A1", "S1", "AAAAAAAA")
+    second = add_file(lab, "P1", "A2", "S1", "CCCCCCCC")
+    _ = add_file(lab, "P1", "A3", "S2", "GGGGGGGG")
+
+    // They downloaded the first file before it was quarantined.
+    expect lab.researcher.get("/files/{first}/content").status() == 200
+    expect relabel(lab.curator, [(second, "S1", "S1"), (first, "S1", "S1")]).status() == 201
+
+    correction = worlds.secretly(owner: lab.curator, outsiders: [lab.researcher], () => {
+      relabel(lab.curator, [(first, "S1", to)])
+    })
+
+    _ = lab.researcher.post("/files/{first}/suggestions/turn-180.0/approve", "")
+    _ = lab.researcher.get("/me/wrong-downloads?correction={correction.text_at("id")}")
+    read_in_pages(lab)
+  })
+}
