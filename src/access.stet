@@ -21,15 +21,43 @@ pub fn check_is_curator(tx: Tx) {
   if tx.role < Role.curator.rank { fail error.forbidden() }
 }
 
+// Rule 3 of NOTES.md, for the claims on the routes that describe or send a file.
+pub spec fn is_fit_to_show(rank: Int, file: SampleFile) -> Bool {
+  rank != Role.researcher.rank or file.label is :released(_)
+}
+
 pub fn may_see(rank: Int, file: SampleFile) -> Bool {
+  claim if rank >= 0 { result == is_fit_to_show(rank, file) }
+
   file.label is :released(_) or rank >= Role.technician.rank
 }
 
 // A file that the caller may not see gets 404, as if it didn't exist.
 pub fn visible_file(state: State, rank: Int, id: Str) -> SampleFile {
-  claim if succeeds and rank == Role.researcher.rank { result.label is :released(_) }
+  claim if succeeds { is_fit_to_show(rank, result) }
+  claim succeeds == (state.files.row(id) is some(stored) and may_see(rank, stored))
+  claim if succeeds { identical(state.files.row(id), some(result)) }
 
   file = error.found(state.files.get(id))
   if not may_see(rank, file) { fail error.not_found() }
   file
+}
+
+type Outcome = found(SampleFile) | refused(error.Error)
+
+fn researchers_lookup(state: State, id: Str) -> Outcome {
+  :found(visible_file(state, Role.researcher.rank, id) catch refusal { return :refused(refusal) })
+}
+
+// Whatever id a researcher asks for, they'd get the same file or the same refusal if a hidden file
+// had never been uploaded. Nothing calls this, which is here to be proved.
+pub fn hidden_file_changes_no_lookup(edit state: State, asked: Str, hidden: Str) -> ProofOnly<Bool>
+    fails nothing {
+  claim result
+
+  if state.files.get(hidden)?.label is some(:released(_)) { return proof_only(true) }
+  before = researchers_lookup(state, asked)
+  state.files.remove(hidden)
+  after = researchers_lookup(state, asked)
+  proof_only(identical(before, after))
 }

@@ -28,7 +28,13 @@ pub fn send(caller: SignedIn<Text>, edit out: http.Stream, request: Request, id:
 
 // The label is read and recorded in one change, so a correction can't come between the two.
 fn save_download(caller: SignedIn<Text>, id: Str) -> SampleFile {
+  claim if succeeds {
+    any access.visible_file(_, _, asked) returned file { asked == id and identical(file, result) }
+  }
+
   database.change(caller, (state, tx) => {
+    claim if succeeds { access.is_fit_to_show(tx.role, result) }
+
     tx.allow_when_full()  // Uploads that fill the disk shouldn't stop downloads too.
     file = access.visible_file(state, tx.role, id)
     if file.label.sample() is some(sample) { record(edit state, id, sample, tx.user_id, tx.now) }

@@ -45,6 +45,14 @@ data FileView {
 FileView is Json { writes_null = true }
 
 fn view_of(state: State, id: Str, file: SampleFile) -> FileView {
+  claim result.id == id and result.sample == file.label.sample()
+  claim result.status.is_released() == (file.label is :released(_))
+
+  // The only other file that it names is a released one.
+  claim if result.compared_with is some(other) {
+    state.files.row(other.file)?.label is some(:released(_))
+  }
+
   Standing { status, witness } = labels.standing(state, id, file)
   FileView {
     id,
@@ -118,6 +126,8 @@ fn check_position(state: State, plate: Str, well: Well) {
 }
 
 fn show(caller: SignedIn<Text>, request: Request, id: Str) -> FileView {
+  claim before view_of(_, _, file) { access.is_fit_to_show(caller.role, file) }
+
   database.read(request, state => view_of(state, id, access.visible_file(state, caller.role, id)))
 }
 
@@ -136,6 +146,8 @@ fn Wanted.includes(self, state: State, id: Str, file: SampleFile) -> Bool {
 }
 
 fn list(caller: SignedIn<Text>, request: Request, wanted: Wanted) -> Page<FileView> {
+  claim before view_of(_, _, file) { access.is_fit_to_show(caller.role, file) }
+
   database.read(request, state => {
     // An index only narrows the search, and `includes` decides.
     candidates = if wanted.sample is some(sample) {

@@ -75,6 +75,10 @@ pub fn standing(state: State, id: Str, file: SampleFile) -> Standing {
     }
   }
 
+  claim if result.witness is some((other, _)) {
+    state.files.row(other)?.label is some(:released(_))
+  }
+
   match file.label {
     :released(sample) => {
       witness = find_witness(state, id, file.upload.profile, sample, :agrees)

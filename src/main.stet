@@ -23,7 +23,14 @@ import ./wrong_downloads
 // A file's bytes only leave by the route that records who gets them.
 claim never uses attachments.send except [downloads.send]
 
+// A file is only described by the routes that are proved to hide it from a researcher, and by the
+// upload, which they can't call.
+claim never uses files.view_of except [files.show, files.list, files.receive]
+
 fn add_routes(edit router: http.Router<Text>) {
+  // No other route can reach the stored bytes.
+  claim never uses saved_state.Database.upload_folder except [downloads.send, files.receive]
+
   accounts.add_routes(edit router)
   plates.add_routes(edit router)
   files.add_routes(edit router)
