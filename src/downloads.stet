@@ -1,6 +1,7 @@
 // Sends files, and keeps track of who got each one under which label.
 import server/attachments
 import server/http { Request, SignedIn }
+import server/saved_state
 import server/verbs { Verbs }
 import ./access
 import ./state { database, Download, SampleFile, State }
@@ -11,8 +12,13 @@ pub fn add_routes(edit router: http.Router<Text>) {
 
 // The record is on disk before the first byte is sent, so a download that's cut off still counts.
 pub fn send(caller: SignedIn<Text>, edit out: http.Stream, request: Request, id: Str) {
-  claim before attachments.send(_, _, contents, _, _, _) {
-    any save_download(_, _) returned saved { identical(saved.upload.contents, contents) }
+  claim before attachments.send(_, _, contents, _, name, _) {
+    any save_download(by, recorded) returned saved {
+      identical(by, caller)
+        and recorded == id
+        and identical(saved.upload.contents, contents)
+        and name == download_name(id, saved)
+    }
   }
 
   file = save_download(caller, id)
@@ -29,11 +35,17 @@ pub fn send(caller: SignedIn<Text>, edit out: http.Stream, request: Request, id:
 // The label is read and recorded in one change, so a correction can't come between the two.
 fn save_download(caller: SignedIn<Text>, id: Str) -> SampleFile {
   claim if succeeds {
-    any access.visible_file(_, _, asked) returned file { asked == id and identical(file, result) }
+    any saved_state.Database<State>.change<SampleFile>(_, _) returned file {
+      identical(file, result)
+    }
   }
 
   database.change(caller, (state, tx) => {
     claim if succeeds { access.is_fit_to_show(tx.role, result) }
+    claim if succeeds { identical(state.files.row(id), some(result)) }
+    claim if succeeds and result.label is :released(name) | :quarantined(name) {
+      state.downloads.row((id, name, tx.user_id))?.last_at == tx.now
+    }
 
     tx.allow_when_full()  // Uploads that fill the disk shouldn't stop downloads too.
     file = access.visible_file(state, tx.role, id)
@@ -43,8 +55,6 @@ fn save_download(caller: SignedIn<Text>, id: Str) -> SampleFile {
 }
 
 fn record(edit state: State, id: Str, sample: Str, user: Str, now: Moment) {
-  claim state.downloads.row((id, sample, user)) is not none
-
   key: (Text, Text, Text) = (id, sample, user)
   first_at = state.downloads.get(key)?.first_at else now
   state.downloads.put(key, Download { first_at, last_at: now })

@@ -59,6 +59,21 @@ pub fn label_of(lab: Lab, id: Str) -> Text {
   "{file.json_at("sample").replace("\"", "")} {file.text_at("status")}"
 }
 
+// Follows `next` to the end of a list, and returns each item's fields, as in ["rita S1"]. `query`
+// needs a `?`.
+pub fn read_all(client: TestClient, query: Str, fields: [Str]) -> List<Text> {
+  var items = List<Text>(), from = ""
+  loop {
+    page = client.get("{query}&from={from}")
+    for i in 0..page.int_at("items.size") {
+      items.push(fields.map(field => page.json_at("items.{i}.{field}").replace("\"", "")).join(" "))
+    }
+
+    if page.json_at("next") == "null" { return items }
+    from = page.text_at("next")
+  }
+}
+
 data Change { file: Text, from: Text?, to: Text? }
 Change is json.Json { writes_null = true }
 

@@ -1,6 +1,6 @@
 import tasks
 import server/scenarios { TestClient }
-import ./lab { add_file, relabel, try_login, with_lab }
+import ./lab { add_file, read_all, relabel, try_login, with_lab }
 
 // As in ["rita S1"], sorted.
 fn listed(client: TestClient, path: Str = "/wrong-downloads") -> List<Text> {
@@ -57,6 +57,51 @@ test "a file that loses its label, or its release, lists those who had it" with 
     expect listed(lab.curator, "/wrong-downloads?correction={recheck}") == ["rita S1"]
     expect lab.curator.get("/wrong-downloads?correction=typo").status() == 404
     expect lab.researcher.get("/me/wrong-downloads").json_at("items.0.released_as") == "null"
+  })
+}
+
+// The right downloads come in runs that are longer than a small page, at both ends and in between.
+test "a list of several pages has each wrong download once" with scenarios {
+  with_lab(lab => {
+    people = [("rita", lab.researcher), ("tom", lab.tech), ("cora", lab.curator)]
+    ids = List.filled_by(
+      60,
+      i => add_file(lab, "P1", "{"ABCDE"[i / 12..][..1]}{i % 12 + 1}", "S1", ""),
+    )
+    for id in ids {
+      for (_, client) in people { download(client, id) }
+    }
+
+    (early, late) = (copy ids[5..25], copy ids[35..55])
+    correction = relabel(lab.curator, early.map(id => (id[..], "S1", "S2"))).text_at("id")
+    expect relabel(lab.curator, late.map(id => (id[..], "S1", ""))).status() == 201
+
+    fields: [Str] = ["file", "user"]
+    everyone = (early + late).flat_map(id => people.map(((name, _)) => "{id} {name}")).sorted()
+    expect everyone.size > paging.usual_size
+    for limit in ["", "limit=1", "limit=7", "limit=60", "limit=120"] {
+      expect read_all(lab.curator, "/wrong-downloads?{limit}", fields).sorted() == everyone
+      expect read_all(lab.curator, "/wrong-downloads?correction={correction}&{limit}", fields)
+          .sorted()
+        == everyone[..60]
+      expect read_all(lab.researcher, "/me/wrong-downloads?{limit}", fields)
+        == everyone.filter(item => item.ends_with("rita"))
+    }
+  })
+}
+
+test "nobody is skipped when the item that ended a page leaves the list" with scenarios {
+  with_lab(lab => {
+    ids = ["A1", "A2", "A3"].map(well => add_file(lab, "P1", well, "S1", ""))
+    for id in ids {
+      download(lab.researcher, id)
+      _ = relabel(lab.curator, [(id, "S1", "S2")])
+    }
+
+    next = lab.curator.get("/wrong-downloads?limit=1").text_at("next")
+    _ = relabel(lab.curator, [(ids[0], "S2", "S1")])
+    rest = lab.curator.get("/wrong-downloads?from={next}")
+    expect rest.text_at("items.0.file") == ids[1] and rest.text_at("items.1.file") == ids[2]
   })
 }
 

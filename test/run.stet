@@ -17,7 +17,7 @@ data Files is Json { items: List<File>, next: Text? }
 data Suggestion is Json { id: Text, kind: Text, confirmed: Int }
 data Suggestions is Json { suggestions: List<Suggestion> }
 data WrongDownload is Json { file: Text, downloaded_as: Text, released_as: Text }
-data WrongDownloads is Json { items: List<WrongDownload> }
+data WrongDownloads is Json { items: List<WrongDownload>, next: Text? }
 
 // Starts the server, and waits until it says that it's ready.
 fn start() -> exec.Child {
@@ -67,6 +67,15 @@ fn count_verified(api: web.Client) -> Int {
   }
 }
 
+fn wrong_downloads(api: web.Client) -> List<WrongDownload> {
+  var items = List<WrongDownload>(), from = ""
+  loop {
+    page = api.get_json<WrongDownloads>("/wrong-downloads?from={from}")
+    items.extend(page.items)
+    from = page.next else return items
+  }
+}
+
 fn main() {
   url = settings.url("URL") else panic("URL isn't set")
   var api = web.Client { site: web.site(url) }, server = start()
@@ -80,7 +89,7 @@ fn main() {
   large = List.filled_by(64 << 20, i => u8(i % 251))
   _ = tasks.map_index(wells, max_tasks: 8, i => upload(api, "right", i, i, "reads"))
   first = upload(api, "turned", 0, wells - 1, large)
-  _ = tasks.map_index(
+  others = tasks.map_index(
     wells - 1,
     max_tasks: 8,
     i => upload(api, "turned", i + 1, wells - 2 - i, "reads"),
@@ -88,6 +97,7 @@ fn main() {
   if first.status != "quarantined" { panic("the wrong label wasn't caught") }
   download = web.Request { max_body: large.size }
   _ = api.request("/files/{first.id}/content", download)
+  _ = tasks.map(others, max_tasks: 8, file => api.get("/files/{file.id}/content"))
 
   best = copy api.get_json<Suggestions>("/files/{first.id}/suggestions").suggestions[0]
   if best.kind != "rotated_plate" or best.confirmed != wells { panic("the rotation wasn't found") }
@@ -98,9 +108,14 @@ fn main() {
   server = start()
   if count_verified(api) != wells { panic("some labels weren't corrected") }
   if api.request("/files/{first.id}/content", download).body != large { panic("the bytes changed") }
-  wrong = WrongDownload { file: first.id, downloaded_as: "S0", released_as: "S{wells - 1}" }
-  if api.get_json<WrongDownloads>("/wrong-downloads").items != [wrong] {
-    panic("the wrong download isn't listed")
+  wrong = List.filled_by(wells, i => WrongDownload {
+    file: if i == 0 { first.id } else { others[i - 1].id },
+    downloaded_as: "S{i}",
+    released_as: "S{wells - 1 - i}",
+  })
+
+  if wrong_downloads(api) != wrong.sorted_by(item => item.file[..]) {
+    panic("the list isn't exactly the wrong downloads")
   }
 
   if exec.stop(server, :term, 10s) is not :exited(0) { panic("the server didn't stop cleanly") }
