@@ -33,6 +33,8 @@ fn Explanation.support(self) -> Int { Int(@count(:confirmed)) - @count(:contradi
 
 // The best supported come first, and among those the ones that change the fewest labels.
 pub fn Sheet.explanations(self, well: Well) -> List<Explanation> {
+  claim every explanation in result { @is_sound(explanation, well) }
+
   var found = List<Explanation>()
   for mistake in mistakes.candidates(@shape, well, @entries.keys()) {
     explanation = @explain(mistake, well) else continue
@@ -46,14 +48,17 @@ pub fn Sheet.explanations(self, well: Well) -> List<Explanation> {
 // Returns none unless the markers support this mistake, and it changes the label in `asked`.
 pub fn Sheet.explain(self, mistake: Mistake, asked: Well) -> Explanation? {
   claim if result is some(explanation) {
-    explanation.count(:confirmed) > 0 and every move in explanation.moves {
-      @entries.get(move.well) is some(entry) and @is_safe(mistake, entry, move)
-    }
+    explanation.mistake == mistake and @is_sound(explanation, asked)
   }
 
   spare_names = @spare_names(mistake)
   var moves = List<Move>()
   for well, entry in @entries {
+    invariant every move in moves { not _rest.has(move.well) and @is_right(mistake, move) }
+    invariant every done, _ in @entries {
+      _rest.has(done) or @keeps_name(mistake, done) or moves.any(move => move.well == done)
+    }
+
     if not mistake.involves(well) { continue }
     match @outcome(mistake, well, entry, spare_names) {
       :stays => {}
@@ -70,6 +75,55 @@ pub fn Sheet.explain(self, mistake: Mistake, asked: Well) -> Explanation? {
   }
 }
 
+// Whether it lists exactly the files that its mistake renames, including the one in `asked`, and
+// confirms more names than it contradicts.
+pub spec fn Sheet.is_sound(self, explanation: Explanation, asked: Well) -> Bool {
+  Explanation { mistake, moves } = explanation
+  moves.count(move => move.finding is :confirmed)
+      > moves.count(move => move.finding is :contradicted)
+    and moves.any(move => move.well == asked)
+    and moves.all(move => @is_right(mistake, move))
+    and every well, _ in @entries {
+      @keeps_name(mistake, well) or moves.any(move => move.well == well)
+    }
+}
+
+spec fn Sheet.is_right(self, mistake: Mistake, move: Move) -> Bool {
+  @entries.get(move.well) is some(entry)
+    and not @keeps_name(mistake, move.well)
+    and @is_named_by(mistake, entry, move)
+    and @is_safe(mistake, entry, move)
+}
+
+// The name on the file in the well that this one's sample came from.
+spec fn Sheet.name_at_source(self, mistake: Mistake, well: Well) -> Name? {
+  if mistake.source(@shape, well) is some(source) { @entries.get(source)?.sample } else { none }
+}
+
+spec fn Sheet.keeps_name(self, mistake: Mistake, well: Well) -> Bool {
+  entry = @entries.get(well) else return true
+  not mistake.involves(well)
+    or @name_at_source(mistake, well) == entry.sample
+    or (mistake.source(@shape, well) is none and @supports(mistake, entry.profile, entry.sample))
+}
+
+// A file takes the name at its source. If there's none, it gets no name, or one that a shift left
+// over and that the markers support.
+spec fn Sheet.is_named_by(self, mistake: Mistake, entry: Entry, move: Move) -> Bool {
+  if @name_at_source(mistake, move.well) is some(name) { return move.to == name }
+  move.to is not some(name)
+    or (@is_left_over(mistake, name) and @supports(mistake, entry.profile, name))
+}
+
+// Whether a shift took a sample of that name off the plate, or to a well that has no file.
+spec fn Sheet.is_left_over(self, mistake: Mistake, name: Str) -> Bool {
+  mistake is :shifted_row(row, offset) and any well, entry in @entries {
+    well.row == row
+      and entry.sample == name
+      and not (@shape.well_at(row, well.column + offset) is some(target) and @entries.has(target))
+  }
+}
+
 // A name that the markers support is only ever traded for another that they support, and a name is
 // only called confirmed if they do.
 spec fn Sheet.is_safe(self, mistake: Mistake, entry: Entry, move: Move) -> Bool {
@@ -83,7 +137,10 @@ spec fn Sheet.is_safe(self, mistake: Mistake, entry: Entry, move: Move) -> Bool 
 type Outcome = stays | moves(Move) | refutes
 
 fn Sheet.outcome(self, mistake: Mistake, well: Well, entry: Entry, spare_names: [Name]) -> Outcome {
-  claim if result is :moves(move) { move.well == well and @is_safe(mistake, entry, move) }
+  proved require mistake.involves(well) and identical(@entries.get(well), some(entry))
+  proved require every name in spare_names { @is_left_over(mistake, name) }
+  claim if result is :moves(move) { move.well == well and @is_right(mistake, move) }
+  claim (result is :stays) == @keeps_name(mistake, well)
 
   source = mistake.source(@shape, well)
   planned = if source is some(other) { @entries.get(other)?.sample } else { none }
@@ -115,6 +172,8 @@ fn Sheet.outcome(self, mistake: Mistake, well: Well, entry: Entry, spare_names: 
 // The names that a shift leaves with no file. They may have been lost off the row's end or have
 // wrapped around to its start, and only the markers can tell which.
 fn Sheet.spare_names(self, mistake: Mistake) -> List<Name> {
+  claim every name in result { @is_left_over(mistake, name) }
+
   :shifted_row(row, offset) = mistake else return []
   var spare = List<Name>()
   for well, entry in @entries {
@@ -127,6 +186,8 @@ fn Sheet.spare_names(self, mistake: Mistake) -> List<Name> {
 }
 
 fn Sheet.only_fitting(self, mistake: Mistake, profile: Profile, choices: [Name]) -> Name? {
+  claim if result is some(name) { choices.has(name) and @supports(mistake, profile, name) }
+
   fitting = choices.filter(name => @verdict(mistake, profile, name) is :agrees)
   if fitting.size == 1 { fitting[0] } else { none }
 }

@@ -21,11 +21,28 @@ pub fn Mistake.involves(self, well: Well) -> Bool {
   }
 }
 
+// Whether the mistake puts the sample that was meant for `from` in `to`.
+spec fn Mistake.carries(self, shape: Grid, from: Well, to: Well) -> Bool {
+  (last_row, last_column) = (shape.rows - 1, shape.columns - 1)
+  match self {
+    :pair_swap(a, b) => to == if from == a { b } else if from == b { a } else { from }
+    :shifted_row(row, offset) => to.row == from.row
+      and to.column == from.column + if from.row == row { offset } else { 0 }
+    :rotated_plate(:quarter) => to.row == from.column and to.column == last_column - from.row
+    :rotated_plate(:half) =>
+      to.row == last_row - from.row and to.column == last_column - from.column
+    :rotated_plate(:three_quarters) => to.row == last_row - from.column and to.column == from.row
+  }
+}
+
 // Returns the well that the sample which is found in `well` was meant for, or none if that's off
 // the plate.
 pub fn Mistake.source(self, shape: Grid, well: Well) -> Well? {
   claim if result is some(source) { shape.has(source) }
   claim if shape.has(well) and not @involves(well) { result == well }
+  claim every from: Well {
+    (result == from) == (shape.has(from) and @carries(shape, from, well))
+  }
 
   Well { row, column } = well
   (last_row, last_column) = (Int(shape.rows) - 1, Int(shape.columns) - 1)
