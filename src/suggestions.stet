@@ -8,43 +8,17 @@ import server/http { Request, Response }
 import server/verbs { Verbs }
 import ./access { Curator, Technician }
 import ./corrections
-import ./explaining { Entry, Explanation, Finding, Move, Sheet, Witness }
+import ./explaining { Explanation, Finding, Move, Sheet }
 import ./grid { Well }
 import ./mistakes { Mistake }
 import ./relabeling { Relabel }
+import ./sheets
 import ./state { database, Reason, State }
 
 pub fn add_routes(edit router: http.Router<Text>) {
   router.read("GET /files/:id/suggestions", list)
   router.with(http.Options { cpu: corrections.max_cpu }, group => {
     group.write("POST /files/:id/suggestions/:suggestion/approve", approve)
-  })
-}
-
-fn sheet_of(state: State, plate: Str) -> Sheet {
-  shape = state.plates.get(plate) else panic("a file's plate is never removed")
-  var sheet = Sheet { shape, entries: Map(), witnesses: Map() }
-  for row in state.files.all_with_key(it => it.plate, plate) {
-    file = row.value()
-    sample = file.label.sample() else continue
-    sheet.entries[file.upload.well] = Entry {
-      file: row.key(),
-      sample,
-      profile: file.upload.profile,
-    }
-
-    if not sheet.witnesses.has(sample) {
-      sheet.witnesses[sample] = witnesses_of(state, sample, plate)
-    }
-  }
-
-  sheet
-}
-
-fn witnesses_of(state: State, sample: Str, plate: Str) -> List<Witness> {
-  state.files.all_with_key(it => it.released_as, sample).values().map(file => Witness {
-    well: if file.upload.plate == plate { some(file.upload.well) } else { none },
-    profile: file.upload.profile,
   })
 }
 
@@ -117,9 +91,15 @@ fn side_of(offset: Int) -> Str {
 
 // Returns none for a file that isn't quarantined, which has nothing to explain.
 fn case_of(state: State, id: Str) -> (Sheet, Well)? {
+  claim if succeeds and result is some((sheet, well)) {
+    state.files.row(id) is some(file)
+      and well == file.upload.well
+      and sheets.describes(sheet, state, file.upload.plate)
+  }
+
   file = error.found(state.files.get(id))
   if file.label is not :quarantined(_) { return none }
-  (sheet_of(state, file.upload.plate), file.upload.well)
+  (sheets.sheet_of(state, file.upload.plate), file.upload.well)
 }
 
 fn list(_: Technician, request: Request, id: Str) -> Suggestions {
@@ -165,6 +145,13 @@ fn relabels_for(moves: [Move]) -> List<Relabel> {
 }
 
 fn current_explanation(state: State, id: Str, suggestion: Str) -> Explanation? {
+  claim if succeeds and result is some(explanation) {
+    state.files.row(id) is some(file) and any sheet: Sheet {
+      sheets.describes(sheet, state, file.upload.plate)
+        and sheet.is_sound(explanation, file.upload.well)
+    }
+  }
+
   (sheet, well) = try case_of(state, id)
   (code, _) = suggestion.cut('.')
   candidates = mistakes.candidates(sheet.shape, well, sheet.entries.keys())
