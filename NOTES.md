@@ -36,13 +36,20 @@ Each has the answer that the program gives today.
 - `A`, `AA` and `A/A` are one genotype, but `AAAG` and `AAGG` differ. A genotype has up to 8 alleles,
   and is unread if any of them is. A spelling that isn't known, such as an IUPAC code, gets 400.
 - A corrected name is checked as an upload's is, in the order that the changes are listed. A file
-  that disagrees with its new name is quarantined under it.
+  that disagrees with its new name is quarantined under it, so of two that get one name and disagree,
+  the first is released.
+- A suggestion lists its changes in the order that their files were uploaded. An approval doesn't
+  check them in that order: it takes the confirmed names first and then the rest, each as listed.
+  The correction that it saves lists them as they were checked.
 - A file leaves quarantine only by a correction that lists it, even if the file that it disagreed
   with has gone. To have it checked again, list it with the same `from` and `to`.
 - A correction by hand has up to 2,000 changes, and gets 409 if any `from` is out of date.
 - An unlabeled file frees its well, and can't be given a label while another file has that well.
 - A mistake is suggested if it confirms more names than it contradicts. The greatest margin comes
   first, and then the fewest changes. Quarter turns are tried only on square plates.
+- Of suggestions that still tie, swaps come first, by when the other file was uploaded. Then come
+  shifts, shortest first and right before left, and then turns of 90, 180 and 270 degrees. Mistakes
+  that make the same changes, with the same findings, are suggested once, as the first of them.
 - In a shift, a file with no source well keeps its name if it's at the row's edge and the markers
   support that. Otherwise it takes a name that the shift left over if exactly one fits, or gets none.
 - A download counts as wrong unless the file is now released under the name that it was sent with.

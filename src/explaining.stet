@@ -11,7 +11,8 @@ pub data Entry { file: Text, sample: Name, profile: Frozen<Profile> }
 // A released file. It has a well only if it's on the plate that's being explained.
 pub data Witness { well: Well?, profile: Frozen<Profile> }
 
-// A plate's labeled files, and the released files of each sample that they name.
+// A plate's labeled files in the order that they were uploaded, and the released files of each
+// sample that they name.
 pub data Sheet { shape: Grid, entries: Map<Well, Entry>, witnesses: Map<Text, List<Witness>> }
 
 // What the markers say of a file's new name.
@@ -31,9 +32,22 @@ pub fn Explanation.count(self, finding: Finding) -> Size {
 // One failed or contaminated well shouldn't hide a mistake that explains all the others.
 fn Explanation.support(self) -> Int { Int(@count(:confirmed)) - @count(:contradicted) }
 
-// The best supported come first, and among those the ones that change the fewest labels.
+spec fn Explanation.margin(self) -> Int {
+  @moves.count(move => move.finding is :confirmed)
+    - @moves.count(move => move.finding is :contradicted)
+}
+
+spec fn Explanation.outranks(self, other: Explanation) -> Bool {
+  @margin() > other.margin() or (@margin() == other.margin() and @moves.size < other.moves.size)
+}
+
+// The best supported come first, and among those the ones that change the fewest labels. Any
+// that still tie stay in the order of `mistakes.candidates`.
 pub fn Sheet.explanations(self, well: Well) -> List<Explanation> {
   claim every explanation in result { @is_sound(explanation, well) }
+  claim every j in 0..result.size {
+    every i in 0..j { not result[j].outranks(result[i]) }
+  }
 
   var found = List<Explanation>()
   for mistake in mistakes.candidates(@shape, well, @entries.keys()) {
@@ -79,8 +93,7 @@ pub fn Sheet.explain(self, mistake: Mistake, asked: Well) -> Explanation? {
 // confirms more names than it contradicts.
 pub spec fn Sheet.is_sound(self, explanation: Explanation, asked: Well) -> Bool {
   Explanation { mistake, moves } = explanation
-  moves.count(move => move.finding is :confirmed)
-      > moves.count(move => move.finding is :contradicted)
+  explanation.margin() > 0
     and moves.any(move => move.well == asked)
     and moves.all(move => @is_right(mistake, move))
     and every well, _ in @entries {

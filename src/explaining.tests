@@ -104,6 +104,24 @@ test "both swaps are offered when two wells fit" {
     == ["swap: ba.b", "swap: bb.a"]
 }
 
+// Every other well holds "a" under a new name, so each mistake confirms one name.
+test "of suggestions that tie, swaps come first, then shifts by distance, then turns by angle" {
+  expect kinds("aB/C.", "Xa/a.", "A1")[..3] == ["swap", "swap", "shift 1"]
+  expect kinds("BaC/DEF/GHI", "aXa/aaa/aaa", "A2")[10..] == ["turn 90", "turn 180", "turn 270"]
+
+  // Ahead of these are five swaps, and a shift that leaves "a" over for three files.
+  expect kinds("BCaDEF", "aaXaaa", "A3")[6..]
+    == ["shift 1", "shift -1", "shift 2", "shift -2", "shift 3", "turn 180"]
+}
+
+fn kinds(planned: Str, found: Str, well: Str) -> List<Text> {
+  explained(planned, found, well).map(text => copy text.cut(':').0)
+}
+
+test "mistakes that make the same changes are suggested once, as the first of them" {
+  expect explained("ab", "ba") == ["swap: ba"]
+}
+
 type Side = Int where 2 <= it <= 5
 
 // The mistake is made here by moving the letters of a picture, without mistakes.stet.

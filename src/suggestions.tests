@@ -83,6 +83,54 @@ test "a swap with a new sample lists whoever downloaded its unverified half" wit
   })
 }
 
+test "of two swaps that tie, the one whose other file was uploaded first comes first"
+    with scenarios {
+  with_lab(lab => {
+    _ = fill(lab, "first", "ab")
+    id = add_file(lab, "P1", "A1", "a", calls_of('b'))
+    wells = each(["B2", "C3"], ["C3", "B2"])
+    for well in wells { _ = add_file(lab, "P1", well, "b", calls_of('a')) }
+
+    listed = lab.tech.get("/files/{id}/suggestions")
+    for i, well in wells {
+      expect listed.text_at("suggestions.{i}.id").starts_with("swap-A1-{well}.")
+    }
+  })
+}
+
+// Sample "a" is known by its first 8 markers. A turn of this plate gives that name to the files in
+// A3 and A4, which are uploaded in the order given. Returns their ids, and the approval's reply.
+fn approve_turn(lab: Lab, uploads: [(Str, Str)]) -> (List<Text>, Reply) {
+  _ = add_file(lab, "P1", "A1", "a", "AAAAAAAA")
+  expect add_plate(lab.tech, "strip", rows: 1, columns: 4).status() == 201
+  asked = add_file(lab, "strip", "A1", "a", "CCCCCCCC")
+  _ = add_file(lab, "strip", "A2", "a", "CCCCCCCC")
+  ids = uploads.map(((well, calls)) => add_file(lab, "strip", well, "new-{well}", calls))
+
+  listed = json.decode<Suggestions>(lab.tech.get("/files/{asked}/suggestions").body).suggestions
+  turn = listed.first_where(it => it.kind == "rotated_plate") else panic("no turn was suggested")
+  expect turn.changes[2..].map(change => change.file) == ids
+  (ids, send_approval(lab.curator, asked, turn.id))
+}
+
+test "an approval checks a confirmed name before an undecided one that's listed ahead of it"
+    with scenarios {
+  with_lab(lab => {
+    (ids, reply) = approve_turn(lab, [("A3", "--------TTTTTTTT"), ("A4", "AAAAAAAAGGGGGGGG")])
+    expect label_of(lab, ids[1]) == "a verified" and label_of(lab, ids[0]) == "a quarantined"
+    expect reply.text_at("changes.0.file") == ids[1]
+  })
+}
+
+test "of two confirmed files that disagree, an approval releases the one uploaded first"
+    with scenarios {
+  with_lab(lab => {
+    [first, second] = each(["A3", "A4"], ["A4", "A3"])
+    (ids, _) = approve_turn(lab, [(first, "AAAAAAAATTTTTTTT"), (second, "AAAAAAAAGGGGGGGG")])
+    expect label_of(lab, ids[0]) == "a verified" and label_of(lab, ids[1]) == "a quarantined"
+  })
+}
+
 test "an approval is refused once an upload or a correction has changed the suggestion"
     with scenarios {
   with_lab(lab => {
