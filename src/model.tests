@@ -1,0 +1,140 @@
+// Runs generated uploads, downloads and corrections on the server and on a plain model of NOTES.md,
+// which shares no code with it. This covers what the proofs leave out: the way from a request to a
+// stored row, and from the rows to the pages of a list.
+import server/scenarios { TestClient, kill, start }
+import ./lab { Lab, add_file, read_all, relabel, with_lab }
+
+with scenarios
+
+// Between them these agree, disagree, and share 0, 7 or 8 markers.
+table Plant  | calls: Str {
+  a          | "AAAAAAAA--------"
+  c          | "AAAAAAAC--------"
+  g          | "--------GGGGGGGG"
+  a_and_g    | "AAAAAAAAGGGGGGGG"
+  a_and_t    | "AAAAAAAATTTTTTTT"
+  seven_read | "CCCCCCC-"
+}
+
+table Sample | text: Str {
+  first      | "S1"
+  second     | "S2"
+}
+
+type Person = rita | tom
+
+// A u8 picks one of the files.
+type Changes = List<(u8, Sample?)> where 1 <= it.size <= 4
+type Action = upload(Sample, Plant) | download(Person, u8) | correct(Changes) | crash
+
+// `sample` is "" for no label.
+data File { id: Text, calls: Text, sample: Text, is_released: Bool }
+data Model { files: List<File> = [], downloads: Set<(Size, Text, Person)> = Set() }
+
+// Whether each released file of the same sample agrees with this one, if it shares enough to say.
+fn Model.votes(self, file: File) -> List<Bool> {
+  var votes = List<Bool>()
+  for other in @files {
+    if other.id == file.id or not other.is_released or other.sample != file.sample { continue }
+    var shared = 0, agrees = true
+    for i in 0..min(file.calls.size, other.calls.size) {
+      if file.calls[i] == '-' or other.calls[i] == '-' { continue }
+      shared += 1
+      if file.calls[i] != other.calls[i] { agrees = false }
+    }
+
+    if shared >= 8 { votes.push(agrees) }
+  }
+
+  votes
+}
+
+fn Model.name(edit self, at: Size, sample: Str) {
+  @files[at].sample = sample
+  @files[at].is_released = sample != "" and not @votes(@files[at]).has(false)
+}
+
+fn Model.line(self, file: File) -> Text {
+  if file.sample == "" { return "{file.id} null unlabeled" }
+  if not file.is_released { return "{file.id} {file.sample} quarantined" }
+  "{file.id} {file.sample} {if @votes(file).has(true) { "verified" } else { "unverified" }}"
+}
+
+fn Model.wrong_downloads(self) -> List<Text> {
+  var lines = List<Text>()
+  for (at, sent_as, person) in @downloads {
+    file = @files[at]
+    if not file.is_released or file.sample != sent_as {
+      lines.push("{person.name} {file.id} {sent_as}")
+    }
+  }
+
+  lines.sorted()
+}
+
+fn Model.upload(edit self, lab: Lab, sample: Sample, plant: Plant) {
+  at = @files.size
+  id = add_file(lab, "P1", "{"ABCDEFGH"[at % 8..][..1]}{at / 8 + 1}", sample.text, plant.calls)
+  @files.push(File { id, calls: plant.calls, sample: "", is_released: false })
+  @name(at, sample.text)
+}
+
+fn Model.download(edit self, lab: Lab, person: Person, at: Size) {
+  file = @files[at]
+  client = if person is :rita { lab.researcher } else { lab.tech }
+  is_allowed = file.is_released or person is :tom
+  expect client.get("/files/{file.id}/content").status() == if is_allowed { 200 } else { 404 }
+  if is_allowed and file.sample != "" { @downloads.add((at, file.sample, person)) }
+}
+
+fn Model.correct(edit self, lab: Lab, changes: [(Size, Text)]) {
+  sent = changes.map(((at, to)) => (@files[at].id[..], @files[at].sample[..], to[..]))
+  has_repeat = Set.of(changes.map(((at, _)) => at)).size < changes.size
+  expect relabel(lab.curator, sent).status() == if has_repeat { 400 } else { 201 }
+  if has_repeat { return }
+  for (at, _) in changes { @name(at, "") }
+  for (at, to) in changes { @name(at, to) }
+}
+
+fn Model.compare(self, lab: Lab) {
+  fields: [Str] = ["id", "sample", "status"]
+  expect read_all(lab.tech, "/files?", fields) == @files.map(file => @line(file))
+  expect read_all(lab.researcher, "/files?limit=3", fields)
+    == @files.filter(file => file.is_released).map(file => @line(file))
+
+  wrong = @wrong_downloads()
+  expect wrong_lines(lab.curator, "/wrong-downloads") == wrong
+  expect wrong_lines(lab.researcher, "/me/wrong-downloads")
+    == wrong.filter(line => line.starts_with("rita"))
+}
+
+fn wrong_lines(client: TestClient, path: Str) -> List<Text> {
+  read_all(client, "{path}?limit=2", ["user", "file", "downloaded_as"]).sorted()
+}
+
+test "the server agrees with a plain model" (
+  first_files: [(Sample, Plant); 4],
+  actions: [Action; 16],
+) {
+  set_time_limit(2m)
+  with_lab(lab => {
+    var model = Model {}
+    for (sample, plant) in first_files { model.upload(lab, sample, plant) }
+    for action in actions {
+      count = model.files.size
+      match action {
+        :upload(sample, plant) => model.upload(lab, sample, plant)
+        :download(person, pick) => model.download(lab, person, Int(pick) % count)
+        :correct(changes) => {
+          model.correct(lab, changes.map(((pick, to)) => (Int(pick) % count, "{to?.text else ""}")))
+        }
+        :crash => {
+          kill()
+          start([])
+        }
+      }
+
+      model.compare(lab)
+    }
+  })
+}
