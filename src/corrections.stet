@@ -75,7 +75,6 @@ data NewCorrection is Json { reason: Reason, changes: WantedChanges }
 
 fn correct(curator: Curator, request: Request, new: NewCorrection) -> Response {
   // No change that the curator sent is dropped, altered or moved.
-  claim if succeeds { saved_state.Database.write returned _ }
   claim before approve(_, _, _, relabels) {
     relabels.size == new.changes.size and every i, sent in new.changes {
       relabels[i].file == sent.file

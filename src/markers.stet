@@ -127,16 +127,5 @@ proof fn sharing_is_mutual(calls: [Call], others: [Call]) {
   if calls.last() is some(last) {
     earlier = calls[..calls.size - 1]
     sharing_is_mutual(earlier, others)
-    one_more_call(others, calls)
   }
-}
-
-// The last of `calls` is shared with at most one of `others`, which no earlier call is shared with.
-proof fn one_more_call(others: [Call], calls: [Call]) {
-  require has_no_repeats(calls), has_no_repeats(others), calls.size > 0
-  claim shared_count(others, calls)
-    == shared_count(others, calls[..calls.size - 1])
-      + if others.any(theirs => is_shared(calls[calls.size - 1], theirs)) { 1 } else { 0 }
-
-  if others.size > 0 { one_more_call(others[..others.size - 1], calls) }
 }

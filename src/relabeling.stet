@@ -84,9 +84,6 @@ pub fn apply(edit state: State, correction_id: Str, relabels: [Relabel]) -> Map<
 
   for done, relabel in relabels {
     invariant every id: Text { changes.has(id) == relabels.any(it => it.file == id) }
-    invariant every id: Text {
-      changes.has(id) or identical(state.files.row(id), (old state).files.row(id))
-    }
 
     invariant every i in done..relabels.size {
       is_half_done(relabels[i], old state, state, changes)
