@@ -18,6 +18,8 @@ Each has the answer that the program gives today.
   suggested. A curator corrects those by hand.
 - **Does a correction move a file's well?** No. The label is the sample name, and the well stays
   where the file was read.
+- **Does rule 3 or rule 6 win, when a researcher downloaded a file that's now hidden?** Rule 6. Their
+  own list names the file, with what they were sent, and says only that it isn't released.
 
 ## What must always hold
 1. A file whose markers disagree with its sample's released files is never released under that name.
@@ -55,8 +57,8 @@ Each has the answer that the program gives today.
 - A download counts as wrong unless the file is now released under the name that it was sent with.
   So staff who download a quarantined file are listed too. An unlabeled file's download has no name,
   and isn't recorded.
-- A person's own list of wrong downloads still names a file that they may no longer see, with only
-  what they were sent. It ignores `correction`, which would tell them what was done to that file.
+- A person's own list of wrong downloads ignores `correction`, which would tell a researcher what
+  was done to a hidden file.
 - A download counts even if it's cut off, and is refused if it can't be recorded, as on a full disk.
 - Accounts are disabled, never removed. An admin chooses a person's first password, and can't change
   an admin's access. There's no reset for a forgotten password.

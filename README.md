@@ -74,24 +74,66 @@ from has no file yet.
 
 ## How far it's checked
 
-Proved, taking the library's store on trust:
+The numbers are those of the rules in NOTES.md. The proofs take on trust the library's store, and
+that its sign-in gives each caller their own id and role.
+
+**Markers and labels (1 and 2).** Proved:
 - A comparison counts exactly the markers that both profiles have read. It decides nothing with
-  fewer than 8, and otherwise disagrees exactly when one differs. Turning marker text into profiles,
-  which hold 64-bit hashes of it, is only tested.
-- The label that's worked out for a file is a quarantine exactly when another released file of that
-  sample disagrees with it. A released file is verified exactly when another agrees.
+  fewer than 8, and otherwise disagrees exactly when one differs, whichever file came first.
+- No route leaves two released files of one sample that disagree.
+- No route puts a file in quarantine unless a released file of its sample disagrees with it. A new
+  file is either released or quarantined, under the name that's stored with its upload.
+- A released file is verified exactly when another released file of its sample agrees.
+
+The proofs start from a file's stored name and profile, which holds 64-bit hashes of its markers.
+Getting those from the request is only tested.
+
+**What a researcher sees (3).** Proved:
+- The routes that describe, list and send files only do so for a released one, and the file in a
+  `compared_with` is always a released one. No other route can reach the bytes.
+- Looking up a hidden file's id is refused just as if it had never been uploaded.
+- A wrong download's `released_as` is never the name of a file in quarantine.
+
+It's only tested that their whole reply, with its order, `next` and `compared_with`, is the same
+whatever is hidden. Those tests call every route with and without a quarantined upload, and with and
+without a correction to a hidden file. Nothing checks how long a reply takes. Their own list of
+wrong downloads does name a file that they got before it was hidden.
+
+**Corrections and files (4 and 5).** Proved:
+- No route changes a label unless a curator asks, and a new correction records that change. Every
+  change that a correction records is made.
+- A correction that succeeds gives each file in the request, or in the approved suggestion, the name
+  that was asked for. It changes no other file.
 - No route changes which stored bytes a file has, its markers or its well. None removes a file, a
-  correction or the record of a download, and none changes a label unless a curator asks.
-- Looking up a file by its id gives a researcher only a released one. Lists are only tested.
-- A mistake that's accepted as an explanation confirms at least one name, and never trades a name
-  that the markers support for one that they don't. The evidence is the files that the mistake
-  doesn't involve. Gathering those, finding the right mistake and ranking are only tested.
+  correction or the record of a download.
 
-Checked on every write, which saves nothing if it fails:
-- No two released files of one sample disagree.
-- A correction changes all of its labels, and no label changes without one.
+It's only tested that a valid upload or correction is accepted, that a correction's names are
+checked in the order that NOTES.md gives, that a crash leaves all of a correction or none, and that
+the bytes come back as they were sent.
 
-Only tested, with simulated races, crashes and disk faults: that a download is recorded before it's
-sent, that the list of wrong downloads is complete, and that the bytes come back as they were sent.
-Each route's roles are tested too, and test/run.stet runs the built server on a full 1,536-well
-plate.
+**Downloads (6).** Proved:
+- A labeled file is only sent after a change has been saved that records the caller, the file and
+  its name at that moment.
+- A record becomes an item of the list exactly when it matches the list's filters, and its file
+  isn't now released under that name.
+
+That the pages together have every item, with the right person's name, is only tested, on lists of
+up to 1,536 items.
+
+**Suggestions (7).** Proved of each explanation that's listed or approved:
+- It's judged by the stored files: the plate's labeled ones, and the released ones of their samples
+  that the mistake doesn't involve.
+- Each new name is the one in the well that the mistake says the sample came from. If that has no
+  labeled file, it's no name, or one that a shift left over and that the markers support.
+- It lists every file that the mistake renames, and no other.
+- It never trades a name that the markers support for one that they don't, and only calls a name
+  confirmed if they support it. It has more confirmed names than contradicted ones.
+- The list is in order of that margin, and then of the fewest changes.
+
+It's only tested that the right mistake is suggested at all, that a name is marked contradicted when
+it should be, how ties are ordered, and that an approval is refused once its suggestion has changed.
+
+**Also checked.** Every rule on the data in src/state.stet is proved, and is checked again on each
+write, which saves nothing if one fails. That a well has one labeled file is only checked on each
+write. The tests cover each route's roles, simulate races, crashes and disk faults, and compare the
+server with a plain model. test/run.stet runs the built server on a full 1,536-well plate.
