@@ -18,8 +18,8 @@ Each has the answer that the program gives today.
   suggested. A curator corrects those by hand.
 - **Does a correction move a file's well?** No. The label is the sample name, and the well stays
   where the file was read.
-- **Does rule 3 or rule 6 win, when a researcher downloaded a file that's now hidden?** Rule 6. Their
-  own list names the file, with what they were sent, and says only that it isn't released.
+- **Does rule 3 or rule 6 win, when a researcher downloaded a file that's now hidden?** Rule 6.
+  Their own list names the file, with what they were sent, and says only that it isn't released.
 
 ## What must always hold
 1. A file whose markers disagree with its sample's released files is never released under that name.
@@ -35,11 +35,12 @@ Each has the answer that the program gives today.
 ## Other rules
 - A name has 1 to 64 ASCII letters, digits, dots, dashes or underscores. Case matters, since `phyB`
   and `PHYB` mean different things to a geneticist.
-- `A`, `AA` and `A/A` are one genotype, but `AAAG` and `AAGG` differ. A genotype has up to 8 alleles,
-  and is unread if any of them is. A spelling that isn't known, such as an IUPAC code, gets 400.
+- `A`, `AA` and `A/A` are one genotype, but `AAAG` and `AAGG` differ. A genotype has up to 8
+  alleles, and is unread if any of them is. A spelling that isn't known, such as an IUPAC code, gets
+  400.
 - A corrected name is checked as an upload's is, in the order that the changes are listed. A file
-  that disagrees with its new name is quarantined under it, so of two that get one name and disagree,
-  the first is released.
+  that disagrees with its new name is quarantined under it, so one that's released earlier in the
+  list can quarantine a later one.
 - A suggestion lists its changes in the order that their files were uploaded. An approval doesn't
   check them in that order: it takes the confirmed names first and then the rest, each as listed.
   The correction that it saves lists them as they were checked.
@@ -53,7 +54,8 @@ Each has the answer that the program gives today.
   shifts, shortest first and right before left, and then turns of 90, 180 and 270 degrees. Mistakes
   that make the same changes, with the same findings, are suggested once, as the first of them.
 - In a shift, a file with no source well keeps its name if it's at the row's edge and the markers
-  support that. Otherwise it takes a name that the shift left over if exactly one fits, or gets none.
+  support that. Otherwise it takes a name that the shift left over if exactly one fits, or gets
+  none.
 - A download counts as wrong unless the file is now released under the name that it was sent with.
   So staff who download a quarantined file are listed too. An unlabeled file's download has no name,
   and isn't recorded.

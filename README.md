@@ -112,13 +112,13 @@ checked in the order that NOTES.md gives, that a crash leaves all of a correctio
 the bytes come back as they were sent.
 
 **Downloads (6).** Proved:
-- A labeled file is only sent after a change has been saved that records the caller, the file and
-  its name at that moment.
+- A labeled file is only sent after a change has been saved that records the file, its name at that
+  moment, and the account that the change was made for.
 - A record becomes an item of the list exactly when it matches the list's filters, and its file
   isn't now released under that name.
 
-That the pages together have every item, with the right person's name, is only tested, on lists of
-up to 1,536 items.
+It's only tested that this account is the caller's, that an item shows its name, and that the pages
+together have every item, on lists of up to 1,536.
 
 **Suggestions (7).** Proved of each explanation that's listed or approved:
 - It's judged by the stored files: the plate's labeled ones, and the released ones of their samples
@@ -131,7 +131,8 @@ up to 1,536 items.
 - The list is in order of that margin, and then of the fewest changes.
 
 It's only tested that the right mistake is suggested at all, that a name is marked contradicted when
-it should be, how ties are ordered, and that an approval is refused once its suggestion has changed.
+it should be, how ties are ordered, that the reply shows an explanation as it is, and that an
+approval is refused once its suggestion has changed.
 
 **Also checked.** Every rule on the data in src/state.stet is proved, and is checked again on each
 write, which saves nothing if one fails. That a well has one labeled file is only checked on each

@@ -29,7 +29,7 @@ claim never uses files.view_of except [files.show, files.list, files.receive]
 
 fn add_routes(edit router: http.Router<Text>) {
   // No other route can reach the stored bytes.
-  claim never uses saved_state.Database.upload_folder except [downloads.send, files.receive]
+  claim never uses files except [saved_state.Store, downloads.send, files.receive]
 
   accounts.add_routes(edit router)
   plates.add_routes(edit router)

@@ -103,6 +103,10 @@ fn case_of(state: State, id: Str) -> (Sheet, Well)? {
 }
 
 fn list(_: Technician, request: Request, id: Str) -> Suggestions {
+  claim before Sheet.explanations(sheet, well) {
+    any case_of(_, asked) returned some(found) { asked == id and identical(found, (sheet, well)) }
+  }
+
   database.read(request, state => {
     (sheet, well) = case_of(state, id) else return Suggestions { suggestions: [] }
     Suggestions { suggestions: sheet.explanations(well).map(suggestion_of) }
