@@ -159,3 +159,38 @@ test "a swap that's approved twice at the same time isn't swapped back" with sce
     expect statuses.sorted() == [201, 409] and seen(lab) == "ba"
   })
 }
+
+// Fills a new plate of one row. Each file's label is a character of `planned`, and its plant is the
+// same character of `found`. Returns their ids.
+fn fill_row(lab: Lab, plate: Str, planned: Str, found: Str) -> List<Text> {
+  expect add_plate(lab.tech, plate, rows: 1, columns: planned.size).status() == 201
+  List.filled_by(found.size, i => {
+    add_file(lab, plate, "A{i + 1}", planned[i..i + 1], calls_of(found[i]))
+  })
+}
+
+// Only "a" is known, so the shifted files are released as the first of "b" and "c", and the
+// replicates that are right go into quarantine.
+test "a shift is suggested for the right files that it put in quarantine" with scenarios {
+  with_lab(lab => {
+    _ = fill_row(lab, "first", "a", "a")
+    ids = fill_row(lab, "second", "aabbcc", "-aabbc")
+    expect label_of(lab, ids[2]) == "b unverified" and label_of(lab, ids[3]) == "b quarantined"
+    expect approve_best(lab, ids[3]) == "The samples in row A were shifted 1 well to the right."
+
+    expect relabel(lab.curator, [(ids[3], "b", "b"), (ids[5], "c", "c")]).status() == 201
+    expect seen(lab) == "aabbc"
+  })
+}
+
+test "a shift on an earlier plate is suggested for a later file that it put in quarantine"
+    with scenarios {
+  with_lab(lab => {
+    _ = fill_row(lab, "first", "a", "a")
+    _ = fill_row(lab, "second", "abcd", "-abc")
+    id = add_file(lab, "P1", "A1", "c", calls_of('c'))
+    expect label_of(lab, id) == "c quarantined"
+    expect approve_best(lab, id) == "The samples in row A were shifted 1 well to the right."
+    expect seen(lab) == "abc"
+  })
+}
