@@ -1,6 +1,6 @@
 import tasks
 import server/scenarios { Reply, TestClient }
-import ./lab { Lab, add_file, add_plate, label_of, relabel, with_lab }
+import ./lab { Lab, add_file, add_plate, label_of, read_all, relabel, with_lab }
 import ./plants { calls_of }
 
 // Fills a new plate of 2 rows by 3 with files labeled a to f, which really hold these plants.
@@ -192,5 +192,69 @@ test "a shift on an earlier plate is suggested for a later file that it put in q
     expect label_of(lab, id) == "c quarantined"
     expect approve_best(lab, id) == "The samples in row A were shifted 1 well to the right."
     expect seen(lab) == "abc"
+  })
+}
+
+// The wells of a plate of 2 rows by 4, counted along its rows.
+type Place = Int where 0 <= it < 8
+type Distance = one | two
+type Slip = swap(Place, Place) | shift(is_top: Bool, is_right: Bool, distance: Distance) | turn
+type Plant = a | b | c | d
+
+// What's really in each well, with "-" for one that a shift left empty. This doesn't use
+// mistakes.stet.
+fn after_slip(planned: [u8], slip: Slip) -> List<u8> {
+  var found = copy planned
+  match slip {
+    :swap(first, second) => found.swap(first, second)
+    :turn => found.reverse()
+    :shift(is_top, is_right, distance) => {
+      start = if is_top { 0 } else { 4 }
+      (leaves, enters) = if is_right { (start + 3, start) } else { (start, start + 3) }
+      for _ in 0..=Int(distance) {
+        _ = found.remove(leaves)
+        found.insert(enters, '-')
+      }
+    }
+  }
+
+  found
+}
+
+fn suggestions_for(lab: Lab, id: Str) -> List<Suggestion> {
+  json.decode<Suggestions>(lab.tech.get("/files/{id}/suggestions").body).suggestions
+}
+
+// Samples may be new or known, and have replicates, so either side of a disagreement may be the
+// wrong one. A right plate comes before the mistake, and another after it.
+test "a mistake that moved a known sample is suggested for every file that it put in quarantine" (
+  layout: [Plant; 8],
+  slip: Slip,
+  known: (Plant, Plant),
+) with scenarios {
+  set_time_limit(2m)
+  planned = layout.map(plant => plant.name[0])
+  found = after_slip(planned, slip)
+  earlier = "{known.0.name}{known.1.name}"
+  moved = List.filled_by(8, i => i).filter(i => found[i] != planned[i])
+  if not moved.any(i => earlier.has(found[i])) { return }
+
+  with_lab(lab => {
+    _ = fill_row(lab, "earlier", earlier, earlier)
+    expect add_plate(lab.tech, "slipped", rows: 2, columns: 4).status() == 201
+    ids = List.filled_by(8, i => {
+      well = Well { row: i / 4, column: i % 4 }
+      add_file(lab, "slipped", well.name(), layout[i].name, calls_of(found[i]))
+    })
+
+    _ = fill_row(lab, "later", "abcd", "abcd")
+    repair = moved.map(i => "{ids[i]} {Char(found[i])}")
+    for id in read_all(lab.tech, "/files?status=quarantined", ["id"]) {
+      offered = suggestions_for(lab, id).map(suggestion => {
+        suggestion.changes.map(change => "{change.file} {change.to else "-"}")
+      })
+
+      expect offered.has(repair)
+    }
   })
 }
