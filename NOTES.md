@@ -48,11 +48,13 @@ Each has the answer that the program gives today.
   with has gone. To have it checked again, list it with the same `from` and `to`.
 - A correction by hand has up to 2,000 changes, and gets 409 if any `from` is out of date.
 - An unlabeled file frees its well, and can't be given a label while another file has that well.
-- A mistake is suggested if it confirms more names than it contradicts. The greatest margin comes
-  first, and then the fewest changes. Quarter turns are tried only on square plates.
-- Of suggestions that still tie, swaps come first, by when the other file was uploaded. Then come
-  shifts, shortest first and right before left, and then turns of 90, 180 and 270 degrees. Mistakes
-  that make the same changes, with the same findings, are suggested once, as the first of them.
+- A mistake is suggested if it renames the quarantined file or the one in its `compared_with`, and
+  confirms more names than it contradicts. The greatest margin comes first, and then the fewest
+  changes. Quarter turns are tried only on square plates.
+- Of suggestions that still tie, those that rename the quarantined file come before the others.
+  Within each, swaps come first, by when the other file was uploaded. Then come shifts, shortest
+  first and right before left, and then turns of 90, 180 and 270 degrees. Mistakes that make the
+  same changes, with the same findings, are suggested once, as the first of them.
 - In a shift, a file with no source well keeps its name if it's at the row's edge and the markers
   support that. Otherwise it takes a name that the shift left over if exactly one fits, or gets
   none.

@@ -70,7 +70,8 @@ researcher sees. The others are `quarantined`, and `unlabeled` after a correctio
 
 **A suggestion** marks each new name as `confirmed` by the markers, `contradicted` or `undecided`.
 Finish uploading a plate before approving one, since a file loses its label if the well that it came
-from has no file yet.
+from has no file yet. The wrong file may be the earlier one, so look at a suggestion's `plate`. If
+approving it leaves a right file in quarantine, correct that with the same `from` and `to`.
 
 ## How far it's checked
 
@@ -121,7 +122,8 @@ It's only tested that this account is the caller's, that an item shows its name,
 together have every item, on lists of up to 1,536.
 
 **Suggestions (7).** Proved of each explanation that's listed or approved:
-- It's judged by the stored files: the plate's labeled ones, and the released ones of their samples
+- It renames the file that was asked about, or a released file of its sample that disagrees with it.
+- It's judged by the stored files: its plate's labeled ones, and the released ones of their samples
   that the mistake doesn't involve.
 - Each new name is the one in the well that the mistake says the sample came from. If that has no
   labeled file, it's no name, or one that a shift left over and that the markers support.

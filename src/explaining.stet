@@ -13,7 +13,12 @@ pub data Witness { well: Well?, profile: Frozen<Profile> }
 
 // A plate's labeled files in the order that they were uploaded, and the released files of each
 // sample that they name.
-pub data Sheet { shape: Grid, entries: Map<Well, Entry>, witnesses: Map<Text, List<Witness>> }
+pub data Sheet {
+  plate: Text,
+  shape: Grid,
+  entries: Map<Well, Entry>,
+  witnesses: Map<Text, List<Witness>>,
+}
 
 // What the markers say of a file's new name.
 // - `confirmed`: they agree with it, and didn't with the old one.
@@ -23,7 +28,7 @@ pub type Finding = confirmed | contradicted | undecided
 pub Finding is Json
 
 pub data Move { well: Well, file: Text, from: Name, to: Name?, finding: Finding }
-pub data Explanation { mistake: Mistake, moves: List<Move> }
+pub data Explanation { plate: Text, mistake: Mistake, moves: List<Move> }
 
 pub fn Explanation.count(self, finding: Finding) -> Size {
   @moves.count(move => move.finding == finding)
@@ -42,21 +47,28 @@ spec fn Explanation.outranks(self, other: Explanation) -> Bool {
 }
 
 // The best supported come first, and among those the ones that change the fewest labels. Any
-// that still tie stay in the order of `mistakes.candidates`.
-pub fn Sheet.explanations(self, well: Well) -> List<Explanation> {
-  claim every explanation in result { @is_sound(explanation, well) }
+// that still tie stay in order, and of those that make the same moves only the first is kept.
+pub fn ranked(explanations: [Explanation]) -> List<Explanation> {
+  claim every kept in result { explanations.has(kept) }
+  claim every given in explanations { result.any(kept => kept.moves == given.moves) }
   claim every j in 0..result.size {
     every i in 0..j { not result[j].outranks(result[i]) }
   }
 
   var found = List<Explanation>()
-  for mistake in mistakes.candidates(@shape, well, @entries.keys()) {
-    explanation = @explain(mistake, well) else continue
+  for explanation in explanations {
     if not found.any(simpler => simpler.moves == explanation.moves) { found.push(explanation) }
   }
 
   found.sort_by(explanation => (-explanation.support(), explanation.moves.size))
   found
+}
+
+// Those that rename the file in `well`, in the order of `mistakes.candidates`.
+pub fn Sheet.explanations(self, well: Well) -> List<Explanation> {
+  claim every explanation in result { @is_sound(explanation, well) }
+
+  mistakes.candidates(@shape, well, @entries.keys()).filter_map(mistake => @explain(mistake, well))
 }
 
 // Returns none unless the markers support this mistake, and it changes the label in `asked`.
@@ -81,7 +93,7 @@ pub fn Sheet.explain(self, mistake: Mistake, asked: Well) -> Explanation? {
     }
   }
 
-  explanation = Explanation { mistake, moves }
+  explanation = Explanation { plate: @plate, mistake, moves }
   if explanation.support() > 0 and moves.any(move => move.well == asked) {
     explanation
   } else {
@@ -92,8 +104,9 @@ pub fn Sheet.explain(self, mistake: Mistake, asked: Well) -> Explanation? {
 // Whether it lists exactly the files that its mistake renames, including the one in `asked`, and
 // confirms more names than it contradicts.
 pub spec fn Sheet.is_sound(self, explanation: Explanation, asked: Well) -> Bool {
-  Explanation { mistake, moves } = explanation
-  explanation.margin() > 0
+  Explanation { plate, mistake, moves } = explanation
+  plate == @plate
+    and explanation.margin() > 0
     and moves.any(move => move.well == asked)
     and moves.all(move => @is_right(mistake, move))
     and every well, _ in @entries {

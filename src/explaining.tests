@@ -6,6 +6,7 @@ import ./plants
 fn sheet_of(planned: Str, found: Str) -> Sheet {
   (label_rows, plant_rows) = (planned.split('/').list(), found.split('/').list())
   var sheet = Sheet {
+    plate: "P1",
     shape: Grid { rows: label_rows.size, columns: label_rows[0].size },
     entries: Map(),
     witnesses: Map(),
@@ -36,7 +37,7 @@ fn profile_of(plant: u8) -> Frozen<Profile> { Frozen.of(plants.profile(plants.ca
 // "?" is no label.
 fn explained(planned: Str, found: Str, well: Str = "A1") -> List<Text> {
   sheet = sheet_of(planned, found)
-  sheet.explanations(grid.parse_well(well) else panic("not a well")).map(explanation => {
+  ranked(sheet.explanations(grid.parse_well(well) else panic("not a well"))).map(explanation => {
     var picture = copy planned.bytes
     for move in explanation.moves {
       picture[move.well.row * (sheet.shape.columns + 1) + move.well.column] = (move.to else "?")[0]

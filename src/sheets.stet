@@ -4,7 +4,8 @@ import ./state { SampleFile, State }
 
 // Whether the sheet has the plate's shape, its labeled files, and all the evidence on their names.
 pub spec fn describes(sheet: Sheet, state: State, plate: Str) -> Bool {
-  state.plates.row(plate) == sheet.shape
+  sheet.plate == plate
+    and state.plates.row(plate) == sheet.shape
     and has_true_entries(sheet, state, plate)
     and every id: Text {
       if state.files.row(id) is some(file) and file.upload.plate == plate {
@@ -54,9 +55,11 @@ pub fn sheet_of(state: State, plate: Str) -> Sheet {
   claim describes(result, state, plate)
 
   shape = state.plates.get(plate) else panic("a file's plate is never removed")
-  var sheet = Sheet { shape, entries: Map(), witnesses: Map() }
+  var sheet = Sheet { plate, shape, entries: Map(), witnesses: Map() }
   for row in state.files.all_with_key(it => it.plate, plate) {
-    invariant sheet.shape == shape and has_true_entries(sheet, state, plate)
+    invariant sheet.plate == plate
+      and sheet.shape == shape
+      and has_true_entries(sheet, state, plate)
     invariant every sample, witnesses in sheet.witnesses {
       are_witnesses(witnesses, state, sample, plate)
     }

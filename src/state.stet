@@ -93,7 +93,7 @@ pub spec fn State.is_disputed(self, id: Str, file: SampleFile) -> Bool {
   }
 }
 
-spec fn disputes(rival: SampleFile, file: SampleFile) -> Bool {
+pub spec fn disputes(rival: SampleFile, file: SampleFile) -> Bool {
   rival.label is :released(name)
     and file.label.sample() == name
     and markers.expected_verdict(file.upload.profile, rival.upload.profile) is :disagrees

@@ -10,10 +10,11 @@ import ./access { Curator, Technician }
 import ./corrections
 import ./explaining { Explanation, Finding, Move, Sheet }
 import ./grid { Well }
+import ./labels
 import ./mistakes { Mistake }
 import ./relabeling { Relabel }
 import ./sheets
-import ./state { database, Reason, State }
+import ./state { database, disputes, Reason, State }
 
 pub fn add_routes(edit router: http.Router<Text>) {
   router.read("GET /files/:id/suggestions", list)
@@ -28,6 +29,7 @@ ChangeView is Json { writes_null = true }
 data Suggestion {
   id: Text,
   kind: Text,
+  plate: Text,
   summary: Text,
   confirmed: Int,
   contradicted: Int,
@@ -51,6 +53,7 @@ fn suggestion_of(explanation: Explanation) -> Suggestion {
   Suggestion {
     id: "{code_of(explanation.mistake)}.{digest}",
     kind: kind_of(explanation.mistake),
+    plate: explanation.plate,
     summary: summary_of(explanation.mistake),
     confirmed: explanation.count(:confirmed),
     contradicted: explanation.count(:contradicted),
@@ -89,27 +92,62 @@ fn side_of(offset: Int) -> Str {
   if offset > 0 { "right" } else { "left" }
 }
 
-// Returns none for a file that isn't quarantined, which has nothing to explain.
-fn case_of(state: State, id: Str) -> (Sheet, Well)? {
-  claim if succeeds and result is some((sheet, well)) {
-    state.files.row(id) is some(file)
-      and well == file.upload.well
-      and sheets.describes(sheet, state, file.upload.plate)
-  }
+spec fn is_suspect(state: State, id: Str, suspect: Str) -> Bool {
+  state.files.row(id) is some(file)
+    and (suspect == id or (state.files.row(suspect) is some(rival) and disputes(rival, file)))
+}
+
+// Either side of a disagreement may be the wrong one, so these are a quarantined file and the
+// released one that it's compared with. A file that isn't quarantined has nothing to explain.
+fn suspects_for(state: State, id: Str) -> List<Text> {
+  claim if succeeds { result.all(suspect => is_suspect(state, id, suspect)) }
 
   file = error.found(state.files.get(id))
-  if file.label is not :quarantined(_) { return none }
+  :quarantined(sample) = file.label else return []
+  (rival, _) =
+    labels.find_witness(state, id, file.upload.profile, sample, :disagrees) else return [id]
+
+  [id, rival]
+}
+
+fn case_of(state: State, suspect: Str) -> (Sheet, Well) {
+  claim state.files.row(suspect) is some(file)
+    and result.1 == file.upload.well
+    and sheets.describes(result.0, state, file.upload.plate)
+
+  file = state.files.get(suspect) else panic("a suspect is a stored file")
   (sheets.sheet_of(state, file.upload.plate), file.upload.well)
 }
 
+// Whether the stored files bear it out, and it renames the file `id` or one that it disagrees with.
+spec fn explains(explanation: Explanation, state: State, id: Str) -> Bool {
+  any suspect: Text {
+    is_suspect(state, id, suspect) and state.files.row(suspect) is some(file) and any sheet: Sheet {
+      sheets.describes(sheet, state, file.upload.plate)
+        and sheet.is_sound(explanation, file.upload.well)
+    }
+  }
+}
+
+fn explanations_for(state: State, id: Str) -> List<Explanation> {
+  claim if succeeds { result.all(explanation => explains(explanation, state, id)) }
+
+  var found = List<Explanation>()
+  for suspect in suspects_for(state, id) {
+    (sheet, well) = case_of(state, suspect)
+    found.append(sheet.explanations(well))
+  }
+
+  found
+}
+
 fn list(_: Technician, request: Request, id: Str) -> Suggestions {
-  claim before Sheet.explanations(sheet, well) {
-    any case_of(_, asked) returned some(found) { asked == id and identical(found, (sheet, well)) }
+  claim before explaining.ranked(explanations) {
+    any explanations_for(_, asked) returned found { asked == id and identical(found, explanations) }
   }
 
   database.read(request, state => {
-    (sheet, well) = case_of(state, id) else return Suggestions { suggestions: [] }
-    Suggestions { suggestions: sheet.explanations(well).map(suggestion_of) }
+    Suggestions { suggestions: explaining.ranked(explanations_for(state, id)).map(suggestion_of) }
   })
 }
 
@@ -149,17 +187,16 @@ fn relabels_for(moves: [Move]) -> List<Relabel> {
 }
 
 fn current_explanation(state: State, id: Str, suggestion: Str) -> Explanation? {
-  claim if succeeds and result is some(explanation) {
-    state.files.row(id) is some(file) and any sheet: Sheet {
-      sheets.describes(sheet, state, file.upload.plate)
-        and sheet.is_sound(explanation, file.upload.well)
-    }
+  claim if succeeds and result is some(explanation) { explains(explanation, state, id) }
+
+  (code, _) = suggestion.cut('.')
+  for suspect in suspects_for(state, id) {
+    (sheet, well) = case_of(state, suspect)
+    candidates = mistakes.candidates(sheet.shape, well, sheet.entries.keys())
+    named = candidates.first_where(mistake => code_of(mistake) == code) else continue
+    explanation = sheet.explain(named, well) else continue
+    if suggestion_of(explanation).id == suggestion { return explanation }
   }
 
-  (sheet, well) = try case_of(state, id)
-  (code, _) = suggestion.cut('.')
-  candidates = mistakes.candidates(sheet.shape, well, sheet.entries.keys())
-  explanation =
-    try sheet.explain(try candidates.first_where(mistake => code_of(mistake) == code), well)
-  if suggestion_of(explanation).id == suggestion { explanation } else { none }
+  none
 }

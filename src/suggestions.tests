@@ -107,7 +107,7 @@ fn approve_turn(lab: Lab, uploads: [(Str, Str)]) -> (List<Text>, Reply) {
   _ = add_file(lab, "strip", "A2", "a", "CCCCCCCC")
   ids = uploads.map(((well, calls)) => add_file(lab, "strip", well, "new-{well}", calls))
 
-  listed = json.decode<Suggestions>(lab.tech.get("/files/{asked}/suggestions").body).suggestions
+  listed = suggestions_for(lab, asked)
   turn = listed.first_where(it => it.kind == "rotated_plate") else panic("no turn was suggested")
   expect turn.changes[2..].map(change => change.file) == ids
   (ids, send_approval(lab.curator, asked, turn.id))
@@ -176,7 +176,9 @@ test "a shift is suggested for the right files that it put in quarantine" with s
     _ = fill_row(lab, "first", "a", "a")
     ids = fill_row(lab, "second", "aabbcc", "-aabbc")
     expect label_of(lab, ids[2]) == "b unverified" and label_of(lab, ids[3]) == "b quarantined"
-    expect approve_best(lab, ids[3]) == "The samples in row A were shifted 1 well to the right."
+    offered = suggestions_for(lab, ids[3])
+    expect offered.map(suggestion => suggestion.kind) == ["pair_swap", "shifted_row"]
+    expect send_approval(lab.curator, ids[3], offered[1].id).status() == 201
 
     expect relabel(lab.curator, [(ids[3], "b", "b"), (ids[5], "c", "c")]).status() == 201
     expect seen(lab) == "aabbc"
@@ -189,7 +191,7 @@ test "a shift on an earlier plate is suggested for a later file that it put in q
     _ = fill_row(lab, "first", "a", "a")
     _ = fill_row(lab, "second", "abcd", "-abc")
     id = add_file(lab, "P1", "A1", "c", calls_of('c'))
-    expect label_of(lab, id) == "c quarantined"
+    expect label_of(lab, id) == "c quarantined" and best(lab, id, "plate") == "second"
     expect approve_best(lab, id) == "The samples in row A were shifted 1 well to the right."
     expect seen(lab) == "abc"
   })
@@ -256,5 +258,15 @@ test "a mistake that moved a known sample is suggested for every file that it pu
 
       expect offered.has(repair)
     }
+  })
+}
+
+// A2 and A3 were really swapped, but the markers fit a swap of A1 and A4 just as well.
+test "of two swaps that tie, the one that renames the quarantined file comes first" with scenarios {
+  with_lab(lab => {
+    ids = fill_row(lab, "second", "aabb", "abab")
+    swaps = suggestions_for(lab, ids[3]).filter(suggestion => suggestion.kind == "pair_swap")
+    expect swaps.map(swap => swap.changes.map(change => change.well).join(" "))
+      == ["A1 A4", "A2 A3"]
   })
 }
