@@ -65,3 +65,14 @@ test "of two first files that disagree and arrive together, one is quarantined" 
     expect Set.of([a, b]) == Set<Text>.of(["quarantined", "unverified"])
   })
 }
+
+// PLINK and others write a marker that failed as 00.
+test "a well that failed in another tool's notation isn't taken for a genotype" with scenarios {
+  with_lab(lab => {
+    failed = List.filled_by(8, i => "m{i}:00").join(",")
+    path = "/files?plate=P2&well=A1&sample=S1&markers={failed}"
+    reply = lab.tech.call_with_bytes("POST", path, "reads")
+    expect status_of(lab, "A1", "ACGTACGT") == "unverified"
+    expect reply.status() == 400 and reply.text_at("field") == "markers"
+  })
+}
