@@ -32,3 +32,33 @@ test "a list has up to 128 named markers, each once" {
 test "any text is read or refused, with no panic" (name: Text, call: Text) {
   _ = parse("{name}:{call}") catch _ { return }
 }
+
+// Every run of up to four of the digits 0, 1 and 9.
+fn digit_runs() -> List<Text> {
+  var runs: List<Text> = ["0", "1", "9"]
+  for at in 0..3 + 9 + 27 {
+    for digit in ["0", "1", "9"] { runs.push("{runs[at]}{digit}") }
+  }
+
+  runs
+}
+
+fn read_or_refuse(written: Str) -> Text? {
+  parse_call(written) catch _ { return "refused" }
+}
+
+// Digits with no slash may be two alleles run together, so none of them can be dropped as padding.
+test "a number by itself is stored just as it was written, or refused" {
+  for digits in digit_runs() {
+    is_plain = "{digits.to_int() else panic("they're digits")}" == digits
+    expect read_or_refuse(digits) == if is_plain { digits } else { "refused" }
+  }
+}
+
+test "beside a slash a number may be padded, but a run of zeros is never an allele" {
+  for digits in digit_runs() {
+    number = digits.to_int() else panic("they're digits")
+    expected = if number == 0 and digits != "0" { "refused" } else { "{number}/A" }
+    for written in ["{digits}/A", "A/{digits}"] { expect read_or_refuse(written) == expected }
+  }
+}
