@@ -10,7 +10,8 @@ Each has the answer that the program gives today.
 - **Which earlier profiles count?** Those of all released files with the same sample name, one at a
   time. So a sample's first file is trusted until a curator relabels it. If the first plate was the
   swapped one, the suggestion blames the second, and only a curator can know better.
-- **Does `0` mean unread?** No. It's an allele, as in VCF's `0/1`, so PLINK's `00` has to be sent as `-`.
+- **Does `0` mean unread?** No. It's an allele, as in VCF's `0/1`. A run of zeros, such as PLINK's
+  `00`, gets 400, and has to be sent as `-`.
 - **Can a well have several files?** It has one labeled file. Paired reads go in one archive, and a
   plate that's run again is registered as a new plate.
 - **What is a shifted row?** A whole row's samples, slid left or right by up to half its length.
@@ -37,7 +38,7 @@ Each has the answer that the program gives today.
   and `PHYB` mean different things to a geneticist.
 - `A`, `AA` and `A/A` are one genotype, but `AAAG` and `AAGG` differ. A genotype has up to 8
   alleles, and is unread if any of them is. A spelling that isn't known, such as an IUPAC code, gets
-  400.
+  400. So does a number with a leading zero and no slash, since `01` may mean `0/1`.
 - A corrected name is checked as an upload's is, in the order that the changes are listed. A file
   that disagrees with its new name is quarantined under it, so one that's released earlier in the
   list can quarantine a later one.

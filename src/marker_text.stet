@@ -25,6 +25,11 @@ pub fn parse(text: Str) -> Readings {
 // Returns none if it's unread. Spellings that aren't known here are refused, since a guess
 // could quarantine a good file.
 fn parse_call(written: Str) -> Text? {
+  // 01 may be 0/1 without its slash.
+  if written.size > 1 and written[0] == '0' and not written.has('/') {
+    fail BadMarkers.bad_genotype
+  }
+
   var alleles = List<Text>()
   parts = split_alleles(written.upper_ascii())
   if parts.size > max_alleles { fail BadMarkers.bad_genotype }
@@ -52,5 +57,9 @@ fn split_alleles(written: Str) -> List<Text> {
 fn parse_allele(part: Str) -> Text {
   if part is "A" | "C" | "G" | "T" { return part }
   if part.size > max_allele_digits { fail BadMarkers.bad_genotype }
-  "{part.to_u64() else fail BadMarkers.bad_genotype}"
+  number = part.to_u64() else fail BadMarkers.bad_genotype
+
+  // Some tools write a run of zeros for unread.
+  if number == 0 and part.size > 1 { fail BadMarkers.bad_genotype }
+  "{number}"
 }
