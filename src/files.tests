@@ -44,3 +44,12 @@ test "of two uploads to one well at the same time, one is refused" with scenario
     expect statuses.sorted() == [201, 409]
   })
 }
+
+// The SHA-256 digests of these two names begin with the same 8 bytes.
+test "two markers whose names have the same fingerprint are refused" with scenarios {
+  with_lab(lab => {
+    path = "/files?plate=P1&well=A1&sample=S1&markers=fa84061a903d2a3d:A,52bfbef985d953da:C"
+    reply = lab.tech.call_with_bytes("POST", path, "reads")
+    expect reply.status() == 400 and reply.text_at("field") == "markers"
+  })
+}
