@@ -1,6 +1,8 @@
 // A store for sequencing files, which catches mislabeled uploads by their genetic markers.
 // NOTES.md lists what must always hold, and README.md says how each of those is checked.
 
+must only panic explicitly
+
 import cores
 import settings
 import system
