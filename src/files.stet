@@ -9,7 +9,7 @@ import ./access { Technician }
 import ./grid { Well }
 import ./labels { Standing, Status }
 import ./marker_text
-import ./markers { Readings }
+import ./markers { Profile, Readings }
 import ./names { Name }
 import ./paging { Page, PageSize }
 import ./state { database, SampleFile, State, Upload }
@@ -79,7 +79,7 @@ fn receive(technician: Technician, edit out: http.Stream, request: Request, desc
   Described { plate, sample, .. } = described
   well = error.check_field("well", grid.parse_well(described.well), "must be a well such as B7")
   readings = Frozen.of(parse_markers(described.markers))
-  profile = Frozen.of(markers.profile_of(readings))
+  profile = Frozen.of(profile_of(readings))
   attachments.receive(
     request,
     rules.caller(technician.caller),
@@ -113,6 +113,12 @@ fn parse_markers(text: Str) -> Readings {
     }
 
     fail error.with_field(message, "markers")
+  }
+}
+
+fn profile_of(readings: Readings) -> Profile {
+  markers.profile_of(readings) catch _ {
+    fail error.with_field(error.bad_request("has two names that can't be told apart"), "markers")
   }
 }
 

@@ -20,18 +20,32 @@ pub data Profile { calls: List<Call> }
     every i in 0..j { calls[i].marker < calls[j].marker }
   }
 
+// Two markers' names have the same fingerprint, so a profile can't tell them apart.
+pub data NamesCollide {}
+
 pub fn profile_of(readings: Readings) -> Profile {
   // No marker is lost or added, and one that's unread stays unread.
-  claim result.calls.size == readings.size
-  claim result.calls.count(call => call.genotype is none)
-    == readings.entry_list().count(reading => reading.value is none)
+  claim if succeeds { result.calls.size == readings.size }
+  claim if succeeds {
+    result.calls.count(call => call.genotype is none)
+      == readings.entry_list().count(reading => reading.value is none)
+  }
 
-  calls = readings.map((marker, genotype) => Call {
+  unsorted = readings.map((marker, genotype) => Call {
     marker: fingerprint(marker),
     genotype: genotype.map(text => fingerprint(text)),
   })
 
-  Profile { calls: calls.sorted_by(call => call.marker) }
+  calls = unsorted.sorted_by(call => call.marker)
+  for at in 1..calls.size {
+    invariant every j in 0..min(at, calls.size) {
+      every i in 0..j { calls[i].marker < calls[j].marker }
+    }
+
+    if calls[at - 1].marker == calls[at].marker { fail NamesCollide {} }
+  }
+
+  Profile { calls }
 }
 
 fn fingerprint(text: Str) -> Fingerprint {

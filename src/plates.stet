@@ -29,7 +29,8 @@ data Wanted is http.Query { from: Text = "", limit: PageSize = paging.usual_size
 
 fn list(_: SignedIn<Text>, request: Request, wanted: Wanted) -> Page<Plate> {
   database.read(request, state => {
-    paging.reply(state.plates.all().page(wanted.from, wanted.limit, (name, shape) => {
+    paging.reply(state.plates.all().page(wanted.from, wanted.limit, (key, shape) => {
+      name = Name.of(key) else panic("a plate is only stored under a Name")
       Plate { name, rows: shape.rows, columns: shape.columns }
     }))
   })
