@@ -1,7 +1,11 @@
 import json
 import tasks
+import server/attachments
 import server/scenarios
+import ./grid { Well }
 import ./lab { Lab, upload, with_lab }
+import ./plants
+import ./state { Upload }
 
 fn status_of(lab: Lab, well: Str, calls: Str) -> Text {
   upload(lab.tech, "P1", well, "S1", calls).text_at("status")
@@ -75,4 +79,29 @@ test "a well that failed in another tool's notation isn't taken for a genotype" 
     expect status_of(lab, "A1", "ACGTACGT") == "unverified"
     expect reply.status() == 400 and reply.text_at("field") == "markers"
   })
+}
+
+// A list that's filtered by status does this. Comparing every pair would take minutes.
+test "the status of years of blank wells is found without comparing each with all the others" {
+  upload_of_blank = Upload {
+    contents: attachments.fake_file("reads"),
+    plate: "P1",
+    well: Well { row: 0, column: 0 },
+    sample: "blank",
+    readings: Frozen.of(Map()),
+    profile: Frozen.of(plants.profile("-".repeat(121) + "ACGTACG")),
+    by: "tom",
+    at: Moment.epoch(),
+  }
+
+  var state = State {}
+  for i in 0..20_000 {
+    plate = Name.of("P{i}") else panic("that's a name")
+    file = SampleFile { upload: Upload { ..upload_of_blank, plate }, label: :released("blank") }
+    state.files.insert("f{i}", file)
+  }
+
+  for row in state.files.all() {
+    expect standing(state, row.key(), row.value()).status == :unverified
+  }
 }
