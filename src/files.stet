@@ -154,6 +154,9 @@ fn Wanted.includes(self, state: State, id: Str, file: SampleFile) -> Bool {
 fn list(caller: SignedIn<Text>, request: Request, wanted: Wanted) -> Page<FileView> {
   claim before view_of(_, _, file) { access.is_fit_to_show(caller.role, file) }
 
+  // However many failed wells share a name, a list spends no comparisons on them.
+  claim before markers.compare(listed, _) { listed.can_decide() }
+
   database.read(request, state => {
     // An index only narrows the search, and `includes` decides.
     candidates = if wanted.sample is some(sample) {

@@ -20,6 +20,11 @@ pub data Profile { calls: List<Call> }
     every i in 0..j { calls[i].marker < calls[j].marker }
   }
 
+// A profile that has read too few markers can't share enough with any other.
+pub fn Profile.can_decide(self) -> Bool {
+  @calls.count(call => call.genotype is not none) >= min_shared
+}
+
 // Two markers' names have the same fingerprint, so a profile can't tell them apart.
 pub data NamesCollide {}
 
