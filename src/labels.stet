@@ -26,6 +26,7 @@ pub fn find_witness(
   sample: Str,
   wanted: Verdict,
 ) -> (Text, Comparison)? {
+  proved require wanted is not :too_few_markers
   claim if result is some((other, _)) {
     other != id and is_witness(state, other, profile, sample, wanted)
   }
@@ -36,6 +37,7 @@ pub fn find_witness(
     }
   }
 
+  if not profile.can_decide() { return none }
   for row in state.files.all_with_key(it => it.released_as, sample) {
     comparison = row.read(other => markers.compare(profile, other.upload.profile))
     if comparison.verdict() == wanted and row.key() != id { return (row.key(), comparison) }

@@ -22,6 +22,8 @@ pub data Profile { calls: List<Call> }
 
 // A profile that has read too few markers can't share enough with any other.
 pub fn Profile.can_decide(self) -> Bool {
+  claim result or every other: Profile { expected_verdict(self, other) is :too_few_markers }
+
   @calls.count(call => call.genotype is not none) >= min_shared
 }
 

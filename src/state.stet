@@ -112,6 +112,7 @@ fn State.has_released_rival(self, id: Str, file: SampleFile) -> Bool {
   claim result == @is_disputed(id, file)
 
   sample = file.label.sample() else return false
+  if not file.upload.profile.can_decide() { return false }
   for row in @files.all_with_key(it => it.released_as, sample) {
     verdict = row.read(other => markers.verdict(file.upload.profile, other.upload.profile))
     if verdict is :disagrees and row.key() != id { return true }
