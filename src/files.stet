@@ -47,6 +47,7 @@ FileView is Json { writes_null = true }
 fn view_of(state: State, id: Str, file: SampleFile) -> FileView {
   claim result.id == id and result.sample == file.label.sample()
   claim result.status.is_released() == (file.label is :released(_))
+  claim result.status == labels.standing(state, id, file).status
 
   // The only other file that it names is a released one.
   claim if result.compared_with is some(other) {

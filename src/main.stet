@@ -30,8 +30,8 @@ claim never uses attachments.send except [downloads.send]
 claim never uses files.view_of except [files.show, files.list, files.receive]
 
 fn add_routes(edit router: http.Router<Text>) {
-  // No other route can reach the stored bytes.
-  claim never uses files except [saved_state.Store, downloads.send, files.receive]
+  // No route can reach the stored bytes in another way.
+  claim never uses files except [saved_state.Store, attachments.send, attachments.receive]
 
   accounts.add_routes(edit router)
   plates.add_routes(edit router)

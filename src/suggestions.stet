@@ -154,8 +154,8 @@ fn list(_: Technician, request: Request, id: Str) -> Suggestions {
 fn approve(curator: Curator, request: Request, id: Str, suggestion: Str) -> Response {
   database.write(request, curator.caller, (state, tx) => {
     claim before corrections.approve(_, _, _, relabels) {
-      any current_explanation(_, _, _) returned some(approved) {
-        are_moves(relabels, approved.moves)
+      any current_explanation(_, asked, named) returned some(approved) {
+        asked == id and named == suggestion and are_moves(relabels, approved.moves)
       }
     }
 
@@ -187,7 +187,9 @@ fn relabels_for(moves: [Move]) -> List<Relabel> {
 }
 
 fn current_explanation(state: State, id: Str, suggestion: Str) -> Explanation? {
-  claim if succeeds and result is some(explanation) { explains(explanation, state, id) }
+  claim if succeeds and result is some(explanation) {
+    explains(explanation, state, id) and suggestion_of(explanation).id == suggestion
+  }
 
   (code, _) = suggestion.cut('.')
   for suspect in suspects_for(state, id) {
