@@ -60,6 +60,11 @@ fn Model.line(self, file: File) -> Text {
   "{file.id} {file.sample} {if @votes(file).has(true) { "verified" } else { "unverified" }}"
 }
 
+fn File.shown_label(self) -> Text {
+  if @sample == "" { return "UNLABELED" }
+  if @is_released { @sample } else { "QUARANTINED_{@sample}" }
+}
+
 fn Model.wrong_downloads(self) -> List<Text> {
   var lines = List<Text>()
   for (at, sent_as, person) in @downloads {
@@ -83,8 +88,12 @@ fn Model.download(edit self, lab: Lab, person: Person, at: Size) {
   file = @files[at]
   client = if person is :rita { lab.researcher } else { lab.tech }
   is_allowed = file.is_released or person is :tom
-  expect client.get("/files/{file.id}/content").status() == if is_allowed { 200 } else { 404 }
-  if is_allowed and file.sample != "" { @downloads.add((at, file.sample, person)) }
+  got = client.get("/files/{file.id}/content")
+  expect got.status() == if is_allowed { 200 } else { 404 }
+  if not is_allowed { return }
+
+  expect got.header("content-disposition").contains("\"{file.shown_label()}_{file.id}\"")
+  if file.sample != "" { @downloads.add((at, file.sample, person)) }
 }
 
 fn Model.correct(edit self, lab: Lab, changes: [(Size, Text)]) {
@@ -106,6 +115,16 @@ fn Model.compare(self, lab: Lab) {
   expect wrong_lines(lab.curator, "/wrong-downloads") == wrong
   expect wrong_lines(lab.researcher, "/me/wrong-downloads")
     == wrong.filter(line => line.starts_with("rita"))
+}
+
+fn Model.compare_filters(self, lab: Lab) {
+  lines = @files.map(file => @line(file))
+  for status in ["verified", "unverified", "quarantined", "unlabeled"] {
+    for (query, name) in [("", ""), ("&plate=P1", ""), ("&sample=S1", " S1")] {
+      expect read_all(lab.tech, "/files?status={status}{query}", ["id", "sample", "status"])
+        == lines.filter(line => line.ends_with("{name} {status}"))
+    }
+  }
 }
 
 fn wrong_lines(client: TestClient, path: Str) -> List<Text> {
@@ -136,5 +155,7 @@ test "the server agrees with a plain model" (
 
       model.compare(lab)
     }
+
+    model.compare_filters(lab)
   })
 }

@@ -1,5 +1,5 @@
 import tasks
-import server/scenarios { TestClient }
+import server/scenarios { TestClient, wait }
 import ./lab { add_file, read_all, relabel, try_login, with_lab }
 
 // As in ["rita S1"], sorted.
@@ -30,6 +30,21 @@ test "everyone who had the old label is listed once, and nobody else" with scena
     tom = try_login("tom", "tom password").text_at("id")
     expect lab.admin.put("/users/{tom}", `{"role":"technician","disabled":true}`).status() == 200
     expect listed(lab.curator) == ["rita S1", "tom S1"]
+  })
+}
+
+test "an item says when the first and the last download were" with scenarios {
+  with_lab(lab => {
+    id = add_file(lab, "P1", "A1", "S1", "")
+    for _ in 0..3 {
+      download(lab.researcher, id)
+      wait(1h)
+    }
+
+    _ = relabel(lab.curator, [(id, "S1", "S2")])
+    page = lab.curator.get("/wrong-downloads")
+    expect page.text_at("items.0.first_at").starts_with("2027-03-01T09:00")
+    expect page.text_at("items.0.last_at").starts_with("2027-03-01T11:00")
   })
 }
 
