@@ -234,7 +234,7 @@ spec fn Witness.says(self, verdict: Verdict, mistake: Mistake, profile: Profile)
 fn Sheet.verdict(self, mistake: Mistake, profile: Profile, sample: Str) -> Verdict {
   claim (result is :agrees) == @supports(mistake, profile, sample)
 
-  witnesses = @witnesses.get(sample) else return :too_few_markers
+  witnesses = @witnesses.get(sample) else panic("a sheet has the witnesses of each of its names")
   var found = Verdict.too_few_markers
   for at, witness in witnesses {
     invariant (found is :agrees)
