@@ -1,5 +1,5 @@
 import server/scenarios { anonymous, becomes_true, power_loss, set_disk_fault, start, stored_rows }
-import ./lab { upload, with_lab }
+import ./lab { add_file, read_all, relabel, upload, with_lab }
 
 test "a download has the bytes that were uploaded, under the sample's name" with scenarios {
   with_lab(lab => {
@@ -24,6 +24,22 @@ test "only staff can download a quarantined file, and its name warns them" with 
     expect stored_rows("downloads").is_empty()
     expect lab.curator.get(path).header("content-disposition").contains("QUARANTINED_S1_")
     expect stored_rows("downloads").size == 1
+  })
+}
+
+// "S2" is taken by a file that disagrees, and "S3" is free.
+test "a corrected file is sent under the name that's recorded, whether or not it's released"
+    with scenarios {
+  (name, shown) = each(("S2", "QUARANTINED_S2"), ("S3", "S3"))
+  with_lab(lab => {
+    id = add_file(lab, "P1", "A1", "S1", "AAAAAAAA")
+    _ = add_file(lab, "P1", "A2", "S2", "CCCCCCCC")
+    _ = relabel(lab.curator, [(id, "S1", name)])
+    got = lab.tech.get("/files/{id}/content")
+    expect got.header("content-disposition").contains("\"{shown}_{id}\"")
+
+    _ = relabel(lab.curator, [(id, name, "S4")])
+    expect read_all(lab.curator, "/wrong-downloads?", ["downloaded_as"]) == [name]
   })
 }
 
