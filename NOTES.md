@@ -2,21 +2,38 @@
 
 ## Open questions about the spec
 Each has the answer that the program gives today.
+- **Can an admin lose their access?** No, not even by another admin, and not if they were promoted
+  by mistake. So one who leaves the lab can still download and relabel. The alternatives are to let
+  admins disable each other, or to put the account from `ADMIN_NAME` above the rest.
 - **How few shared markers are too few?** Fewer than 8 that both profiles have read. Below that the
   comparison says nothing, even if some of them differ.
 - **Is any genotyping error allowed for?** No. With enough shared markers, one difference
   quarantines a file, and a curator can't overrule the markers. For a miscalled marker, a curator
   takes the label off, and the file is uploaded again.
 - **Which earlier profiles count?** Those of all released files with the same sample name, one at a
-  time. So a sample's first file is trusted until a curator relabels it. If the first plate was the
-  swapped one, the suggestion blames the second, and only a curator can know better.
+  time. So a sample's first file is trusted until a curator relabels it. A suggestion only blames it
+  if the mistake also moved a sample that's known from elsewhere. If two new samples were swapped on
+  their first plate, every later plate is blamed, however many agree. The alternative is to let
+  quarantined files outvote a released one.
+- **Should a file leave quarantine once the file that it disagreed with is renamed?** It doesn't. It
+  leaves only by a correction that lists it, which may give the same `from` and `to`. The
+  alternative is for each correction to check such files again, and release ones that it doesn't list.
 - **Does `0` mean unread?** No. It's an allele, as in VCF's `0/1`. A run of zeros, such as PLINK's
   `00`, gets 400, and has to be sent as `-`.
+- **Does the lab write each marker in one notation?** It has to. `0/1` and `A/G` disagree, and so do
+  `12` and `21`, which are each one allele. The alternative is to register each marker's alleles.
 - **Can a well have several files?** It has one labeled file. Paired reads go in one archive, and a
   plate that's run again is registered as a new plate.
 - **What is a shifted row?** A whole row's samples, slid left or right by up to half its length.
   A shift of part of a row, a shift into another row and a swap between two plates aren't
-  suggested. A curator corrects those by hand.
+  suggested, and nor is a shift that moved only new samples. A curator corrects those by hand. A
+  longer shift that leaves empty wells is suggested as a short one the other way, which gives those
+  wells the lost samples' names, as `undecided`.
+- **How many files may one sample have?** There's no limit, but each file that's uploaded or renamed
+  is compared with all of them, and other writes and downloads wait. With 128 markers, approving a
+  turned plate of 384 wells takes about 3 s if its samples have 3,500 files each, and 20 s if they
+  have 13,000. It's stopped at 30 s. A list by status slows with the square of a sample's files if
+  they have each read 8 markers but share fewer, and takes 2 s for 1,500 of those.
 - **Does a correction move a file's well?** No. The label is the sample name, and the well stays
   where the file was read.
 - **Does rule 3 or rule 6 win, when a researcher downloaded a file that's now hidden?** Rule 6.
@@ -39,14 +56,14 @@ Each has the answer that the program gives today.
 - `A`, `AA` and `A/A` are one genotype, but `AAAG` and `AAGG` differ. A genotype has up to 8
   alleles, and is unread if any of them is. A spelling that isn't known, such as an IUPAC code, gets
   400. So does a number with a leading zero and no slash, since `01` may mean `0/1`.
+- An empty file is accepted, and takes its well. Two markers whose names hash alike get 400.
+- A list ignores a filter that's empty or unknown.
 - A corrected name is checked as an upload's is, in the order that the changes are listed. A file
   that disagrees with its new name is quarantined under it, so one that's released earlier in the
   list can quarantine a later one.
 - A suggestion lists its changes in the order that their files were uploaded. An approval doesn't
   check them in that order: it takes the confirmed names first and then the rest, each as listed.
   The correction that it saves lists them as they were checked.
-- A file leaves quarantine only by a correction that lists it, even if the file that it disagreed
-  with has gone. To have it checked again, list it with the same `from` and `to`.
 - A correction by hand has up to 2,000 changes, and gets 409 if any `from` is out of date.
 - An unlabeled file frees its well, and can't be given a label while another file has that well.
 - A mistake is suggested if it renames the quarantined file or the one in its `compared_with`, and
@@ -65,5 +82,5 @@ Each has the answer that the program gives today.
 - A person's own list of wrong downloads ignores `correction`, which would tell a researcher what
   was done to a hidden file.
 - A download counts even if it's cut off, and is refused if it can't be recorded, as on a full disk.
-- Accounts are disabled, never removed. An admin chooses a person's first password, and can't change
-  an admin's access. There's no reset for a forgotten password.
+- Accounts are disabled, never removed. An admin chooses a person's first password. There's no reset
+  for a forgotten one.

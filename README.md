@@ -92,13 +92,15 @@ Getting those from the request is only tested.
 **What a researcher sees (3).** Proved:
 - The routes that describe, list and send files only do so for a released one, and the file in a
   `compared_with` is always a released one. No other route can reach the bytes.
-- Looking up a hidden file's id is refused just as if it had never been uploaded.
+- The lookup by id that those routes share refuses a hidden file just as if it had never been
+  uploaded.
 - A wrong download's `released_as` is never the name of a file in quarantine.
 
 It's only tested that their whole reply, with its order, `next` and `compared_with`, is the same
 whatever is hidden. Those tests call every route with and without a quarantined upload, and with and
-without a correction to a hidden file. Nothing checks how long a reply takes. Their own list of
-wrong downloads does name a file that they got before it was hidden.
+without a correction to a hidden file. How long a reply takes isn't hidden, and a list is slower if
+it skips many hidden files. Their own list of wrong downloads does name a file that they got before
+it was hidden.
 
 **Corrections and files (4 and 5).** Proved:
 - No route changes a label unless a curator asks, and a new correction records that change. Every
@@ -118,7 +120,8 @@ the bytes come back as they were sent.
 - A record becomes an item of the list exactly when it matches the list's filters, and its file
   isn't now released under that name.
 
-It's only tested that this account is the caller's, that an item shows its name, and that the pages
+It's only tested that the download's file name has the name that was recorded, that the account is
+the caller's, that an item shows that account's name and the right times, and that the pages
 together have every item, on lists of up to 1,536.
 
 **Suggestions (7).** Proved of each explanation that's listed or approved:
@@ -130,13 +133,15 @@ together have every item, on lists of up to 1,536.
 - It lists every file that the mistake renames, and no other.
 - It never trades a name that the markers support for one that they don't, and only calls a name
   confirmed if they support it. It has more confirmed names than contradicted ones.
-- The list is in order of that margin, and then of the fewest changes.
+- Ranking puts them in order of that margin, and then of the fewest changes, and drops only repeats.
 
 It's only tested that the right mistake is suggested at all, that a name is marked contradicted when
-it should be, how ties are ordered, that the reply shows an explanation as it is, and that an
-approval is refused once its suggestion has changed.
+it should be, how ties are ordered, that the reply shows the ranked list as it is, and that a
+suggestion's id changes when its changes do.
 
 **Also checked.** Every rule on the data in src/state.stet is proved, and is checked again on each
 write, which saves nothing if one fails. That a well has one labeled file is only checked on each
-write. The tests cover each route's roles, simulate races, crashes and disk faults, and compare the
-server with a plain model. test/run.stet runs the built server on a full 1,536-well plate.
+write. Every index, sum and type's limit in src/ is proved to hold, so that code only panics where
+it says `panic`. The tests cover each route's roles, simulate races, crashes and disk faults, and
+compare the server with a plain model. test/run.stet runs the built server on a full 1,536-well
+plate.
