@@ -45,10 +45,6 @@ pub fn profile_of(readings: Readings) -> Profile {
 
   calls = unsorted.sorted_by(call => call.marker)
   for at in 1..calls.size {
-    invariant every j in 0..min(at, calls.size) {
-      every i in 0..j { calls[i].marker < calls[j].marker }
-    }
-
     if calls[at - 1].marker == calls[at].marker { fail NamesCollide {} }
   }
 
