@@ -91,3 +91,51 @@ test "an admin who has lost access changes no account by a request that was unde
     expect accounts_seen_by(lab.admin) == accounts_then
   })
 }
+
+type Person = root | ada | bob
+type Role = researcher | technician | curator | admin
+type Step = set(by: Person, whose: Person, role: Role, disabled: Bool) | restart
+
+// The status that NOTES.md gives a request to change that account.
+fn expected_status(caller: Account, changed: Account) -> Int {
+  if caller.disabled { return 401 }
+  if caller.role == "admin" and caller.id != changed.id { 200 } else { 403 }
+}
+
+test "an admin may change every account but their own, and nobody else may change any" (
+  steps: [Step; 12],
+) {
+  set_time_limit(2m)
+  with_server(() => {
+    var clients: List<TestClient> = [log_in("root")]
+    for name in ["ada", "bob"] {
+      expect add_user(clients[0], name, "admin").status() == 201
+      clients.push(log_in(name))
+    }
+
+    var accounts = Person.all.map(person => {
+      Account { id: id_of(person.name), name: person.name, role: "admin", disabled: false }
+    })
+
+    for step in steps {
+      match step {
+        :restart => start([])
+        :set(by, whose, role, disabled) => {
+          at = Int(whose)
+          status = put_access(clients[Int(by)], accounts[at].id, role.name, disabled).status()
+          expect status == expected_status(accounts[Int(by)], accounts[at])
+          if status == 200 {
+            if accounts[at].disabled and not disabled { clients[at] = log_in(whose.name) }
+            accounts[at] = Account { ..accounts[at], role: role.name, disabled }
+          }
+        }
+      }
+
+      // There's always an admin, and they see just the changes that were accepted.
+      expect accounts.any(account => account.is_admin())
+      for at, account in accounts {
+        if account.is_admin() { expect accounts_seen_by(clients[at]) == accounts }
+      }
+    }
+  })
+}
