@@ -2,9 +2,6 @@
 
 ## Open questions about the spec
 Each has the answer that the program gives today.
-- **Can an admin lose their access?** No, not even by another admin, and not if they were promoted
-  by mistake. So one who leaves the lab can still download and relabel. The alternatives are to let
-  admins disable each other, or to put the account from `ADMIN_NAME` above the rest.
 - **How few shared markers are too few?** Fewer than 8 that both profiles have read. Below that the
   comparison says nothing, even if some of them differ.
 - **Is any genotyping error allowed for?** No. With enough shared markers, one difference
@@ -49,6 +46,8 @@ Each has the answer that the program gives today.
 6. Everyone who downloaded a file under a wrong label is listed.
 7. A suggestion never trades a name that the markers support for one that they don't, going by the
    files that its mistake doesn't involve.
+8. There's always an admin who isn't disabled, and nobody but such an admin changes an account's
+   role or disables it.
 
 ## Other rules
 - A name has 1 to 64 ASCII letters, digits, dots, dashes or underscores. Case matters, since `phyB`
@@ -84,3 +83,7 @@ Each has the answer that the program gives today.
 - A download counts even if it's cut off, and is refused if it can't be recorded, as on a full disk.
 - Accounts are disabled, never removed. An admin chooses a person's first password. There's no reset
   for a forgotten one.
+- An admin may set the role and `disabled` of any account but their own, including another admin's
+  and the one made from `ADMIN_NAME`. A request on their own gets 403 `outranked`.
+- An admin who has just been disabled or demoted changes no account, even by a request that was
+  already under way.

@@ -13,7 +13,8 @@ SPEC.md is the brief, and NOTES.md has the rules and the choices that were made.
     ADMIN_NAME=root ADMIN_PASSWORD='a long password' tmp/main
 
 It listens on `HOST` and `PORT` (127.0.0.1:8080), and keeps everything in the folder `DATA` (data).
-The two `ADMIN_` settings make the first account. In another terminal, catch a swap:
+The two `ADMIN_` settings make the first account. Each name is used once, so a restart gives nothing
+back to an admin who was disabled or demoted. In another terminal, catch a swap:
 
     U=127.0.0.1:8080
     field() { grep -o "\"$1\":\"[^\"]*" | head -1 | cut -d'"' -f4; }
@@ -56,7 +57,7 @@ The roles are researcher, technician, curator and admin, and each includes the o
 | `POST /corrections` | curator | Relabels by hand. Takes `reason`, and `changes` of `file`, `from` and `to` |
 | `GET /wrong-downloads` | curator | Everyone's. Filter by `correction` |
 | `GET /users`, `POST /users` | admin | The second takes `name`, `password` and `role` |
-| `PUT /users/:id` | admin | Takes `role` and `disabled` |
+| `PUT /users/:id` | admin | Takes `role` and `disabled`, for any account but the caller's |
 
 Lists of `items` come in pages. Set `limit`, and pass `next` back as `from` until it's null. A write
 can be retried safely with an `Idempotency-Key` header. `GET /healthz` says that the server is up.
@@ -138,6 +139,16 @@ together have every item, on lists of up to 1,536.
 It's only tested that the right mistake is suggested at all, that a name is marked contradicted when
 it should be, how ties are ordered, that the reply shows the ranked list as it is, and that a
 suggestion's id changes when its changes do.
+
+**Admins (8).** Proved:
+- A request to change an account's role or `disabled` is only carried out after a check, in the same
+  change, that the caller is an admin who isn't disabled and that the account isn't theirs. The
+  check refuses nobody else.
+- No other route disables or enables an account, and none removes one. The only other that sets a
+  role is the one that adds an account.
+
+It's only tested that this always leaves an admin, even when two shut each other out at once, that
+only a current admin adds an account, and that a restart restores nothing.
 
 **Also checked.** Every rule on the data in src/state.stet is proved, and is checked again on each
 write, which saves nothing if one fails. That a well has one labeled file is only checked on each

@@ -8,3 +8,5 @@ limits src/main.stet
   may edit ($DATA or data) including $MORE_DATA
   // Every change is covered by the proofs of the rules in src/state.stet.
   nobody may use saved_state.Tx.skip_proof
+  // It can shut out the last admin, so access.permission_over checks first.
+  only src/access may use members.allowed_by_app

@@ -1,6 +1,7 @@
 // Who may do what. Everyone with an account works in the same lab, so only their role matters.
 import error
 import server/http
+import server/members
 import server/saved_state { Tx }
 import server/verbs
 import ./roles { Role }
@@ -19,6 +20,21 @@ pub type Admin = http.Staff<Text>
 // For a change that relabels, whichever route it comes from.
 pub fn check_is_curator(tx: Tx) {
   if tx.role < Role.curator.rank { fail error.forbidden() }
+}
+
+// Lets an admin change any account but their own, which the library only allows for lower roles.
+// Their account is read inside the change, and they can't change it, so an admin is always left.
+pub fn permission_over(tx: Tx, id: Str) -> members.Permission {
+  claim succeeds
+    == (id != tx.user_id
+      and tx.members.get(tx.user_id) is some(caller)
+      and caller.role >= Role.admin.rank
+      and not caller.disabled)
+
+  caller = tx.members.get(tx.user_id) else fail error.forbidden()
+  if caller.role < Role.admin.rank or caller.disabled { fail error.forbidden() }
+  if id == tx.user_id { fail error.new(403, code: "outranked") }
+  members.allowed_by_app()
 }
 
 // Rule 3 of NOTES.md, for the claims on the routes that describe or send a file.

@@ -80,8 +80,14 @@ data Access is Json { role: Role, disabled: Bool }
 
 fn set_access(admin: Admin, request: Request, id: Str, wanted: Access) -> Response {
   database.write(request, admin, (_, tx) => {
+    claim before members.disable(_, changed, _, _) { access.permission_over(_, changed) returned _ }
+    claim before members.enable(_, changed, _, _) { access.permission_over(_, changed) returned _ }
+    claim before members.set_role(_, changed, _, _, _) {
+      access.permission_over(_, changed) returned _
+    }
+
     member = error.found(tx.members.get(id))
-    permission = members.as_staff(admin)
+    permission = access.permission_over(tx, id)
     if wanted.disabled {
       members.disable(edit tx, id, permission, database)
     } else {

@@ -29,6 +29,19 @@ claim never uses attachments.send except [downloads.send]
 // upload, which they can't call.
 claim never uses files.view_of except [files.show, files.list, files.receive]
 
+// Only the route that's proved to check its caller changes an account's access. The other two that
+// set a role are making a new account.
+claim never uses members.disable except [accounts.set_access]
+claim never uses members.enable except [accounts.set_access]
+
+claim never uses members.set_role except [
+  accounts.set_access,
+  accounts.add,
+  members.add_admin_from_env,
+]
+
+claim never uses members.remove_account
+
 fn add_routes(edit router: http.Router<Text>) {
   // No route can reach the stored bytes in another way.
   claim never uses files except [saved_state.Store, attachments.send, attachments.receive]
