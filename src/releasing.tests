@@ -1,0 +1,155 @@
+// Tests of the files that a correction releases without listing them.
+import json
+import tasks
+import server/scenarios { Reply, kill, start }
+import ./lab { Lab, add_file, add_plate, label_of, read_all, relabel, with_lab }
+
+with scenarios
+
+const x = "AAAAAAAA"
+const y = "CCCCCCCC"
+
+fn with_four_plates(scene: fn(Lab)) {
+  with_lab(lab => {
+    for plate in ["P3", "P4"] { expect add_plate(lab.tech, plate).status() == 201 }
+    scene(lab)
+  })
+}
+
+// A correction's changes, as in "ID Col Ler true".
+fn changes_in(reply: Reply) -> List<Text> {
+  List.filled_by(reply.int_at("changes.size"), i => {
+    ["file", "from", "to", "released"]
+      .map(field => reply.json_at("changes.{i}.{field}").replace("\"", ""))
+      .join(" ")
+  })
+}
+
+fn statuses(lab: Lab) -> Text { read_all(lab.tech, "/files?", ["status"]).join(" ") }
+
+test "an approved swap releases the right files that it had put in quarantine" {
+  with_four_plates(lab => {
+    _ = add_file(lab, "P1", "A1", "Col", x)
+    b = add_file(lab, "P2", "A1", "Col", y)
+    c = add_file(lab, "P2", "A2", "Ler", x)
+    d = add_file(lab, "P3", "A1", "Ler", y)
+    e = add_file(lab, "P4", "A1", "Ler", y)
+    expect read_all(lab.tech, "/files?status=quarantined", ["id"]) == [b, d, e]
+    expect lab.tech.get("/files/{d}/content").status() == 200
+
+    swap = lab.curator.get("/files/{d}/suggestions")
+    expect swap.text_at("suggestions.0.id").starts_with("swap-A1-A2.")
+    expect swap.text_at("suggestions.0.plate") == "P2"
+    expect swap.int_at("suggestions.0.changes.size") == 2
+
+    reply =
+      lab.curator.post("/files/{d}/suggestions/{swap.text_at("suggestions.0.id")}/approve", "")
+    expect changes_in(reply)
+      == ["{c} Ler Col true", "{b} Col Ler true", "{d} Ler Ler true", "{e} Ler Ler true"]
+    expect statuses(lab) == "verified verified verified verified verified"
+    expect lab.curator.get("/wrong-downloads").int_at("items.size") == 0
+    expect lab.researcher.get("/files/{e}").json_at("corrections") == "[{reply.json_at("id")}]"
+  })
+}
+
+test "losing a rival releases nothing, and gaining a file that agrees does" {
+  with_four_plates(lab => {
+    a = add_file(lab, "P1", "A1", "Col", y)
+    b = add_file(lab, "P2", "A1", "Col", x)
+    c = add_file(lab, "P3", "A1", "Col", x)
+    expect changes_in(relabel(lab.curator, [(a, "Col", "Ler")])) == ["{a} Col Ler true"]
+    expect statuses(lab) == "unverified quarantined quarantined"
+
+    expect changes_in(relabel(lab.curator, [(c, "Col", "Col")]))
+      == ["{c} Col Col true", "{b} Col Col true"]
+    expect statuses(lab) == "unverified verified verified"
+  })
+}
+
+test "a released file counts against a later one, and a correction that fails releases nothing" {
+  with_four_plates(lab => {
+    a = add_file(lab, "P1", "A1", "Col", y)
+    b = add_file(lab, "P2", "A1", "Col", "{x}A")
+    c = add_file(lab, "P3", "A1", "Col", "{x}G")
+    d = add_file(lab, "P4", "A1", "Ws", x)
+    expect relabel(lab.curator, [(a, "Col", "Ler"), (d, "Bur", "Col")]).status() == 409
+    expect statuses(lab) == "unverified quarantined quarantined unverified"
+
+    expect changes_in(relabel(lab.curator, [(a, "Col", "Ler"), (d, "Ws", "Col")]))
+      == ["{a} Col Ler true", "{d} Ws Col true", "{b} Col Col true"]
+    expect statuses(lab) == "unverified verified quarantined verified"
+    expect lab.tech.get("/files/{c}").json_at("compared_with")
+      == json.object().put("file", b).put("shared", 9).put("differing", 1).finish()
+  })
+}
+
+// Only `bridge` shares markers with `known`, and the other two agree with it.
+test "a released file clears those after it, and not those before it" {
+  with_lab(lab => {
+    wrong = add_file(lab, "P1", "A1", "Col", "{y}{y}")
+    earlier = add_file(lab, "P1", "A2", "Col", "--------{x}")
+    bridge = add_file(lab, "P1", "A3", "Col", "{x}{x}")
+    later = add_file(lab, "P1", "A4", "Col", "--------{x}")
+    known = add_file(lab, "P1", "A5", "Ws", x)
+    expect changes_in(relabel(lab.curator, [(wrong, "Col", ""), (known, "Ws", "Col")]))[2..]
+      == ["{bridge} Col Col true", "{later} Col Col true"]
+    expect label_of(lab, earlier) == "Col quarantined"
+  })
+}
+
+test "an upload, a restart and a correction of other samples release nothing" {
+  with_lab(lab => {
+    wrong = add_file(lab, "P1", "A1", "Col", y)
+    held = add_file(lab, "P1", "A2", "Col", x)
+    expect relabel(lab.curator, [(wrong, "Col", "Ler")]).status() == 201
+    agreeing = add_file(lab, "P1", "A3", "Col", x)
+    kill()
+    start([])
+    expect relabel(lab.curator, [(wrong, "Ler", "Ws")]).status() == 201
+    expect label_of(lab, held) == "Col quarantined"
+
+    expect relabel(lab.curator, [(agreeing, "Col", "Col")]).status() == 201
+    expect label_of(lab, held) == "Col verified"
+  })
+}
+
+// Returns the first two files, which are swapped. That puts the third in quarantine.
+fn upload_swap_and_victim(lab: Lab) -> (Text, Text) {
+  a = add_file(lab, "P1", "A1", "Col", y)
+  b = add_file(lab, "P1", "A2", "Ler", x)
+  _ = add_file(lab, "P2", "A1", "Col", "{x}A")
+  (a, b)
+}
+
+test "whatever fails, a correction and its releases are saved together or not at all" {
+  with_lab(lab => {
+    (a, b) = upload_swap_and_victim(lab)
+    reply = simulate(() => relabel(lab.curator, [(a, "Col", "Ler"), (b, "Ler", "Col")]))
+
+    found = read_all(lab.tech, "/files?", ["sample", "status"])
+    saved = lab.curator.get("/corrections")
+    if saved.int_at("items.size") == 1 {
+      expect found == ["Ler unverified", "Col verified", "Col verified"]
+      expect saved.int_at("items.0.changes.size") == 3
+    } else {
+      expect found == ["Col unverified", "Ler unverified", "Col quarantined"]
+      expect reply.end is not :status(201)
+    }
+  })
+}
+
+// Whichever comes first, the upload disagrees with a file that's released before its own turn.
+test "an upload that races a correction isn't released beside a file that it disagrees with" {
+  with_lab(lab => {
+    (a, b) = upload_swap_and_victim(lab)
+    _ = simulate(
+      only: [],
+      () => tasks.all(
+        () => relabel(lab.curator, [(a, "Col", "Ler"), (b, "Ler", "Col")]),
+        () => add_file(lab, "P2", "A2", "Col", "{x}G"),
+      ),
+    )
+
+    expect statuses(lab) == "unverified verified verified quarantined"
+  })
+}

@@ -1,0 +1,49 @@
+// Runs the built server on a turned plate of 1,536 wells that came first, so that it put a right
+// plate in quarantine. One correction by hand has to release it all.
+import exec
+import json { Json }
+import tasks
+import web
+import ./lab { add_plate, count_verified, log_in, start, upload, wells }
+
+data Change is Json { file: Text, from: Text, to: Text }
+data Correction is Json { id: Text, changes: List<Change> }
+
+fn main() {
+  var server = start()
+  api = log_in()
+  for name in ["turned", "right"] { add_plate(api, name) }
+
+  turned =
+    tasks.map_index(wells, max_tasks: 8, i => upload(api, "turned", i, wells - 1 - i, "reads"))
+  right = List.filled_by(wells, i => upload(api, "right", i, i, "reads"))
+  if right.any(file => file.status != "quarantined") { panic("the disagreement wasn't caught") }
+
+  renames = List.filled_by(wells, i => {
+    Change { file: turned[i].id, from: "S{i}", to: "S{wells - 1 - i}" }
+  })
+
+  body = json.object().put("reason", "turned").put("changes", renames).finish()
+  reply = api.post("/corrections", :json(body))
+  correction = json.decode<Correction>(reply.body)
+  releases = right.map(file => Change { file: file.id, from: file.sample, to: file.sample })
+  if reply.status != 201 or correction.changes != renames + releases {
+    panic("the changes aren't the renames and then the releases")
+  }
+
+  check_saved(api, correction)
+  _ = exec.stop(server, :kill, 0s)
+  server = start()
+  check_saved(api, correction)
+  if exec.stop(server, :term, 10s) is not :exited(0) { panic("the server didn't stop cleanly") }
+}
+
+fn check_saved(api: web.Client, correction: Correction) {
+  if api.get_json<Correction>("/corrections/{correction.id}") != correction {
+    panic("the correction wasn't saved as it was reported")
+  }
+
+  for plate in ["turned", "right"] {
+    if count_verified(api, plate) != wells { panic("some files weren't verified") }
+  }
+}
