@@ -1,10 +1,14 @@
 // Runs generated uploads, downloads and corrections on the server and on a plain model of NOTES.md,
 // which shares no code with it. This covers what the proofs leave out: the way from a request to a
 // stored row, and from the rows to the pages of a list.
+import server/attachments
 import server/scenarios { TestClient, kill, start }
+import ./grid { Well }
 import ./lab { Lab, add_file, read_all, relabel, with_lab }
-
-with scenarios
+import ./names { Name }
+import ./plants
+import ./relabeling { Relabel }
+import ./state { Label, SampleFile, State, Upload }
 
 // Between them these agree, disagree, and share 0, 7 or 8 markers.
 table Plant  | calls: Str {
@@ -28,7 +32,7 @@ type Changes = List<(u8, Sample?)> where 1 <= it.size <= 4
 type Action = upload(Sample, Plant) | download(Person, u8) | correct(Changes) | crash
 
 // `sample` is "" for no label.
-data File { id: Text, calls: Text, sample: Text, is_released: Bool }
+data File { id: Text, calls: Text, sample: Text, is_released: Bool, corrections: List<Text> = [] }
 data Model { files: List<File> = [], downloads: Set<(Size, Text, Person)> = Set() }
 
 // Whether each released file of the same sample agrees with this one, if it shares enough to say.
@@ -52,6 +56,28 @@ fn Model.votes(self, file: File) -> List<Bool> {
 fn Model.name(edit self, at: Size, sample: Str) {
   @files[at].sample = sample
   @files[at].is_released = sample != "" and not @votes(@files[at]).has(false)
+}
+
+// Returns the files that the correction includes, in order.
+fn Model.apply(edit self, changes: [(Size, Text)], correction_id: Str) -> List<Size> {
+  samples = changes.flat_map(((at, to)) => [@files[at].sample, to])
+  var included = changes.map(((at, _)) => at)
+  for (at, _) in changes { @name(at, "") }
+  for (at, to) in changes { @name(at, to) }
+
+  // The files are in the order of their uploads.
+  for at in 0..@files.size {
+    file = @files[at]
+    if file.is_released or included.has(at) or not samples.has(file.sample) { continue }
+    votes = @votes(file)
+    if votes.has(true) and not votes.has(false) {
+      @files[at].is_released = true
+      included.push(at)
+    }
+  }
+
+  for at in included { @files[at].corrections.push(correction_id) }
+  included
 }
 
 fn Model.line(self, file: File) -> Text {
@@ -99,10 +125,13 @@ fn Model.download(edit self, lab: Lab, person: Person, at: Size) {
 fn Model.correct(edit self, lab: Lab, changes: [(Size, Text)]) {
   sent = changes.map(((at, to)) => (@files[at].id[..], @files[at].sample[..], to[..]))
   has_repeat = Set.of(changes.map(((at, _)) => at)).size < changes.size
-  expect relabel(lab.curator, sent).status() == if has_repeat { 400 } else { 201 }
+  reply = relabel(lab.curator, sent)
+  expect reply.status() == if has_repeat { 400 } else { 201 }
   if has_repeat { return }
-  for (at, _) in changes { @name(at, "") }
-  for (at, to) in changes { @name(at, to) }
+
+  included = @apply(changes, reply.text_at("id"))
+  expect List.filled_by(reply.int_at("changes.size"), i => reply.text_at("changes.{i}.file"))
+    == included.map(at => @files[at].id)
 }
 
 fn Model.compare(self, lab: Lab) {
@@ -134,7 +163,7 @@ fn wrong_lines(client: TestClient, path: Str) -> List<Text> {
 test "the server agrees with a plain model" (
   first_files: [(Sample, Plant); 4],
   actions: [Action; 16],
-) {
+) with scenarios {
   set_time_limit(2m)
   with_lab(lab => {
     var model = Model {}
@@ -158,4 +187,55 @@ test "the server agrees with a plain model" (
 
     model.compare_filters(lab)
   })
+}
+
+fn File.label(self) -> Label {
+  name = Name.of(@sample) else return :unlabeled
+  if @is_released { :released(name) } else { :quarantined(name) }
+}
+
+// The row that the server would have for this file, on a plate of its own.
+fn File.row(self) -> SampleFile {
+  upload = Upload {
+    contents: attachments.fake_file("reads"),
+    plate: Name.of(@id) else panic("an id is a name"),
+    well: Well { row: 0, column: 0 },
+    sample: "S1",
+    readings: Frozen.of(Map()),
+    profile: Frozen.of(plants.profile(@calls)),
+    by: "tom",
+    at: Moment.epoch(),
+  }
+
+  SampleFile { upload, label: @label() }
+}
+
+// A run of the server seldom has enough files in quarantine for a correction to clear one. This
+// needs no server, so it gets through many more.
+test "corrections among many files that disagree release the same ones as the model" (
+  uploads: [(Sample, Plant); 16],
+  corrections: [Changes; 16],
+) {
+  var model = Model {}, state = State {}
+  for at, (sample, plant) in uploads {
+    id = "f{at.zero_pad(2)}"
+    model.files.push(File { id, calls: plant.calls, sample: "", is_released: false })
+    model.name(at, sample.text)
+    state.files.insert(id, model.files[at].row())
+  }
+
+  for number, drawn in corrections {
+    var new_names = Map<Size, Text>()
+    for (pick, to) in drawn { new_names[Int(pick) % uploads.size] = to?.text else "" }
+    changes = new_names.map((at, to) => (at, to))
+    relabels = changes.map(((at, to)) => {
+      Relabel { file: model.files[at].id, from: Name.of(model.files[at].sample), to: Name.of(to) }
+    })
+
+    included = model.apply(changes, "c{number}")
+    expect relabeling.apply(edit state, "c{number}", relabels).keys()
+      == included.map(at => model.files[at].id)
+    expect state.files.all().values().map(file => (file.label, file.corrections))
+      == model.files.map(file => (file.label(), file.corrections))
+  }
 }
