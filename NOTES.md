@@ -12,9 +12,6 @@ Each has the answer that the program gives today.
   if the mistake also moved a sample that's known from elsewhere. If two new samples were swapped on
   their first plate, every later plate is blamed, however many agree. The alternative is to let
   quarantined files outvote a released one.
-- **Should a file leave quarantine once the file that it disagreed with is renamed?** It doesn't. It
-  leaves only by a correction that lists it, which may give the same `from` and `to`. The
-  alternative is for each correction to check such files again, and release ones that it doesn't list.
 - **Does `0` mean unread?** No. It's an allele, as in VCF's `0/1`. A run of zeros, such as PLINK's
   `00`, gets 400, and has to be sent as `-`.
 - **Does the lab write each marker in one notation?** It has to. `0/1` and `A/G` disagree, and so do
@@ -48,6 +45,9 @@ Each has the answer that the program gives today.
    files that its mistake doesn't involve.
 8. There's always an admin who isn't disabled, and nobody but such an admin changes an account's
    role or disables it.
+9. A correction releases a file that it doesn't list only if a released file of its sample agrees
+   with it and none disagrees, and it never renames such a file.
+10. A correction and the releases that it causes are saved together or not at all.
 
 ## Other rules
 - A name has 1 to 64 ASCII letters, digits, dots, dashes or underscores. Case matters, since `phyB`
@@ -64,6 +64,14 @@ Each has the answer that the program gives today.
   check them in that order: it takes the confirmed names first and then the rest, each as listed.
   The correction that it saves lists them as they were checked.
 - A correction by hand has up to 2,000 changes, and gets 409 if any `from` is out of date.
+- Once a correction's own changes are made, by hand or by approval, it goes once through the
+  quarantined files that it doesn't list, of every sample in its `from` and `to` names, on any plate,
+  oldest upload first. It releases each one that rule 9 allows, which then counts for those after it.
+- Those releases come at the end of the correction's `changes`, in that order, with the same `from`
+  and `to`, and the correction is in each file's `corrections`. They don't count toward the 2,000,
+  and a suggestion doesn't list them.
+- Any other file stays in quarantine until a later correction lists or clears it, even if it has lost
+  its rival. An upload or a restart releases no other file.
 - An unlabeled file frees its well, and can't be given a label while another file has that well.
 - A mistake is suggested if it renames the quarantined file or the one in its `compared_with`, and
   confirms more names than it contradicts. The greatest margin comes first, and then the fewest

@@ -71,8 +71,12 @@ researcher sees. The others are `quarantined`, and `unlabeled` after a correctio
 
 **A suggestion** marks each new name as `confirmed` by the markers, `contradicted` or `undecided`.
 Finish uploading a plate before approving one, since a file loses its label if the well that it came
-from has no file yet. The wrong file may be the earlier one, so look at a suggestion's `plate`. If
-approving it leaves a right file in quarantine, correct that with the same `from` and `to`.
+from has no file yet. The wrong file may be the earlier one, so look at a suggestion's `plate`.
+
+**A correction** also releases the other quarantined files of the samples that it names, if a
+released file now agrees with them and none disagrees. They come at the end of its `changes`. If a
+right file has nothing to agree with, it stays in quarantine, so correct it with the same `from` and
+`to`.
 
 ## How far it's checked
 
@@ -103,17 +107,22 @@ without a correction to a hidden file. How long a reply takes isn't hidden, and 
 it skips many hidden files. Their own list of wrong downloads does name a file that they got before
 it was hidden.
 
-**Corrections and files (4 and 5).** Proved:
+**Corrections and files (4, 5, 9 and 10).** Proved:
 - No route changes a label unless a curator asks, and a new correction records that change. Every
   change that a correction records is made.
 - A correction that succeeds gives each file in the request, or in the approved suggestion, the name
-  that was asked for. It changes no other file.
+  that was asked for.
+- Any other file that it changes is of a sample that it names, and goes from quarantine to release
+  under the same name. A released file of that sample agrees with it, and none disagrees.
+- The pass that does this releases a file exactly when that's so at its turn, in the order of the
+  files' ids. So two files in quarantine can't clear each other.
 - No route changes which stored bytes a file has, its markers or its well. None removes a file, a
   correction or the record of a download.
 
 It's only tested that a valid upload or correction is accepted, that a correction's names are
-checked in the order that NOTES.md gives, that a crash leaves all of a correction or none, and that
-the bytes come back as they were sent.
+checked in the order that NOTES.md gives, that every correction makes that pass and lists its
+releases last and oldest first, that a crash leaves all of a correction and its releases or none, and
+that the bytes come back as they were sent.
 
 **Downloads (6).** Proved:
 - A labeled file is only sent after a change has been saved that records the file, its name at that
@@ -154,5 +163,5 @@ only a current admin adds an account, and that a restart restores nothing.
 write, which saves nothing if one fails. That a well has one labeled file is only checked on each
 write. Every index, sum and type's limit in src/ is proved to hold, so that code only panics where
 it says `panic`. The tests cover each route's roles, simulate races, crashes and disk faults, and
-compare the server with a plain model. test/run.stet runs the built server on a full 1,536-well
-plate.
+compare the server with a plain model. The scripts in test/ run the built server on full 1,536-well
+plates.

@@ -5,7 +5,7 @@ import ./names { Name }
 import ./state { Label, SampleFile, State }
 
 // Whether `other` is a released file of the sample, whose profile gives that verdict on this one.
-spec fn is_witness(
+pub spec fn is_witness(
   state: State,
   other: Text,
   profile: Profile,

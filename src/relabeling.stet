@@ -2,6 +2,7 @@
 import error
 import ./labels
 import ./names { Name }
+import ./releasing
 import ./state { Label, LabelChange, SampleFile, State }
 
 // `from` is the name that the curator saw. None means no label, on either side.
@@ -27,7 +28,28 @@ spec fn is_carried_out(
     and identical(file.upload, was.upload)
 }
 
-// Whether every one of the relabels was carried out, and no other file was changed or recorded.
+// Whether the file is of a sample that the relabels name, and left quarantine under the same name,
+// with a released file that agrees and none that disagrees.
+spec fn is_fairly_released(
+  id: Text,
+  relabels: [Relabel],
+  before: State,
+  after: State,
+  correction_id: Str,
+  changes: Map<Text, LabelChange>,
+) -> Bool {
+  releasing.is_released_as_it_was(id, before, after, correction_id, changes)
+    and after.files.row(id) is some(file)
+    and file.label is :released(sample)
+    and relabels.any(relabel => relabel.from == sample or relabel.to == sample)
+    and not after.is_disputed(id, file)
+    and any other: Text {
+      other != id and labels.is_witness(after, other, file.upload.profile, sample, :agrees)
+    }
+}
+
+// Whether every one of the relabels was carried out, and any other file that was changed or
+// recorded was fairly released.
 pub spec fn is_exactly_done(
   relabels: [Relabel],
   before: State,
@@ -39,6 +61,7 @@ pub spec fn is_exactly_done(
     and every id: Text {
       relabels.any(relabel => relabel.file == id)
         or (not changes.has(id) and identical(after.files.row(id), before.files.row(id)))
+        or is_fairly_released(id, relabels, before, after, correction_id, changes)
     }
 }
 
@@ -48,8 +71,7 @@ spec fn has_earned_label(state: State, id: Str) -> Bool {
     and (file.label is :quarantined(_)) == state.is_disputed(id, file)
 }
 
-// Returns what happened to each file. A new name is checked as an upload's is, so a file stays in
-// quarantine if its markers disagree with that name too.
+// Returns what happened to each file: first those that are listed, and then any that this cleared.
 pub fn apply(edit state: State, correction_id: Str, relabels: [Relabel]) -> Map<Text, LabelChange> {
   claim identical(state, State { ..old state, files: state.files })
   claim if succeeds {
@@ -58,6 +80,41 @@ pub fn apply(edit state: State, correction_id: Str, relabels: [Relabel]) -> Map<
 
   claim if succeeds {
     every relabel in relabels { has_earned_label(state, relabel.file) }
+  }
+
+  var changes = relabel_listed(edit state, correction_id, relabels)
+  releasing.release_cleared(edit state, correction_id, samples_in(relabels), edit changes)
+  changes
+}
+
+fn samples_in(relabels: [Relabel]) -> Set<Name> {
+  claim every name: Name {
+    result.has(name) == relabels.any(relabel => relabel.from == name or relabel.to == name)
+  }
+
+  Set.of(relabels.filter_map(relabel => relabel.from) + relabels.filter_map(relabel => relabel.to))
+}
+
+// A new name is checked as an upload's is, so a file stays in quarantine if its markers disagree
+// with that name too.
+fn relabel_listed(
+  edit state: State,
+  correction_id: Str,
+  relabels: [Relabel],
+) -> Map<Text, LabelChange> {
+  claim identical(state, State { ..old state, files: state.files })
+  claim if succeeds {
+    every relabel in relabels {
+      is_carried_out(relabel, old state, state, correction_id, result)
+        and has_earned_label(state, relabel.file)
+    }
+  }
+
+  claim if succeeds {
+    every id: Text {
+      relabels.any(relabel => relabel.file == id)
+        or (not result.has(id) and identical(state.files.row(id), (old state).files.row(id)))
+    }
   }
 
   // All the old labels come off first. Otherwise one half of a swap would be judged against the
