@@ -75,9 +75,12 @@ fn main() {
   // The library's usual quota is smaller than one sequencing run.
   quota = attachments.Options { max_bytes_per_owner: 1 << 50, max_files_per_owner: 1_000_000 }
 
+  // A correction rewrites every file that it releases in one change, and they have no limit.
+  store_options = saved_state.Options { files: quota, max_change_bytes: system.no_limit }
+
   // Check the settings first, since opening the data may upgrade it, and that can't be undone.
   http_config.validate(host)
-  with saved_state.Store = database.open(saved_state.Options { files: quota }) {
+  with saved_state.Store = database.open(store_options) {
     members.add_admin_from_env("ADMIN_NAME", "ADMIN_PASSWORD", database, role: Role.admin.rank)
     cores.each(config.core_count(port), _ => {
       http.serve(

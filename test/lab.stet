@@ -13,12 +13,13 @@ data Session is Json { token: Text }
 pub data File is Json { id: Text, sample: Text, status: Text }
 data Files is Json { items: List<File>, next: Text? }
 
-// Starts the server, and waits until it says that it's ready.
-pub fn start() -> exec.Child {
+// Starts the server on the store in that folder, and waits until it says that it's ready.
+pub fn start(folder: Str = "data") -> exec.Child {
   program = settings.program("PROGRAM") else panic("PROGRAM isn't set")
   options = exec.Start {
     output: :pipe,
     env: [
+      exec.Variable { name: "DATA", value: folder },
       exec.Variable { name: "ADMIN_NAME", value: "root" },
       exec.Variable { name: "ADMIN_PASSWORD", value: password },
     ],

@@ -1,5 +1,5 @@
-// Runs the built server on a turned plate of 1,536 wells that came first, so that it put a right
-// plate in quarantine. One correction by hand has to release it all.
+// Runs the built server on a turned plate of 1,536 wells that came first, so that it put the right
+// plates in quarantine. One correction by hand has to release them all.
 import exec
 import json { Json }
 import tasks
@@ -10,13 +10,22 @@ data Change is Json { file: Text, from: Text, to: Text }
 data Correction is Json { id: Text, changes: List<Change> }
 
 fn main() {
-  var server = start()
+  correct_turned_plate("small", ["right"])
+
+  // This writes more than the 64 MiB that the library usually allows one change.
+  correct_turned_plate("large", ["right", "again"])
+}
+
+fn correct_turned_plate(folder: Str, right_plates: [Text]) {
+  var server = start(folder)
   api = log_in()
-  for name in ["turned", "right"] { add_plate(api, name) }
+  plates = right_plates + ["turned"]
+  for name in plates { add_plate(api, name) }
 
   turned =
     tasks.map_index(wells, max_tasks: 8, i => upload(api, "turned", i, wells - 1 - i, "reads"))
-  right = List.filled_by(wells, i => upload(api, "right", i, i, "reads"))
+  right =
+    right_plates.flat_map(plate => List.filled_by(wells, i => upload(api, plate, i, i, "reads")))
   if right.any(file => file.status != "quarantined") { panic("the disagreement wasn't caught") }
 
   renames = List.filled_by(wells, i => {
@@ -31,19 +40,19 @@ fn main() {
     panic("the changes aren't the renames and then the releases")
   }
 
-  check_saved(api, correction)
+  check_saved(api, correction, plates)
   _ = exec.stop(server, :kill, 0s)
-  server = start()
-  check_saved(api, correction)
+  server = start(folder)
+  check_saved(api, correction, plates)
   if exec.stop(server, :term, 10s) is not :exited(0) { panic("the server didn't stop cleanly") }
 }
 
-fn check_saved(api: web.Client, correction: Correction) {
+fn check_saved(api: web.Client, correction: Correction, plates: [Text]) {
   if api.get_json<Correction>("/corrections/{correction.id}") != correction {
     panic("the correction wasn't saved as it was reported")
   }
 
-  for plate in ["turned", "right"] {
+  for plate in plates {
     if count_verified(api, plate) != wells { panic("some files weren't verified") }
   }
 }
