@@ -73,6 +73,11 @@ researcher sees. The others are `quarantined`, and `unlabeled` after a correctio
 Finish uploading a plate before approving one, since a file loses its label if the well that it came
 from has no file yet. The wrong file may be the earlier one, so look at a suggestion's `plate`.
 
+**Check an `undecided` name at the bench before you approve it,** since it rests only on the wells'
+positions. A shift is only suggested if it's of up to half a row. The markers can't tell a longer
+one from a short one the other way with failed wells, so that's what is suggested, and it gives the
+empty wells the lost samples' names.
+
 **A correction** also releases the other quarantined files of the samples that it names, if a
 released file now agrees with them and none disagrees. They come at the end of its `changes`. If a
 right file has nothing to agree with, it stays in quarantine, so correct it with the same `from` and
@@ -121,8 +126,8 @@ it was hidden.
 
 It's only tested that a valid upload or correction is accepted, that a correction's names are
 checked in the order that NOTES.md gives, that every correction makes that pass and lists its
-releases last and oldest first, that a crash leaves all of a correction and its releases or none, and
-that the bytes come back as they were sent.
+releases last and oldest first, that a crash leaves all of a correction and its releases or none,
+and that the bytes come back as they were sent.
 
 **Downloads (6).** Proved:
 - A labeled file is only sent after a change has been saved that records the file, its name at that
