@@ -110,7 +110,7 @@ It's only tested that their whole reply, with its order, `next` and `compared_wi
 whatever is hidden. Those tests call every route with and without a quarantined upload, and with and
 without a correction to a hidden file. How long a reply takes isn't hidden, and a list is slower if
 it skips many hidden files. Their own list of wrong downloads does name a file that they got before
-it was hidden.
+it was hidden, and a correction to a hidden file can release another, which they then see.
 
 **Corrections and files (4, 5, 9 and 10).** Proved:
 - No route changes a label unless a curator asks, and a new correction records that change. Every
