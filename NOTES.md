@@ -1,17 +1,11 @@
 # Notes
 
 ## Open questions about the spec
-Each has the answer that the program gives today.
-- **May a correction's releases be too many to save?** They're all one change, which is stopped at
-  30 s with 503, and then nothing is saved. With 128 markers, releasing 1,536 files of *one* sample
-  takes 1 s, 6,000 take 23 s, and 8,000 are too many. A curator then has to take some of their
-  labels off first, and put them back afterward. The alternative is to release them in batches,
-  which rule 10 forbids.
-- **Should a new store refuse to start without `ADMIN_NAME`?** It starts, with no accounts at all,
-  so rule 8 only holds from the first start that has one.
+None.
 
 ## What must always hold
-1. A file whose markers disagree with its sample's released files is never released under that name.
+1. Two released files of a sample never disagree at the tolerance that it has at that moment, even
+   when an upload races a change of tolerance.
 2. An unread marker never counts for or against a file, and too few shared markers never verify or
    quarantine one.
 3. A researcher never sees or downloads a file that's quarantined or has no label. Rule 6 wins over
@@ -22,20 +16,27 @@ Each has the answer that the program gives today.
 6. Everyone who downloaded a file under a wrong label is listed.
 7. A suggestion never trades a name that the markers support for one that they don't, going by the
    files that its mistake doesn't involve.
-8. There's always an admin who isn't disabled, and nobody but such an admin changes an account's
-   role or disables it.
+8. From the first start that has an `ADMIN_NAME`, there's always an admin who isn't disabled. Nobody
+   but such an admin changes an account's role or disables it.
 9. A correction releases a file that it doesn't list only if a released file of its sample agrees
    with it and none disagrees, and it never renames such a file.
 10. A correction and the releases that it causes are saved together or not at all.
+11. Only a curator or an admin changes a tolerance. The change renames no file, and is saved with
+    all of its quarantines and releases or not at all.
+12. A preview saves nothing, and lists exactly the changes that the same request would make to the
+    same store.
 
 ## Other rules
 - A name has 1 to 64 ASCII letters, digits, dots, dashes or underscores. Case matters, since `phyB`
   and `PHYB` mean different things to a geneticist.
 - Two profiles need 8 markers that both have read. With fewer, the comparison says nothing, even if
-  some of them differ.
-- No genotyping error is allowed for. With enough shared markers, one difference quarantines a file,
-  and a curator can't overrule the markers. For a miscalled marker, a curator takes the label off,
-  and the file is uploaded again.
+  some of them differ. With enough, they agree if differing × 100 is at most tolerance × shared, and
+  otherwise disagree.
+- A tolerance is a whole percent from 0 to 25. The lab's starts at 0, also in a store from before
+  there were tolerances. A sample's own wins over it, and can be set before the sample has files.
+- Uploads, statuses, corrections and suggestions all use the tolerance of the name that's being
+  tried. A curator can't overrule the markers for one file. If it has more miscalls than that
+  allows, they take its label off, and it's uploaded again.
 - A file is compared with each released file of its sample, one at a time, and quarantined files
   never outvote one. So a sample's first file is trusted until a curator relabels it. A suggestion
   only blames it if the mistake also moved a sample that's known from elsewhere. If two new samples
@@ -71,8 +72,22 @@ Each has the answer that the program gives today.
 - Those releases come at the end of the correction's `changes`, in that order, with the same `from`
   and `to`, and the correction is in each file's `corrections`. They don't count toward the 2,000,
   and a suggestion doesn't list them.
+- A change of tolerance rechecks its sample, or for the lab every sample without its own, on all
+  plates, even if `to` equals `from`. First it goes through their released files, oldest upload
+  first, and quarantines each that disagrees with an older one that's still released. Then it goes
+  once through their quarantined files, as any correction does.
+- It's saved as a correction, even if no file changed. Its `changes` are the quarantines and then
+  the releases, each oldest first, with the same `from` and `to`, and have no limit of 2,000.
+- Going back to an earlier tolerance isn't an undo. Of two released files that disagree, the older
+  stays, even if it was the one in quarantine before.
+- A request to change a tolerance, or to preview that, gets 400 for a missing field or a bad value,
+  such as a null `from` or `to` for the lab. Only a valid one gets 409 for a `from` that's stale.
 - Any other file stays in quarantine until a later correction lists or clears it, even if it has
   lost its rival. An upload or a restart releases no other file.
+- A correction or a change of tolerance that's too large for 30 s gets 503 and saves nothing, and so
+  does a preview. With 128 markers, releasing 1,536 files of *one* sample takes 1 s, 6,000 take
+  23 s, and 8,000 are too many. A curator then has to take some of their labels off first, and put
+  them back afterward.
 - An unlabeled file frees its well, and can't be given a label while another file has that well.
 - A mistake is suggested if it renames the quarantined file or the one in its `compared_with`, and
   confirms more names than it contradicts. The greatest margin comes first, and then the fewest
@@ -101,4 +116,5 @@ Each has the answer that the program gives today.
   and the one made from `ADMIN_NAME`. A request on their own gets 403 `outranked`.
 - An admin who has just been disabled or demoted changes no account, even by a request that was
   already under way.
-- A start with an `ADMIN_NAME` that's new adds another admin.
+- A start with an `ADMIN_NAME` that's new adds another admin. A new store that's started without one
+  still starts, with no accounts.
