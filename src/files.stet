@@ -9,7 +9,7 @@ import ./access { Technician }
 import ./grid { Well }
 import ./labels { Standing, Status }
 import ./marker_text
-import ./markers { Profile, Readings }
+import ./markers { Comparison, Profile, Readings }
 import ./names { Name }
 import ./paging { Page, PageSize }
 import ./state { database, SampleFile, State, Upload }
@@ -25,7 +25,19 @@ pub fn add_routes(edit router: http.Router<Text>) {
   router.read("GET /files/:id", show)
 }
 
-data ComparedWith { file: Text, shared: Int, differing: Int }
+data ComparedWith { file: Text, shared: Int, differing: Int, differs_at: List<Text> }
+
+fn compared_with(state: State, file: SampleFile, other: Text, found: Comparison) -> ComparedWith {
+  // Most files match their witness exactly, and a list needn't compare those again by name.
+  differs_at: List<Text> = if found.differing == 0 {
+    []
+  } else {
+    witness = state.files.get(other) else panic("a witness is a stored file")
+    markers.differing_names(file.upload.readings, witness.upload.readings)
+  }
+
+  ComparedWith { file: other, shared: found.shared, differing: found.differing, differs_at }
+}
 
 data FileView {
   id: Text,
@@ -59,9 +71,7 @@ fn view_of(state: State, id: Str, file: SampleFile) -> FileView {
     id,
     sample: file.label.sample(),
     status,
-    compared_with: witness.map(((other, found)) => {
-      ComparedWith { file: other, shared: found.shared, differing: found.differing }
-    }),
+    compared_with: witness.map(((other, found)) => compared_with(state, file, other, found)),
     plate: file.upload.plate,
     well: file.upload.well.name(),
     size: file.upload.contents.blob.size,

@@ -26,7 +26,12 @@ test "a disagreement is quarantined, and only staff see it" with scenarios {
     second = upload(lab.tech, "P2", "A1", "S1", "ACGTACGC-")
     expect second.status() == 201 and second.text_at("status") == "quarantined"
     expect second.json_at("compared_with")
-      == json.object().put("file", first).put("shared", 8).put("differing", 1).finish()
+      == json.object()
+        .put("file", first)
+        .put("shared", 8)
+        .put("differing", 1)
+        .put("differs_at", ["m7"])
+        .finish()
 
     id = second.text_at("id")
     expect lab.curator.get("/files?status=quarantined").text_at("items.0.id") == id
@@ -37,6 +42,16 @@ test "a disagreement is quarantined, and only staff see it" with scenarios {
       listed = lab.researcher.get("/files?{query}")
       expect listed.status() == 200 and not listed.contains(id)
     }
+  })
+}
+
+test "a comparison names the markers that differ, in ASCII order" with scenarios {
+  with_lab(lab => {
+    expect status_of(lab, "A1", "AAAAAAAAAAA-A") == "unverified"
+    same = upload(lab.tech, "P1", "A2", "S1", "AAAAAAAAAAA")
+    expect same.json_at("compared_with.differs_at") == "[]"
+    other = upload(lab.tech, "P1", "A3", "S1", "AAGAAAAAAAGG-G")
+    expect other.json_at("compared_with.differs_at") == `["m10","m2"]`
   })
 }
 

@@ -101,6 +101,24 @@ pub fn compare(a: Profile, b: Profile) -> Comparison {
   Comparison { shared, differing }
 }
 
+// The markers that both have read, and read differently, in ASCII order. A profile has no names.
+pub fn differing_names(mine: Readings, theirs: Readings) -> List<Text> {
+  claim every name: Text {
+    result.has(name)
+      == (mine.get(name) is some(some(x)) and theirs.get(name) is some(some(y)) and x != y)
+  }
+
+  claim result.is_sorted()
+
+  var names = List<Text>()
+  for name, genotype in mine {
+    if genotype is some(x) and theirs.get(name) is some(some(y)) and x != y { names.push(name) }
+  }
+
+  names.sort()
+  names
+}
+
 pub fn Comparison.verdict(self) -> Verdict {
   if @shared < min_shared {
     :too_few_markers

@@ -40,6 +40,8 @@ test "comparing fingerprints is comparing the readings, in either order" (
 
   expect compare(profile_of(a), profile_of(b)) == expected
   expect compare(profile_of(b), profile_of(a)) == expected
+  expect differing_names(a, b).size == expected.differing
+  expect differing_names(a, b) == differing_names(b, a)
 }
 
 expect fingerprint("abc") == 0xba7816bf8f01cfea

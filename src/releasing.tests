@@ -79,7 +79,12 @@ test "a released file counts against a later one, and a correction that fails re
       == ["{a} Col Ler true", "{d} Ws Col true", "{b} Col Col true"]
     expect statuses(lab) == "unverified verified quarantined verified"
     expect lab.tech.get("/files/{c}").json_at("compared_with")
-      == json.object().put("file", b).put("shared", 9).put("differing", 1).finish()
+      == json.object()
+        .put("file", b)
+        .put("shared", 9)
+        .put("differing", 1)
+        .put("differs_at", ["m8"])
+        .finish()
   })
 }
 
