@@ -2,14 +2,15 @@
 // should have been called, and the markers then say whether those names fit.
 import json { Json }
 import ./grid { Grid, Well }
-import ./markers { Profile, Verdict }
+import ./markers { Profile, Tolerance, Verdict }
 import ./mistakes { Mistake }
 import ./names { Name }
 
 pub data Entry { file: Text, sample: Name, profile: Frozen<Profile> }
 
-// A released file. It has a well only if it's on the plate that's being explained.
-pub data Witness { well: Well?, profile: Frozen<Profile> }
+// A released file, with its sample's tolerance. It has a well only if it's on the plate that's
+// being explained.
+pub data Witness { well: Well?, profile: Frozen<Profile>, tolerance: Tolerance }
 
 // A plate's labeled files in the order that they were uploaded, and the released files of each
 // sample that they name.
@@ -227,7 +228,7 @@ spec fn Sheet.supports(self, mistake: Mistake, profile: Profile, sample: Str) ->
 
 spec fn Witness.says(self, verdict: Verdict, mistake: Mistake, profile: Profile) -> Bool {
   not (@well is some(well) and mistake.involves(well))
-    and markers.expected_verdict(profile, @profile) == verdict
+    and markers.expected_verdict(profile, @profile, @tolerance) == verdict
 }
 
 // The files that the mistake involves are all in doubt, so they aren't evidence for or against it.
@@ -241,7 +242,7 @@ fn Sheet.verdict(self, mistake: Mistake, profile: Profile, sample: Str) -> Verdi
       == witnesses[..at].any(seen => seen.says(:agrees, mistake, profile))
 
     if witness.well is some(well) and mistake.involves(well) { continue }
-    match markers.verdict(profile, witness.profile) {
+    match markers.verdict(profile, witness.profile, witness.tolerance) {
       :disagrees => return :disagrees
       :agrees => found = :agrees
       :too_few_markers => {}

@@ -19,9 +19,9 @@ fn sheet_of(planned: Str, found: Str) -> Sheet {
       profile = profile_of(plant_rows[row][column])
       sheet.entries[well] = Entry { file: well.name(), sample, profile }
       witness = if label is 'a'..='z' {
-        Witness { well: none, profile: profile_of(label) }
+        Witness { well: none, profile: profile_of(label), tolerance: 0 }
       } else {
-        Witness { well, profile }
+        Witness { well, profile, tolerance: 0 }
       }
 
       sheet.witnesses.get_or_insert(sample, []).push(witness)

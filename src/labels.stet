@@ -15,7 +15,7 @@ pub spec fn is_witness(
   state.files.row(other) is some(file)
     and file.label is :released(name)
     and name == sample
-    and markers.expected_verdict(profile, file.upload.profile) == wanted
+    and markers.expected_verdict(profile, file.upload.profile, state.tolerance_of(sample)) == wanted
 }
 
 // Returns the first released file of the sample, other than `id`, whose profile gives that verdict.
@@ -38,9 +38,12 @@ pub fn find_witness(
   }
 
   if not profile.can_decide() { return none }
+  tolerance = state.tolerance_of(sample)
   for row in state.files.all_with_key(it => it.released_as, sample) {
     comparison = row.read(other => markers.compare(profile, other.upload.profile))
-    if comparison.verdict() == wanted and row.key() != id { return (row.key(), comparison) }
+    if comparison.verdict(tolerance) == wanted and row.key() != id {
+      return (row.key(), comparison)
+    }
   }
 
   none

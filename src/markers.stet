@@ -5,6 +5,9 @@ import sha256
 // With fewer markers than this that both profiles have read, a comparison says nothing.
 pub const min_shared = 8
 
+// The percent of their shared markers that may differ between two profiles that still agree.
+pub type Tolerance = Int where 0 <= it <= 25
+
 // Each marker's genotype, or none if it's unread. marker_text.stet gives a genotype one spelling.
 pub type Readings = Map<Text, Text?>
 
@@ -22,7 +25,7 @@ pub data Profile { calls: List<Call> }
 
 // A profile that has read too few markers can't share enough with any other.
 pub fn Profile.can_decide(self) -> Bool {
-  claim result or every other: Profile { expected_verdict(self, other) is :too_few_markers }
+  claim result or every other: Profile { shared_count(@calls, other.calls) < 8 }
 
   @calls.count(call => call.genotype is not none) >= min_shared
 }
@@ -119,34 +122,34 @@ pub fn differing_names(mine: Readings, theirs: Readings) -> List<Text> {
   names
 }
 
-pub fn Comparison.verdict(self) -> Verdict {
+pub fn Comparison.verdict(self, tolerance: Tolerance) -> Verdict {
   if @shared < min_shared {
     :too_few_markers
-  } else if @differing > 0 {
+  } else if @differing * 100 > tolerance * @shared {
     :disagrees
   } else {
     :agrees
   }
 }
 
-pub spec fn expected_verdict(a: Profile, b: Profile) -> Verdict {
-  if shared_count(a.calls, b.calls) < 8 { return :too_few_markers }
-  if differing_count(a.calls, b.calls) == 0 { :agrees } else { :disagrees }
+pub spec fn expected_verdict(a: Profile, b: Profile, tolerance: Tolerance) -> Verdict {
+  shared = shared_count(a.calls, b.calls)
+  if shared < 8 { return :too_few_markers }
+  if differing_count(a.calls, b.calls) * 100 <= tolerance * shared { :agrees } else { :disagrees }
 }
 
-pub fn verdict(a: Profile, b: Profile) -> Verdict {
-  claim result == expected_verdict(a, b)
+pub fn verdict(a: Profile, b: Profile, tolerance: Tolerance) -> Verdict {
+  claim result == expected_verdict(a, b, tolerance)
 
-  compare(a, b).verdict()
+  compare(a, b).verdict(tolerance)
 }
 
 // It doesn't matter which of two files came first.
-pub proof fn verdict_is_mutual(a: Profile, b: Profile) {
-  about expected_verdict(a, b)
-  claim expected_verdict(a, b) == expected_verdict(b, a)
+pub proof fn verdict_is_mutual(a: Profile, b: Profile, tolerance: Tolerance) {
+  about expected_verdict(a, b, tolerance)
+  claim expected_verdict(a, b, tolerance) == expected_verdict(b, a, tolerance)
 
   sharing_is_mutual(a.calls, b.calls)
-  prove (differing_count(a.calls, b.calls) == 0) == (differing_count(b.calls, a.calls) == 0)
 }
 
 spec fn has_no_repeats(calls: [Call]) -> Bool {
@@ -158,6 +161,7 @@ spec fn has_no_repeats(calls: [Call]) -> Bool {
 proof fn sharing_is_mutual(calls: [Call], others: [Call]) {
   require has_no_repeats(calls), has_no_repeats(others)
   claim shared_count(calls, others) == shared_count(others, calls)
+  claim differing_count(calls, others) == differing_count(others, calls)
 
   if calls.last() is some(last) {
     earlier = calls[..calls.size - 1]

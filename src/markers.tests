@@ -1,6 +1,8 @@
 import ./plants { profile }
 
-fn verdict_of(a: Str, b: Str) -> Verdict { verdict(profile(a), profile(b)) }
+fn verdict_of(a: Str, b: Str, tolerance: Tolerance = 0) -> Verdict {
+  verdict(profile(a), profile(b), tolerance)
+}
 
 test "eight shared markers decide, and one difference among them is a disagreement" {
   expect verdict_of("ACGTACGT", "ACGTACGT") == :agrees
@@ -15,6 +17,19 @@ test "an unread marker is neither an agreement nor a disagreement" {
   expect verdict_of("AAAAAAA-", each("AAAAAAA-", "AAAAAAAA")) == :too_few_markers
   expect verdict_of("AAAAAAAA-C", "AAAAAAAAG-") == :agrees
   expect compare(profile("AC--T"), profile("AGA-")) == Comparison { shared: 2, differing: 1 }
+}
+
+test "profiles agree up to exactly the tolerance" {
+  expect verdict_of("A".repeat(20), "CC" + "A".repeat(18), 10) == :agrees
+  expect verdict_of("A".repeat(20), "CC" + "A".repeat(18), 9) == :disagrees
+  expect verdict_of("A".repeat(19), "CC" + "A".repeat(17), 10) == :disagrees
+  expect verdict_of("AAAAAAAA", "CCAAAAAA", 25) == :agrees
+  expect verdict_of("AAAAAAAA", "CCCAAAAA", 25) == :disagrees
+}
+
+test "unread markers don't dilute a difference, and no tolerance makes seven enough" {
+  expect verdict_of("A".repeat(20), "CAAAAAAAA" + "-".repeat(11), 10) == :disagrees
+  expect verdict_of("AAAAAAA", each("AAAAAAA", "CCCCCCC"), 25) == :too_few_markers
 }
 
 type Marker = m1 | m2 | m3 | m4 | m5

@@ -26,10 +26,10 @@ spec fn has_true_entries(sheet: Sheet, state: State, plate: Str) -> Bool {
   }
 }
 
-// Whether those are the sample's released files, and no others.
+// Whether those are the sample's released files, and no others, and each has its tolerance.
 spec fn are_witnesses(witnesses: [Witness], state: State, sample: Str, plate: Str) -> Bool {
   (every witness in witnesses {
-    any id: Text {
+    witness.tolerance == state.tolerance_of(sample) and any id: Text {
       state.files.row(id) is some(file) and stands_for(witness, file, sample, plate)
     }
   })
@@ -89,8 +89,10 @@ pub fn sheet_of(state: State, plate: Str) -> Sheet {
 fn witnesses_of(state: State, sample: Str, plate: Str) -> List<Witness> {
   claim are_witnesses(result, state, sample, plate)
 
+  tolerance = state.tolerance_of(sample)
   state.files.all_with_key(it => it.released_as, sample).values().map(file => Witness {
     well: if file.upload.plate == plate { some(file.upload.well) } else { none },
     profile: file.upload.profile,
+    tolerance,
   })
 }

@@ -5,7 +5,7 @@ import server/attachments
 import server/saved_state { Tx }
 import server/store
 import ./grid { Grid, Well }
-import ./markers { Profile, Readings }
+import ./markers { Profile, Readings, Tolerance }
 import ./names { Name }
 import ./roles { Role }
 
@@ -74,6 +74,9 @@ pub type State {
 
   // By the file's id, the sample name that it was sent under, and the account's id.
   pub downloads: store.Table<(Text, Text, Text), Download> = store.Table(),
+
+  pub lab_tolerance: Tolerance = 0,
+  pub sample_tolerances: store.Table<Text, Tolerance> = store.Table(),  // by name
 }
 
 pub State is store.Tables
@@ -86,17 +89,25 @@ pub fn State.check_well_is_free(self, plate: Str, well: Well) {
   }
 }
 
+pub fn State.tolerance_of(self, sample: Str) -> Tolerance {
+  // The rules and the code both call this, so only this would notice a mistake in it.
+  claim result == if @sample_tolerances.row(sample) is some(own) { own } else { @lab_tolerance }
+
+  @sample_tolerances.get(sample) else @lab_tolerance
+}
+
 // Whether another file is released under this one's name, and their markers disagree.
 pub spec fn State.is_disputed(self, id: Str, file: SampleFile) -> Bool {
   any other: Text {
-    other != id and @files.row(other) is some(rival) and disputes(rival, file)
+    other != id and @files.row(other) is some(rival) and @disputes(rival, file)
   }
 }
 
-pub spec fn disputes(rival: SampleFile, file: SampleFile) -> Bool {
+pub spec fn State.disputes(self, rival: SampleFile, file: SampleFile) -> Bool {
   rival.label is :released(name)
     and file.label.sample() == name
-    and markers.expected_verdict(file.upload.profile, rival.upload.profile) is :disagrees
+    and markers.expected_verdict(file.upload.profile, rival.upload.profile, @tolerance_of(name))
+      is :disagrees
 }
 
 spec fn State.releases_no_disputed_file(self) -> Bool {
@@ -113,8 +124,10 @@ fn State.has_released_rival(self, id: Str, file: SampleFile) -> Bool {
 
   sample = file.label.sample() else return false
   if not file.upload.profile.can_decide() { return false }
+  tolerance = @tolerance_of(sample)
   for row in @files.all_with_key(it => it.released_as, sample) {
-    verdict = row.read(other => markers.verdict(file.upload.profile, other.upload.profile))
+    verdict =
+      row.read(other => markers.verdict(file.upload.profile, other.upload.profile, tolerance))
     if verdict is :disagrees and row.key() != id { return true }
   }
 
@@ -128,7 +141,7 @@ pub State is saved_state.Stored {
   // This runs after every change, whichever route made it. If a rule is broken, nothing is saved.
   fn rules(before: State, after: State, edit tx: Tx) {
     // A new table won't compile until it's listed here.
-    State { plates, files, corrections, downloads } = after
+    State { plates, files, corrections, downloads, lab_tolerance: _, sample_tolerances: _ } = after
 
     shapes_kept = plates.all_old_rows(before.plates, _ => false)
     shapes_rule = tx.keeps_rule("a plate keeps its shape", shapes_kept)

@@ -139,3 +139,10 @@ test "a correction is never changed or removed" {
   rule = "a correction is never changed or removed"
   expect broken_rule(state => state.corrections.remove("c0")) == rule
 }
+
+test "a sample's own tolerance wins over the lab's, even if it's 0" {
+  var state = State { lab_tolerance: 10 }
+  state.sample_tolerances.put("NIL", 0)
+  state.sample_tolerances.put("Wild", 20)
+  expect ["NIL", "Wild", "Col"].map(sample => state.tolerance_of(sample)) == [0, 20, 10]
+}

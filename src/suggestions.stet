@@ -14,7 +14,7 @@ import ./labels
 import ./mistakes { Mistake }
 import ./relabeling { Relabel }
 import ./sheets
-import ./state { database, disputes, Reason, State }
+import ./state { database, Reason, State }
 
 pub fn add_routes(edit router: http.Router<Text>) {
   router.read("GET /files/:id/suggestions", list)
@@ -94,7 +94,7 @@ fn side_of(offset: Int) -> Str {
 
 spec fn is_suspect(state: State, id: Str, suspect: Str) -> Bool {
   state.files.row(id) is some(file)
-    and (suspect == id or (state.files.row(suspect) is some(rival) and disputes(rival, file)))
+    and (suspect == id or (state.files.row(suspect) is some(rival) and state.disputes(rival, file)))
 }
 
 // Either side of a disagreement may be the wrong one, so these are a quarantined file and the
