@@ -5,12 +5,15 @@ import server/attachments
 import server/scenarios { TestClient, kill, start }
 import ./grid { Well }
 import ./lab { Lab, add_file, read_all, relabel, with_lab }
+import ./markers { Tolerance }
 import ./names { Name }
 import ./plants
+import ./rechecking
 import ./relabeling { Relabel }
-import ./state { Label, SampleFile, State, Upload }
+import ./state { Label, SampleFile, State, ToleranceChange, Upload }
 
-// Between them these agree, disagree, and share 0, 7 or 8 markers.
+// Between them these share 0, 7, 8 or 16 markers, and differ in none, in most, or in a few that
+// only some tolerances allow.
 table Plant  | calls: Str {
   a          | "AAAAAAAA--------"
   c          | "AAAAAAAC--------"
@@ -18,7 +21,21 @@ table Plant  | calls: Str {
   a_and_g    | "AAAAAAAAGGGGGGGG"
   a_and_t    | "AAAAAAAATTTTTTTT"
   seven_read | "CCCCCCC-"
+  two_off    | "AAAAAACC--------"
+  one_off    | "AAAAAAAAGGGGGGGT"
 }
+
+// These are on each side of 1 in 16, 1 in 8 and 2 in 8.
+table Level       | percent: Tolerance {
+  exact           | 0
+  under_sixteenth | 6
+  sixteenth       | 7
+  under_eighth    | 12
+  eighth          | 13
+  quarter         | 25
+}
+
+type Setting = lab(Level) | sample(Sample, Level?)
 
 table Sample | text: Str {
   first      | "S1"
@@ -33,21 +50,30 @@ type Action = upload(Sample, Plant) | download(Person, u8) | correct(Changes) | 
 
 // `sample` is "" for no label.
 data File { id: Text, calls: Text, sample: Text, is_released: Bool, corrections: List<Text> = [] }
-data Model { files: List<File> = [], downloads: Set<(Size, Text, Person)> = Set() }
+
+// The lab's tolerance is under "".
+data Model {
+  files: List<File> = [],
+  downloads: Set<(Size, Text, Person)> = Set(),
+  tolerances: Map<Text, Tolerance> = Map.of_pairs([("", 0)]),
+}
 
 // Whether each released file of the same sample agrees with this one, if it shares enough to say.
-fn Model.votes(self, file: File) -> List<Bool> {
+fn Model.votes(self, file: File) -> List<Bool> { @votes_among(@files, file) }
+
+fn Model.votes_among(self, others: [File], file: File) -> List<Bool> {
+  tolerance = @tolerances.get(file.sample) else @tolerances.get("") else panic("the lab has one")
   var votes = List<Bool>()
-  for other in @files {
+  for other in others {
     if other.id == file.id or not other.is_released or other.sample != file.sample { continue }
-    var shared = 0, agrees = true
+    var shared = 0, differing = 0
     for i in 0..min(file.calls.size, other.calls.size) {
       if file.calls[i] == '-' or other.calls[i] == '-' { continue }
       shared += 1
-      if file.calls[i] != other.calls[i] { agrees = false }
+      if file.calls[i] != other.calls[i] { differing += 1 }
     }
 
-    if shared >= 8 { votes.push(agrees) }
+    if shared >= 8 { votes.push(differing * 100 <= tolerance * shared) }
   }
 
   votes
@@ -64,7 +90,50 @@ fn Model.apply(edit self, changes: [(Size, Text)], correction_id: Str) -> List<S
   var included = changes.map(((at, _)) => at)
   for (at, _) in changes { @name(at, "") }
   for (at, to) in changes { @name(at, to) }
+  @finish(samples, edit included, correction_id)
+  included
+}
 
+fn Model.request_for(self, setting: Setting) -> ToleranceChange {
+  (sample, to) = match setting {
+    :lab(level) => ("", some(level.percent))
+    :sample(sample, level) => (sample.text, level?.percent)
+  }
+
+  ToleranceChange { sample: Name.of(sample), from: @tolerances.get(sample), to }
+}
+
+// Returns the files that the change includes, in order.
+fn Model.recheck(edit self, change: ToleranceChange, correction_id: Str) -> List<Size> {
+  key: Text = change.sample else ""
+  if change.to is some(percent) {
+    @tolerances[key] = percent
+  } else {
+    _ = @tolerances.swap_remove(key)
+  }
+
+  samples: List<Text> = if key == "" {
+    @files.map(file => file.sample).filter(sample => not @tolerances.has(sample))
+  } else {
+    [key]
+  }
+
+  var included = List<Size>()
+  for at in 0..@files.size {
+    file = @files[at]
+    if not file.is_released or not samples.has(file.sample) { continue }
+    if @votes_among(@files[..at], file).has(false) {
+      @files[at].is_released = false
+      included.push(at)
+    }
+  }
+
+  @finish(samples, edit included, correction_id)
+  included
+}
+
+// Releases the files that a correction clears, and puts it in the history of all that it includes.
+fn Model.finish(edit self, samples: [Text], edit included: List<Size>, correction_id: Str) {
   // The files are in the order of their uploads.
   for at in 0..@files.size {
     file = @files[at]
@@ -77,7 +146,6 @@ fn Model.apply(edit self, changes: [(Size, Text)], correction_id: Str) -> List<S
   }
 
   for at in included { @files[at].corrections.push(correction_id) }
-  included
 }
 
 fn Model.line(self, file: File) -> Text {
@@ -210,32 +278,63 @@ fn File.row(self) -> SampleFile {
   SampleFile { upload, label: @label() }
 }
 
-// A run of the server seldom has enough files in quarantine for a correction to clear one. This
-// needs no server, so it gets through many more.
+// The model and a State, which are given the same changes with no server.
+data Pair { model: Model = Model {}, state: State = State {} }
+
+fn Pair.upload(edit self, uploads: [(Sample, Plant)]) {
+  for at, (sample, plant) in uploads {
+    id = "f{at.zero_pad(2)}"
+    @model.files.push(File { id, calls: plant.calls, sample: "", is_released: false })
+    @model.name(at, sample.text)
+    @state.files.insert(id, @model.files[at].row())
+  }
+}
+
+fn Pair.correct(edit self, drawn: Changes, id: Str) {
+  var new_names = Map<Size, Text>()
+  for (pick, to) in drawn { new_names[Int(pick) % @model.files.size] = to?.text else "" }
+  changes = new_names.map((at, to) => (at, to))
+  relabels = changes.map(((at, to)) => {
+    Relabel { file: @model.files[at].id, from: Name.of(@model.files[at].sample), to: Name.of(to) }
+  })
+
+  included = @model.apply(changes, id)
+  changed = relabeling.apply(edit @state, id, relabels).keys()
+  @compare(changed, included)
+}
+
+fn Pair.recheck(edit self, setting: Setting, id: Str) {
+  change = @model.request_for(setting)
+  included = @model.recheck(change, id)
+  changed = rechecking.apply(edit @state, id, change).keys()
+  @compare(changed, included)
+}
+
+fn Pair.compare(self, changed: [Text], included: [Size]) {
+  expect changed == included.map(at => @model.files[at].id)
+  expect @state.files.all().values().map(file => (file.label, file.corrections))
+    == @model.files.map(file => (file.label(), file.corrections))
+}
+
+// A run of the server seldom has enough files in quarantine for a correction to clear one. These
+// need no server, so they get through many more.
 test "corrections among many files that disagree release the same ones as the model" (
   uploads: [(Sample, Plant); 16],
   corrections: [Changes; 16],
 ) {
-  var model = Model {}, state = State {}
-  for at, (sample, plant) in uploads {
-    id = "f{at.zero_pad(2)}"
-    model.files.push(File { id, calls: plant.calls, sample: "", is_released: false })
-    model.name(at, sample.text)
-    state.files.insert(id, model.files[at].row())
-  }
+  var pair = Pair {}
+  pair.upload(uploads)
+  for number, drawn in corrections { pair.correct(drawn, "c{number}") }
+}
 
-  for number, drawn in corrections {
-    var new_names = Map<Size, Text>()
-    for (pick, to) in drawn { new_names[Int(pick) % uploads.size] = to?.text else "" }
-    changes = new_names.map((at, to) => (at, to))
-    relabels = changes.map(((at, to)) => {
-      Relabel { file: model.files[at].id, from: Name.of(model.files[at].sample), to: Name.of(to) }
-    })
-
-    included = model.apply(changes, "c{number}")
-    expect relabeling.apply(edit state, "c{number}", relabels).keys()
-      == included.map(at => model.files[at].id)
-    expect state.files.all().values().map(file => (file.label, file.corrections))
-      == model.files.map(file => (file.label(), file.corrections))
+test "changes of tolerance between corrections change the same files as the model" (
+  uploads: [(Sample, Plant); 16],
+  rounds: [(Setting, Changes?); 16],
+) {
+  var pair = Pair {}
+  pair.upload(uploads)
+  for number, (setting, changes) in rounds {
+    pair.recheck(setting, "t{number}")
+    if changes is some(drawn) { pair.correct(drawn, "c{number}") }
   }
 }

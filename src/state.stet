@@ -40,6 +40,10 @@ pub data SampleFile { upload: Upload, label: Label, corrections: List<Text> = []
 pub type Reason = Text where 1 <= it.size <= 2_000
 pub data LabelChange { before: Label, after: Label }
 
+// A `sample` of none is the lab. A `from` or `to` of none says that the sample has none of its own.
+pub data ToleranceChange { sample: Name?, from: Tolerance?, to: Tolerance? }
+  where sample is not none or (from is not none and to is not none)
+
 // `changes` is by the file's id.
 pub data Correction { by: Text, at: Moment, reason: Reason, changes: Map<Text, LabelChange> }
 
@@ -94,6 +98,14 @@ pub fn State.tolerance_of(self, sample: Str) -> Tolerance {
   claim result == if @sample_tolerances.row(sample) is some(own) { own } else { @lab_tolerance }
 
   @sample_tolerances.get(sample) else @lab_tolerance
+}
+
+// A sample's own tolerance, or for none the lab's.
+pub fn State.own_tolerance(self, sample: Text?) -> Tolerance? {
+  claim result
+    == if sample is some(name) { @sample_tolerances.row(name) } else { some(@lab_tolerance) }
+
+  if sample is some(name) { @sample_tolerances.get(name) } else { some(@lab_tolerance) }
 }
 
 // Whether another file is released under this one's name, and their markers disagree.
