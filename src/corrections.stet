@@ -27,13 +27,19 @@ pub fn add_routes(edit router: http.Router<Text>) {
 data ChangeView { file: Text, from: Text?, to: Text?, released: Bool }
 ChangeView is Json { writes_null = true }
 
-data CorrectionView is Json {
+data ToleranceView { sample: Text?, from: Int?, to: Int? }
+ToleranceView is Json { writes_null = true }
+
+data CorrectionView {
   id: Text,
   approved_by: Text,
   approved_at: Moment,
   reason: Text,
   changes: List<ChangeView>,
+  tolerance: ToleranceView?,
 }
+
+CorrectionView is Json { writes_null = true }
 
 fn view_of(people: Members, id: Str, correction: Correction) -> CorrectionView {
   CorrectionView {
@@ -47,7 +53,16 @@ fn view_of(people: Members, id: Str, correction: Correction) -> CorrectionView {
       to: change.after.sample(),
       released: change.after is :released(_),
     }),
+    tolerance: correction.tolerance.map(change => ToleranceView {
+      sample: change.sample,
+      from: change.from,
+      to: change.to,
+    }),
   }
+}
+
+pub fn created(people: Members, id: Str, correction: Correction) -> Response {
+  Created(view_of(people, id, correction)).respond()
 }
 
 // Applies the relabels and records them as one correction, by whoever the change is for.
@@ -65,7 +80,7 @@ pub fn approve(edit state: State, edit tx: Tx, reason: Reason, relabels: [Relabe
   changes = relabeling.apply(edit state, id, relabels)
   correction = Correction { by: tx.user_id, at: tx.now, reason, changes }
   state.corrections.insert(id, correction)
-  Created(view_of(tx.members, id, correction)).respond()
+  created(tx.members, id, correction)
 }
 
 // Both names have to be sent, even as null, so that a forgotten field can't take a label off.

@@ -91,3 +91,27 @@ pub fn relabel(client: TestClient, changes: [(Str, Str, Str)]) -> Reply {
 fn name_or_none(name: Str) -> Text? {
   if name.is_empty() { none } else { some(name) }
 }
+
+data NewTolerance { sample: Text?, from: Int?, to: Int?, reason: Text }
+NewTolerance is json.Json { writes_null = true }
+
+// The sample "" is the lab.
+pub fn set_tolerance(client: TestClient, sample: Str, from: Int?, to: Int?) -> Reply {
+  client.post("/tolerances", json.encode(NewTolerance {
+    sample: name_or_none(sample),
+    from,
+    to,
+    reason: "noise",
+  }))
+}
+
+// A correction's changes, as in "ID Col Ler true".
+pub fn changes_in(reply: Reply) -> List<Text> {
+  List.filled_by(reply.int_at("changes.size"), i => {
+    ["file", "from", "to", "released"]
+      .map(field => reply.json_at("changes.{i}.{field}").replace("\"", ""))
+      .join(" ")
+  })
+}
+
+pub fn statuses(lab: Lab) -> Text { read_all(lab.tech, "/files?", ["status"]).join(" ") }

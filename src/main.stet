@@ -20,6 +20,7 @@ import ./plates
 import ./roles { Role }
 import ./state { database }
 import ./suggestions
+import ./tolerances
 import ./wrong_downloads
 
 // A file's bytes only leave by the route that records who gets them.
@@ -52,6 +53,7 @@ fn add_routes(edit router: http.Router<Text>) {
   downloads.add_routes(edit router)
   corrections.add_routes(edit router)
   suggestions.add_routes(edit router)
+  tolerances.add_routes(edit router)
   wrong_downloads.add_routes(edit router)
   router.health("/healthz", () => true)
 }

@@ -3,10 +3,11 @@ import tasks
 import server/access_test { Customer }
 import server/request_search
 import server/scenarios { Reply, TestClient }
-import ./lab { add_plate, add_user, log_in, relabel, upload, with_lab, with_server }
+import ./lab { add_plate, add_user, log_in, relabel, set_tolerance, upload, with_lab, with_server }
 
 // The lab is shared, so a "customer" here is a team with a person in each role. Its plate goes
-// through a swap and a correction by hand, and ends with a swap that's still to be approved.
+// through a swap, a correction by hand and a change of tolerance, and ends with a swap that's still
+// to be approved.
 fn set_up_team(name: Str) -> Customer {
   admin = log_in("root")
   [curator, tech, researcher] = ["curator", "technician", "researcher"].map(role => {
@@ -24,16 +25,17 @@ fn set_up_team(name: Str) -> Customer {
   expect curator.post("/files/{ids[2]}/suggestions/{suggestion}/approve", "").status() == 201
   expect researcher.get("/files/{ids[0]}/content").status() == 200
   expect relabel(curator, [(ids[0], "{name}-0", "{name}-2")]).status() == 201
+  expect set_tolerance(curator, "{name}-2", none, 10).status() == 201
 
   Customer {
     people: [curator, tech, researcher],
     staff: [admin],
     staff_only: ["/users/*"],
     refused: [
-      (tech, "POST /corrections /files/:id/suggestions/*"),
+      (tech, "POST /corrections /files/:id/suggestions/* /tolerances"),
       (tech, "GET /wrong-downloads"),
-      (researcher, "POST /plates /files/* /corrections"),
-      (researcher, "GET /corrections/* /files/:id/suggestions /wrong-downloads"),
+      (researcher, "POST /plates /files/* /corrections /tolerances"),
+      (researcher, "GET /corrections/* /files/:id/suggestions /tolerances /wrong-downloads"),
     ],
   }
 }

@@ -1,8 +1,10 @@
 // Tests of the files that a correction releases without listing them.
 import json
 import tasks
-import server/scenarios { Reply, kill, start }
-import ./lab { Lab, add_file, add_plate, label_of, read_all, relabel, with_lab }
+import server/scenarios { kill, start }
+import ./lab {
+  Lab, add_file, add_plate, changes_in, label_of, read_all, relabel, statuses, with_lab,
+}
 
 with scenarios
 
@@ -15,17 +17,6 @@ fn with_four_plates(scene: fn(Lab)) {
     scene(lab)
   })
 }
-
-// A correction's changes, as in "ID Col Ler true".
-fn changes_in(reply: Reply) -> List<Text> {
-  List.filled_by(reply.int_at("changes.size"), i => {
-    ["file", "from", "to", "released"]
-      .map(field => reply.json_at("changes.{i}.{field}").replace("\"", ""))
-      .join(" ")
-  })
-}
-
-fn statuses(lab: Lab) -> Text { read_all(lab.tech, "/files?", ["status"]).join(" ") }
 
 test "an approved swap releases the right files that it had put in quarantine" {
   with_four_plates(lab => {

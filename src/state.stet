@@ -44,8 +44,14 @@ pub data LabelChange { before: Label, after: Label }
 pub data ToleranceChange { sample: Name?, from: Tolerance?, to: Tolerance? }
   where sample is not none or (from is not none and to is not none)
 
-// `changes` is by the file's id.
-pub data Correction { by: Text, at: Moment, reason: Reason, changes: Map<Text, LabelChange> }
+// `changes` is by the file's id. Only a change of tolerance has a `tolerance`.
+pub data Correction {
+  by: Text,
+  at: Moment,
+  reason: Reason,
+  changes: Map<Text, LabelChange>,
+  tolerance: ToleranceChange? = none,
+}
 
 pub data FileIndexes {
   plate: store.Index<Text>,

@@ -1,0 +1,61 @@
+// The routes by which a curator says how much difference between two profiles is noise.
+import error
+import json { Json }
+import server/http { Request, Response }
+import server/saved_state { Tx }
+import server/verbs { Verbs }
+import ./access { Curator, Technician }
+import ./corrections
+import ./markers { Tolerance }
+import ./names { Name }
+import ./rechecking
+import ./state { Correction, database, Reason, State, ToleranceChange }
+
+pub fn add_routes(edit router: http.Router<Text>) {
+  router.read("GET /tolerances", show)
+  router.with(http.Options { cpu: corrections.max_cpu }, group => {
+    group.write("POST /tolerances", set)
+  })
+}
+
+data Tolerances is Json { lab: Tolerance, samples: Map<Text, Tolerance> }
+
+fn show(_: Technician, request: Request) -> Tolerances {
+  database.read(request, state => {
+    Tolerances { lab: state.lab_tolerance, samples: state.sample_tolerances.all().to_map() }
+  })
+}
+
+// Every field has to be sent, even as null, so that a forgotten sample can't change the whole lab.
+data WantedChange is Json { sample: Name??, from: Tolerance??, to: Tolerance??, reason: Reason }
+
+fn WantedChange.checked(self) -> ToleranceChange {
+  sample = error.check_field("sample", @sample, "is needed, and is null for the lab")
+  from = error.check_field("from", @from, "is needed")
+  to = error.check_field("to", @to, "is needed")
+  if sample is none {
+    _ = error.check_field("from", from, "can't be null for the lab")
+    _ = error.check_field("to", to, "can't be null for the lab")
+  }
+
+  ToleranceChange { sample, from, to }
+}
+
+fn set(curator: Curator, request: Request, wanted: WantedChange) -> Response {
+  change = wanted.checked()
+  database.write(
+    request,
+    curator.caller,
+    (state, tx) => save(edit state, edit tx, wanted.reason, change),
+  )
+}
+
+// Makes the change and records it as one correction, by whoever the change is for.
+fn save(edit state: State, edit tx: Tx, reason: Reason, change: ToleranceChange) -> Response {
+  access.check_is_curator(tx)
+  id = tx.new_id()
+  changes = rechecking.apply(edit state, id, change)
+  correction = Correction { by: tx.user_id, at: tx.now, reason, changes, tolerance: change }
+  state.corrections.insert(id, correction)
+  corrections.created(tx.members, id, correction)
+}

@@ -1,0 +1,215 @@
+import server/scenarios { Reply, TestClient, kill, start }
+import ./lab { Lab, add_plate, changes_in, read_all, relabel, set_tolerance, statuses, with_lab }
+
+with scenarios
+
+// The markers from m`first` to m`last`, all AA but for those in `miscalled`.
+fn x(miscalled: [Int] = [], first: Int = 1, last: Int = 20) -> Text {
+  spelled("AA", miscalled, first, last)
+}
+
+// The same with CC.
+fn y(miscalled: [Int] = [], last: Int = 20) -> Text { spelled("CC", miscalled, 1, last) }
+
+fn spelled(usual: Str, miscalled: [Int], first: Int, last: Int) -> Text {
+  var calls = List<Text>()
+  for number in first..=last {
+    calls.push("m{number}:{if miscalled.has(number) { "GG" } else { usual }}")
+  }
+
+  calls.join(",")
+}
+
+fn add_at(lab: Lab, plate: Str, well: Str, sample: Str, markers: Str) -> Text {
+  path = "/files?plate={plate}&well={well}&sample={sample}&markers={markers}"
+  lab.tech.call_with_bytes("POST", path, "reads").text_at("id")
+}
+
+// Uploads a file to a plate of its own, and returns its id.
+fn add(lab: Lab, sample: Str, markers: Str) -> Text {
+  plate = "own{lab.tech.get("/plates").int_at("items.size")}"
+  expect add_plate(lab.tech, plate).status() == 201
+  add_at(lab, plate, "A1", sample, markers)
+}
+
+// Sets a tolerance as the curator, and returns the changes. The sample "" is the lab.
+fn changed(lab: Lab, sample: Str, from: Int?, to: Int?) -> List<Text> {
+  reply = set_tolerance(lab.curator, sample, from, to)
+  expect reply.status() == 201
+  changes_in(reply)
+}
+
+fn file_field(lab: Lab, id: Str, path: Str) -> Text {
+  lab.tech.get("/files/{id}").json_at(path).replace("\"", "")
+}
+
+test "a tolerance starts at 0, and a change is kept as a correction" {
+  with_lab(lab => {
+    expect lab.tech.get("/tolerances").body == `{"lab":0,"samples":{}}`
+    expect lab.researcher.get("/tolerances").status() == 403
+
+    reply = set_tolerance(lab.curator, "NIL", none, 0)
+    expect reply.status() == 201 and reply.json_at("changes") == "[]"
+    expect reply.json_at("tolerance") == `{"sample":"NIL","from":null,"to":0}`
+    expect reply.text_at("approved_by") == "cora" and reply.text_at("reason") == "noise"
+
+    kill()
+    start([])
+    expect lab.tech.get("/tolerances").body == `{"lab":0,"samples":{"NIL":0}}`
+    expect lab.tech.get("/corrections").json_at("items") == "[{reply.body}]"
+    expect set_tolerance(lab.admin, "", 0, 25).json_at("tolerance")
+      == `{"sample":null,"from":0,"to":25}`
+  })
+}
+
+test "a request needs a curator, every field, good values and a from that's up to date" {
+  with_lab(lab => {
+    path = "/tolerances"
+    good = `{"sample":null,"from":0,"to":5,"reason":"noise"}`
+    expect lab.tech.post(path, good).status() == 403
+    for to in ["26", "-1", "2.5", "null", `"5"`] {
+      expect lab.curator.post(path, good.replace("5", to)).status() == 400
+    }
+
+    for bad in [
+      `{"from":0,"to":5,"reason":"noise"}`,
+      `{"sample":"NIL","to":5,"reason":"noise"}`,
+      `{"sample":"NIL","from":null,"reason":"noise"}`,
+      `{"sample":null,"from":0,"to":5}`,
+      `{"sample":null,"from":0,"to":5,"reason":""}`,
+      `{"sample":null,"from":null,"to":5,"reason":"noise"}`,
+      `{"sample":null,"from":26,"to":5,"reason":"noise"}`,
+      `{"sample":null,"from":5,"to":null,"reason":"noise"}`,
+      `{"sample":"","from":null,"to":5,"reason":"noise"}`,
+      `{"sample":"a b","from":null,"to":5,"reason":"noise"}`,
+    ] {
+      expect lab.curator.post(path, bad).status() == 400
+    }
+
+    // NIL goes by the lab's 0, but has none of its own.
+    for stale in [
+      `{"sample":null,"from":5,"to":10,"reason":"noise"}`,
+      `{"sample":"NIL","from":0,"to":10,"reason":"noise"}`,
+    ] {
+      reply = lab.curator.post(path, stale)
+      expect reply.status() == 409 and reply.text_at("error") == "stale"
+    }
+
+    expect lab.tech.get("/tolerances").body == `{"lab":0,"samples":{}}`
+    expect lab.tech.get("/corrections").json_at("items") == "[]"
+  })
+}
+
+test "an upload has to be within the tolerance of every released file" {
+  with_lab(lab => {
+    _ = changed(lab, "", 0, 10)
+    a = add(lab, "Col", x())
+    b = add(lab, "Col", x([2, 10]))
+    c = add(lab, "Col", x([3]))
+    _ = add(lab, "Col", x([1], last: 9))
+    _ = add(lab, "Col", y(last: 7))
+    expect statuses(lab) == "verified verified quarantined quarantined unverified"
+    expect file_field(lab, b, "compared_with")
+      == "\{file:{a},shared:20,differing:2,differs_at:[m10,m2]}"
+    expect file_field(lab, c, "compared_with.file") == b
+    expect file_field(lab, c, "compared_with.differing") == "3"
+  })
+}
+
+test "a higher tolerance releases the files that it clears, and their downloads are right" {
+  with_lab(lab => {
+    [_, b, c, _] = [x(), x([1]), x([2]), y()].map(markers => add(lab, "Col", markers))
+      else panic("there are four")
+    expect statuses(lab) == "unverified quarantined quarantined quarantined"
+    expect lab.tech.get("/files/{b}/content").status() == 200
+    expect read_all(lab.curator, "/wrong-downloads?", ["file"]) == [b]
+
+    expect changed(lab, "", 0, 5) == ["{b} Col Col true"]
+    expect lab.curator.get("/wrong-downloads").json_at("items") == "[]"
+    expect statuses(lab) == "verified verified quarantined quarantined"
+    expect file_field(lab, c, "compared_with.file") == b
+    expect changed(lab, "", 5, 10) == ["{c} Col Col true"]
+  })
+}
+
+test "a lower tolerance quarantines the newer file, which can clear another" {
+  with_lab(lab => {
+    _ = changed(lab, "", 0, 10)
+    _ = add(lab, "Col", x())
+    b = add(lab, "Col", x([1, 2]))
+    c = add(lab, "Col", x([1]))
+    d = add(lab, "Col", x(first: 2, last: 10))
+    expect statuses(lab) == "verified verified verified quarantined"
+    for id in [b, c] {
+      expect lab.researcher.get("/files/{id}/content").status() == 200
+    }
+
+    reply = set_tolerance(lab.curator, "", 10, 5)
+    expect changes_in(reply) == ["{b} Col Col false", "{d} Col Col true"]
+    expect statuses(lab) == "verified quarantined verified verified"
+    id = reply.text_at("id")
+    expect read_all(lab.tech, "/files?", ["corrections"]) == ["[]", "[{id}]", "[]", "[{id}]"]
+    expect lab.researcher.get("/files/{b}").status() == 404
+    for query in ["", "correction={id}"] {
+      expect read_all(lab.curator, "/wrong-downloads?{query}", ["user", "file"]) == ["rita {b}"]
+    }
+  })
+}
+
+test "a sample's own tolerance wins, until it's removed" {
+  with_lab(lab => {
+    _ = changed(lab, "", 0, 10)
+    _ = changed(lab, "NIL", none, 0)
+    _ = add(lab, "NIL", x())
+    b = add(lab, "NIL", x([1]))
+    c = add(lab, "Col", x([2]))
+    expect statuses(lab) == "unverified quarantined unverified"
+
+    by_hand = relabel(lab.curator, [(c, "Col", "NIL")])
+    expect by_hand.json_at("tolerance") == "null" and changes_in(by_hand) == ["{c} Col NIL false"]
+    expect changed(lab, "", 10, 20).is_empty()
+    expect changed(lab, "NIL", 0, none) == ["{b} NIL NIL true", "{c} NIL NIL true"]
+    expect lab.tech.get("/tolerances").body == `{"lab":20,"samples":{}}`
+  })
+}
+
+test "a suggestion goes by the tolerance of each name that it tries" {
+  with_lab(lab => {
+    _ = add_at(lab, "P1", "A1", "Col", x())
+    _ = add_at(lab, "P1", "A2", "Ler", y())
+    c = add_at(lab, "P2", "A1", "Col", y([1]))
+    _ = add_at(lab, "P2", "A2", "Ler", x([1]))
+    path = "/files/{c}/suggestions"
+    expect lab.tech.get(path).json_at("suggestions") == "[]"
+
+    expect changed(lab, "", 0, 5).is_empty()
+    offered = lab.tech.get(path)
+    swap = offered.text_at("suggestions.0.id")
+    expect offered.int_at("suggestions.size") == 1 and swap.starts_with("swap-A1-A2.")
+    expect offered.text_at("suggestions.0.plate") == "P2"
+    expect offered.int_at("suggestions.0.confirmed") == 2
+
+    _ = changed(lab, "Ler", none, 0)
+    expect not lab.tech.get(path).contains("swap-A1-A2.")
+    expect lab.curator.post("{path}/{swap}/approve", "").status() == 409
+
+    _ = changed(lab, "Ler", 0, none)
+    expect lab.tech.get(path).body == offered.body
+    expect lab.curator.post("{path}/{swap}/approve", "").json_at("tolerance") == "null"
+    expect statuses(lab) == "verified verified verified verified"
+  })
+}
+
+test "setting the same tolerance again rechecks the files that it covers" {
+  with_lab(lab => {
+    a = add(lab, "Col", y())
+    b = add(lab, "Col", x())
+    expect relabel(lab.curator, [(a, "Col", "Ler")]).status() == 201
+    _ = add(lab, "Col", x())
+    expect statuses(lab) == "unverified quarantined unverified"
+
+    expect changed(lab, "Ler", none, none).is_empty()
+    expect changed(lab, "", 0, 0) == ["{b} Col Col true"]
+    expect statuses(lab) == "unverified verified verified"
+  })
+}
