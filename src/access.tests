@@ -2,7 +2,9 @@
 // call every route in both, including new ones, and have to be sent the same bytes.
 import server/scenarios { anonymous }
 import server/two_worlds { Worlds }
-import ./lab { Lab, add_file, relabel, set_tolerance, set_up_lab, upload, with_server }
+import ./lab {
+  Lab, add_file, preview_tolerance, relabel, set_tolerance, set_up_lab, upload, with_server,
+}
 
 with scenarios
 
@@ -59,6 +61,7 @@ test "a researcher can't tell that a file in quarantine was corrected" {
     })
 
     _ = lab.researcher.post("/files/{first}/suggestions/turn-180.0/approve", "")
+    _ = preview_tolerance(lab.researcher, "S1", none, 25)
     _ = set_tolerance(lab.researcher, "S1", none, 25)
     _ = lab.researcher.get("/me/wrong-downloads?correction={correction.text_at("id")}")
     read_in_pages(lab)

@@ -10,7 +10,7 @@ import ./accounts
 import ./names { Name }
 import ./paging { Page, PageSize }
 import ./relabeling { Relabel }
-import ./state { Correction, database, Reason, State }
+import ./state { Correction, database, LabelChange, Reason, State }
 
 // A correction is one change, however many files it has to compare.
 pub const max_cpu = 30s
@@ -24,8 +24,17 @@ pub fn add_routes(edit router: http.Router<Text>) {
   router.read("GET /corrections/:id", show)
 }
 
-data ChangeView { file: Text, from: Text?, to: Text?, released: Bool }
-ChangeView is Json { writes_null = true }
+pub data ChangeView { file: Text, from: Text?, to: Text?, released: Bool }
+pub ChangeView is Json { writes_null = true }
+
+pub fn view_of_changes(changes: Map<Text, LabelChange>) -> List<ChangeView> {
+  changes.map((file, change) => ChangeView {
+    file,
+    from: change.before.sample(),
+    to: change.after.sample(),
+    released: change.after is :released(_),
+  })
+}
 
 data ToleranceView { sample: Text?, from: Int?, to: Int? }
 ToleranceView is Json { writes_null = true }
@@ -47,12 +56,7 @@ fn view_of(people: Members, id: Str, correction: Correction) -> CorrectionView {
     approved_by: accounts.name_of(people, correction.by),
     approved_at: correction.at,
     reason: correction.reason,
-    changes: correction.changes.map((file, change) => ChangeView {
-      file,
-      from: change.before.sample(),
-      to: change.after.sample(),
-      released: change.after is :released(_),
-    }),
+    changes: view_of_changes(correction.changes),
     tolerance: correction.tolerance.map(change => ToleranceView {
       sample: change.sample,
       from: change.from,

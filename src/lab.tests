@@ -96,13 +96,16 @@ data NewTolerance { sample: Text?, from: Int?, to: Int?, reason: Text }
 NewTolerance is json.Json { writes_null = true }
 
 // The sample "" is the lab.
+fn new_tolerance(sample: Str, from: Int?, to: Int?) -> Text {
+  json.encode(NewTolerance { sample: name_or_none(sample), from, to, reason: "noise" })
+}
+
 pub fn set_tolerance(client: TestClient, sample: Str, from: Int?, to: Int?) -> Reply {
-  client.post("/tolerances", json.encode(NewTolerance {
-    sample: name_or_none(sample),
-    from,
-    to,
-    reason: "noise",
-  }))
+  client.post("/tolerances", new_tolerance(sample, from, to))
+}
+
+pub fn preview_tolerance(client: TestClient, sample: Str, from: Int?, to: Int?) -> Reply {
+  client.post("/tolerances/preview", new_tolerance(sample, from, to))
 }
 
 // A correction's changes, as in "ID Col Ler true".

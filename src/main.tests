@@ -32,9 +32,9 @@ fn set_up_team(name: Str) -> Customer {
     staff: [admin],
     staff_only: ["/users/*"],
     refused: [
-      (tech, "POST /corrections /files/:id/suggestions/* /tolerances"),
+      (tech, "POST /corrections /files/:id/suggestions/* /tolerances/*"),
       (tech, "GET /wrong-downloads"),
-      (researcher, "POST /plates /files/* /corrections /tolerances"),
+      (researcher, "POST /plates /files/* /corrections /tolerances/*"),
       (researcher, "GET /corrections/* /files/:id/suggestions /tolerances /wrong-downloads"),
     ],
   }

@@ -1,10 +1,12 @@
-// Runs generated uploads, downloads and corrections on the server and on a plain model of NOTES.md,
-// which shares no code with it. This covers what the proofs leave out: the way from a request to a
-// stored row, and from the rows to the pages of a list.
+// Runs generated uploads, downloads, corrections and changes of tolerance on the server and on a
+// plain model of NOTES.md, which shares no code with it. This covers what the proofs leave out: the
+// way from a request to a stored row, and from the rows to the pages of a list.
 import server/attachments
 import server/scenarios { TestClient, kill, start }
 import ./grid { Well }
-import ./lab { Lab, add_file, read_all, relabel, with_lab }
+import ./lab {
+  Lab, add_file, changes_in, preview_tolerance, read_all, relabel, set_tolerance, with_lab,
+}
 import ./markers { Tolerance }
 import ./names { Name }
 import ./plants
@@ -46,7 +48,13 @@ type Person = rita | tom
 
 // A u8 picks one of the files.
 type Changes = List<(u8, Sample?)> where 1 <= it.size <= 4
-type Action = upload(Sample, Plant) | download(Person, u8) | correct(Changes) | crash
+
+type Action =
+  | upload(Sample, Plant)
+  | download(Person, u8)
+  | correct(Changes)
+  | tolerate(Setting)
+  | crash
 
 // `sample` is "" for no label.
 data File { id: Text, calls: Text, sample: Text, is_released: Bool, corrections: List<Text> = [] }
@@ -202,6 +210,18 @@ fn Model.correct(edit self, lab: Lab, changes: [(Size, Text)]) {
     == included.map(at => @files[at].id)
 }
 
+fn Model.tolerate(edit self, lab: Lab, setting: Setting) {
+  change = @request_for(setting)
+  sample: Text = change.sample else ""
+  previewed = preview_tolerance(lab.curator, sample, change.from, change.to)
+  reply = set_tolerance(lab.curator, sample, change.from, change.to)
+  included = @recheck(change, reply.text_at("id"))
+  expected = included
+    .map(at => @files[at])
+    .map(file => "{file.id} {file.sample} {file.sample} {file.is_released}")
+  expect changes_in(previewed) == expected and changes_in(reply) == expected
+}
+
 fn Model.compare(self, lab: Lab) {
   fields: [Str] = ["id", "sample", "status"]
   expect read_all(lab.tech, "/files?", fields) == @files.map(file => @line(file))
@@ -244,6 +264,7 @@ test "the server agrees with a plain model" (
         :correct(changes) => {
           model.correct(lab, changes.map(((pick, to)) => (Int(pick) % count, "{to?.text else ""}")))
         }
+        :tolerate(setting) => model.tolerate(lab, setting)
         :crash => {
           kill()
           start([])

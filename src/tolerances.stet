@@ -5,7 +5,7 @@ import server/http { Request, Response }
 import server/saved_state { Tx }
 import server/verbs { Verbs }
 import ./access { Curator, Technician }
-import ./corrections
+import ./corrections { ChangeView }
 import ./markers { Tolerance }
 import ./names { Name }
 import ./rechecking
@@ -15,6 +15,7 @@ pub fn add_routes(edit router: http.Router<Text>) {
   router.read("GET /tolerances", show)
   router.with(http.Options { cpu: corrections.max_cpu }, group => {
     group.write("POST /tolerances", set)
+    group.read("POST /tolerances/preview", preview)
   })
 }
 
@@ -58,4 +59,18 @@ fn save(edit state: State, edit tx: Tx, reason: Reason, change: ToleranceChange)
   correction = Correction { by: tx.user_id, at: tx.now, reason, changes, tolerance: change }
   state.corrections.insert(id, correction)
   corrections.created(tx.members, id, correction)
+}
+
+data Preview is Json { changes: List<ChangeView> }
+
+// This makes the real change on a copy of the tables, so that the two can't drift apart.
+fn preview(_: Curator, request: Request, wanted: WantedChange) -> Preview {
+  change = wanted.checked()
+  database.read(request, state => {
+    var trial = copy state
+
+    // allow(lost-edit): a preview saves nothing
+    changes = rechecking.apply(edit trial, "preview", change)
+    Preview { changes: corrections.view_of_changes(changes) }
+  })
 }

@@ -1,5 +1,8 @@
-import server/scenarios { Reply, TestClient, kill, start }
-import ./lab { Lab, add_plate, changes_in, read_all, relabel, set_tolerance, statuses, with_lab }
+import server/scenarios { kill, set_disk_fault, start }
+import ./lab {
+  Lab, add_plate, changes_in, preview_tolerance, read_all, relabel, set_tolerance, statuses,
+  with_lab,
+}
 
 with scenarios
 
@@ -32,10 +35,12 @@ fn add(lab: Lab, sample: Str, markers: Str) -> Text {
   add_at(lab, plate, "A1", sample, markers)
 }
 
-// Sets a tolerance as the curator, and returns the changes. The sample "" is the lab.
+// Previews a tolerance and sets it, and returns the changes. The sample "" is the lab.
 fn changed(lab: Lab, sample: Str, from: Int?, to: Int?) -> List<Text> {
+  previewed = preview_tolerance(lab.curator, sample, from, to)
   reply = set_tolerance(lab.curator, sample, from, to)
-  expect reply.status() == 201
+  expect previewed.status() == 200 and reply.status() == 201
+  expect previewed.json_at("changes") == reply.json_at("changes")
   changes_in(reply)
 }
 
@@ -64,7 +69,7 @@ test "a tolerance starts at 0, and a change is kept as a correction" {
 
 test "a request needs a curator, every field, good values and a from that's up to date" {
   with_lab(lab => {
-    path = "/tolerances"
+    path = each("/tolerances", "/tolerances/preview")
     good = `{"sample":null,"from":0,"to":5,"reason":"noise"}`
     expect lab.tech.post(path, good).status() == 403
     for to in ["26", "-1", "2.5", "null", `"5"`] {
@@ -123,6 +128,13 @@ test "a higher tolerance releases the files that it clears, and their downloads 
     expect statuses(lab) == "unverified quarantined quarantined quarantined"
     expect lab.tech.get("/files/{b}/content").status() == 200
     expect read_all(lab.curator, "/wrong-downloads?", ["file"]) == [b]
+
+    expect preview_tolerance(lab.curator, "", 0, 4).body == `{"changes":[]}`
+    expect changes_in(preview_tolerance(lab.curator, "", 0, 5)) == ["{b} Col Col true"]
+    expect statuses(lab) == "unverified quarantined quarantined quarantined"
+    expect file_field(lab, b, "corrections") == "[]"
+    expect lab.tech.get("/tolerances").int_at("lab") == 0
+    expect lab.tech.get("/corrections").json_at("items") == "[]"
 
     expect changed(lab, "", 0, 5) == ["{b} Col Col true"]
     expect lab.curator.get("/wrong-downloads").json_at("items") == "[]"
@@ -211,5 +223,18 @@ test "setting the same tolerance again rechecks the files that it covers" {
     expect changed(lab, "Ler", none, none).is_empty()
     expect changed(lab, "", 0, 0) == ["{b} Col Col true"]
     expect statuses(lab) == "unverified verified verified"
+  })
+}
+
+test "a preview doesn't use up an idempotency key, and works on a full disk" {
+  with_lab(lab => {
+    curator = lab.curator.with_header("idempotency-key", "once")
+    set_disk_fault(:full, optional: true)  // Nothing should reach the disk.
+    expect preview_tolerance(curator, "", 0, 5).status() == 200
+    set_disk_fault(:ok)
+
+    first = set_tolerance(curator, "", 0, 5)
+    expect first.status() == 201 and set_tolerance(curator, "", 0, 5).body == first.body
+    expect preview_tolerance(curator, "", 0, 5).status() == 409
   })
 }
