@@ -152,6 +152,33 @@ fn State.has_released_rival(self, id: Str, file: SampleFile) -> Bool {
   false
 }
 
+// Whether no two released files of the sample disagree.
+fn State.is_in_agreement(self, sample: Str) -> Bool {
+  for row in @files.all_with_key(it => it.released_as, sample) {
+    if @has_released_rival(row.key(), row.value()) { return false }
+  }
+
+  true
+}
+
+// The same, of every sample that goes by the lab's tolerance.
+fn State.is_lab_in_agreement(self) -> Bool {
+  for row in @files.all() {
+    file = row.value()
+    :released(sample) = file.label else continue
+    if not @sample_tolerances.has(sample) and @has_released_rival(row.key(), file) { return false }
+  }
+
+  true
+}
+
+// Whether a correction that's new since `before` is about that sample's tolerance, or the lab's.
+fn State.records_tolerance(self, before: State, sample: Text?) -> Bool {
+  not @corrections.all_changes(before.corrections, (_, _, correction) => {
+    correction?.tolerance is not some(change) or change.sample != sample
+  })
+}
+
 pub State is saved_state.Stored {
   keeps_members = true
   keeps_files = true
@@ -159,7 +186,7 @@ pub State is saved_state.Stored {
   // This runs after every change, whichever route made it. If a rule is broken, nothing is saved.
   fn rules(before: State, after: State, edit tx: Tx) {
     // A new table won't compile until it's listed here.
-    State { plates, files, corrections, downloads, lab_tolerance: _, sample_tolerances: _ } = after
+    State { plates, files, corrections, downloads, lab_tolerance, sample_tolerances } = after
 
     shapes_kept = plates.all_old_rows(before.plates, _ => false)
     shapes_rule = tx.keeps_rule("a plate keeps its shape", shapes_kept)
@@ -181,7 +208,16 @@ pub State is saved_state.Stored {
     agreement_rule = tx.keeps_rule("released files of one sample never disagree", none_disagree)
     proved require agreement_rule
 
-    // That rule only reads the files that changed. This is the same of all the files.
+    // A lower tolerance can set two files against each other, though neither of them changed.
+    still_agree = (lab_tolerance >= before.lab_tolerance or after.is_lab_in_agreement())
+      and sample_tolerances.all_changes(before.sample_tolerances, (sample, _, _) => {
+        after.tolerance_of(sample) >= before.tolerance_of(sample) or after.is_in_agreement(sample)
+      })
+
+    lowering_rule = tx.keeps_rule("released files still agree at a lower tolerance", still_agree)
+    proved require lowering_rule
+
+    // Those rules only read what changed. This is the same of all the files.
     if not tx.skips_proof {
       proved require if before.releases_no_disputed_file() { after.releases_no_disputed_file() }
     }
@@ -232,6 +268,33 @@ pub State is saved_state.Stored {
 
     whole_rule = tx.keeps_rule("a correction changes all of its labels", is_whole)
     proved require whole_rule
+
+    same_lab = lab_tolerance == before.lab_tolerance
+    set_by_curator = tx.role >= Role.curator.rank
+      or (same_lab and sample_tolerances.all_changes(before.sample_tolerances, (_, _, _) => false))
+
+    setter_rule = tx.keeps_rule("only a curator changes a tolerance", set_by_curator)
+    proved require setter_rule
+
+    has_record = (same_lab or after.records_tolerance(before, none))
+      and sample_tolerances.all_changes(before.sample_tolerances, (sample, _, _) => {
+        after.records_tolerance(before, sample)
+      })
+
+    history_rule = tx.keeps_rule("a tolerance changes only by a new correction", has_record)
+    proved require history_rule
+
+    is_as_recorded = corrections.all_changes(before.corrections, (_, _, correction) => {
+      saved = correction else return true
+      change = saved.tolerance else return true
+      before.own_tolerance(change.sample) == change.from
+        and after.own_tolerance(change.sample) == change.to
+        and saved.changes.all((_, label) => label.before.sample() == label.after.sample())
+    })
+
+    setting_rule =
+      tx.keeps_rule("a tolerance is set as recorded, and renames no file", is_as_recorded)
+    proved require setting_rule
 
     corrections_kept = corrections.all_old_rows(before.corrections, _ => false)
     corrections_rule = tx.keeps_rule("a correction is never changed or removed", corrections_kept)

@@ -43,7 +43,10 @@ fn example_state() -> State {
 
 // Returns the name of the rule that this edit of the example breaks, or "" if it's allowed.
 fn broken_rule(role: Role = :curator, make_edit: fn(edit State)) -> Text {
-  before = example_state()
+  broken_rule_from(example_state(), role, make_edit)
+}
+
+fn broken_rule_from(before: State, role: Role, make_edit: fn(edit State)) -> Text {
   var after = copy before, tx = saved_state.fake_tx("ann", Moment.epoch(), role.rank)
   make_edit(edit after)
   saved_state.run_rules(before, after, edit tx)
@@ -145,4 +148,61 @@ test "a sample's own tolerance wins over the lab's, even if it's 0" {
   state.sample_tolerances.put("NIL", 0)
   state.sample_tolerances.put("Wild", 20)
   expect ["NIL", "Wild", "Col"].map(sample => state.tolerance_of(sample)) == [0, 20, 10]
+}
+
+fn record(edit state: State, tolerance: ToleranceChange) {
+  state.corrections.insert("c1", Correction { ..example_correction(), changes: Map(), tolerance })
+}
+
+// Sets a sample's tolerance or the lab's, and records that, but rechecks no file.
+fn set_tolerance(edit state: State, sample: Name?, to: Tolerance) {
+  record(edit state, ToleranceChange { sample, from: state.own_tolerance(sample), to })
+  if sample is some(name) {
+    state.sample_tolerances.put(name, to)
+  } else {
+    state.lab_tolerance = to
+  }
+}
+
+test "released files still agree at a lower tolerance" {
+  rule = "released files still agree at a lower tolerance"
+  var before = State { ..example_state(), lab_tolerance: 25 }
+  before.files.insert("f2", example_file(1, "AAAAAAAC"))
+  sample: Name? = each(none, some("S1"))
+  expect broken_rule_from(before, :curator, state => set_tolerance(edit state, sample, 13)) == ""
+  expect broken_rule_from(before, :curator, state => set_tolerance(edit state, sample, 12)) == rule
+
+  before.lab_tolerance = 12
+  before.sample_tolerances.put("S1", 13)
+  expect broken_rule_from(before, :curator, state => set_tolerance(edit state, none, 0)) == ""
+  expect broken_rule_from(before, :curator, state => state.sample_tolerances.remove("S1")) == rule
+}
+
+test "only a curator changes a tolerance" {
+  sample: Name? = each(none, some("S1"))
+  expect broken_rule(:curator, state => set_tolerance(edit state, sample, 5)) == ""
+  expect broken_rule(:technician, state => set_tolerance(edit state, sample, 5))
+    == "only a curator changes a tolerance"
+}
+
+test "a tolerance changes only by a new correction" {
+  rule = "a tolerance changes only by a new correction"
+  expect broken_rule(state => state.lab_tolerance = 5) == rule
+  expect broken_rule(state => {
+    set_tolerance(edit state, each(none, some("S2")), 5)
+    state.sample_tolerances.put("S1", 5)
+  }) == rule
+}
+
+test "a tolerance is set as recorded, and renames no file" {
+  rule = "a tolerance is set as recorded, and renames no file"
+  expect broken_rule(state => record(edit state, ToleranceChange { sample: none, from: 0, to: 5 }))
+    == rule
+  expect broken_rule(state => record(edit state, ToleranceChange { sample: none, from: 5, to: 0 }))
+    == rule
+  expect broken_rule(state => {
+    rename(edit state, "S2", "c1")
+    tolerance = ToleranceChange { sample: none, from: 0, to: 0 }
+    state.corrections.insert("c1", Correction { ..example_correction(), tolerance })
+  }) == rule
 }

@@ -1,3 +1,4 @@
+import tasks
 import server/scenarios { kill, set_disk_fault, start }
 import ./lab {
   Lab, add_plate, changes_in, preview_tolerance, read_all, relabel, set_tolerance, statuses,
@@ -236,5 +237,54 @@ test "a preview doesn't use up an idempotency key, and works on a full disk" {
     first = set_tolerance(curator, "", 0, 5)
     expect first.status() == 201 and set_tolerance(curator, "", 0, 5).body == first.body
     expect preview_tolerance(curator, "", 0, 5).status() == 409
+  })
+}
+
+// Going down to 5 quarantines the second file and releases the third.
+fn upload_three_at_ten(lab: Lab) {
+  _ = changed(lab, "", 0, 10)
+  for markers in [x(), x([1, 2]), x(first: 2, last: 10)] { _ = add(lab, "Col", markers) }
+}
+
+test "whatever fails, a tolerance is saved with all of its changes or not at all" {
+  with_lab(lab => {
+    upload_three_at_ten(lab)
+    reply = simulate(() => set_tolerance(lab.curator, "", 10, 5))
+
+    saved = read_all(lab.tech, "/corrections?", ["tolerance.to"])
+    found = "{lab.tech.get("/tolerances").int_at("lab")}: {statuses(lab)}"
+    if saved == ["5", "10"] {
+      expect found == "5: verified quarantined verified"
+    } else {
+      expect found == "10: verified verified quarantined"
+      expect saved == ["10"] and reply.end is not :status(201)
+    }
+  })
+}
+
+// If the upload comes first it's released, and the change has to quarantine it.
+test "an upload that races a lower tolerance ends up in quarantine either way" {
+  with_lab(lab => {
+    upload_three_at_ten(lab)
+    (reply, _) = simulate(
+      only: [],
+      () => tasks.all(
+        () => set_tolerance(lab.curator, "", 10, 5),
+        () => add_at(lab, "P1", "A1", "Col", x([1, 20])),
+      ),
+    )
+
+    expect reply.status() == 201 and statuses(lab) == "verified quarantined verified quarantined"
+  })
+}
+
+test "of two changes from one tolerance at the same time, one is refused" {
+  with_lab(lab => {
+    replies = simulate(only: [], () => {
+      tasks.map_index(2, i => set_tolerance(lab.curator, "", 0, i + 1).status())
+    })
+
+    expect replies.sorted() == [201, 409]
+    expect replies[lab.tech.get("/tolerances").int_at("lab") - 1] == 201
   })
 }
