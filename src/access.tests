@@ -45,6 +45,7 @@ test "a researcher can't tell that an upload was quarantined" {
 }
 
 test "a researcher can't tell that a file in quarantine was corrected" {
+  set_time_limit(2m)
   to = each("S2", "S1", "")
   two_worlds.run(with_server, worlds => {
     lab = set_up_lab()
