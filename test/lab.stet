@@ -49,27 +49,33 @@ fn well_name(index: Int) -> Text {
   "{if row >= 26 { "A" } else { "" }}{Char(u8(Int('A') + row % 26))}{index % columns + 1}"
 }
 
-// 128 markers with names of 64 bytes and eight alleles each, which spell the plant's number.
-fn markers_of(plant: Int) -> Text {
+// 128 markers with names of 64 bytes and eight alleles each, the last of which is given.
+pub fn longest_markers(last_allele: fn(Int) -> Int) -> Text {
   List
     .filled_by(128, marker => {
-      last = if (plant >> (marker % 11)) & 1 == 1 { 1008 } else { 1009 }
-      "{marker.zero_pad(64)}:1001/1002/1003/1004/1005/1006/1007/{last}"
+      "{marker.zero_pad(64)}:1001/1002/1003/1004/1005/1006/1007/{last_allele(marker)}"
     })
     .join(",")
 }
 
+// The file's markers spell the plant's number.
 pub fn upload(api: web.Client, plate: Str, index: Int, plant: Int, contents: [u8]) -> File {
-  path: Url =
-    "/files?plate={plate}&well={well_name(index)}&sample=S{index}&markers={markers_of(plant)}"
+  markers = longest_markers(marker => if (plant >> (marker % 11)) & 1 == 1 { 1008 } else { 1009 })
+  upload_with(api, plate, index, markers, contents)
+}
+
+pub fn upload_with(api: web.Client, plate: Str, index: Int, markers: Str, contents: [u8]) -> File {
+  path: Url = "/files?plate={plate}&well={well_name(index)}&sample=S{index}&markers={markers}"
   json.decode<File>(api.post(path, :bytes("application/octet-stream", contents)).body)
 }
 
+pub fn count_verified(api: web.Client, plate: Str) -> Int { count_with(api, plate, "verified") }
+
 // A page of rows this large ends before its limit.
-pub fn count_verified(api: web.Client, plate: Str) -> Int {
+pub fn count_with(api: web.Client, plate: Str, status: Str) -> Int {
   var count = 0, from = ""
   loop {
-    page = api.get_json<Files>("/files?plate={plate}&status=verified&limit=2000&from={from}")
+    page = api.get_json<Files>("/files?plate={plate}&status={status}&limit=2000&from={from}")
     count += page.items.size
     from = page.next else return count
   }
