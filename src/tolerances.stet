@@ -1,6 +1,8 @@
 // The routes by which a curator says how much difference between two profiles is noise.
 import error
 import json { Json }
+import system
+import tasks
 import server/http { Request, Response }
 import server/saved_state { Tx }
 import server/verbs { Verbs }
@@ -13,9 +15,15 @@ import ./state { Correction, database, Reason, State, ToleranceChange }
 
 pub fn add_routes(edit router: http.Router<Text>) {
   router.read("GET /tolerances", show)
-  router.with(http.Options { cpu: corrections.max_cpu }, group => {
+
+  // The lab's tolerance covers every stored file, so only time limits a change.
+  router.with(http.Options { cpu: corrections.max_cpu, memory: system.no_limit }, group => {
     group.write("POST /tolerances", set)
-    group.read("POST /tolerances/preview", preview)
+
+    // A read that reaches its route's limit gets 504. The preview stops itself first, with 503.
+    group.with(http.Options { time_limit: corrections.max_cpu * 2 }, patient => {
+      patient.read("POST /tolerances/preview", preview)
+    })
   })
 }
 
@@ -66,11 +74,11 @@ data Preview is Json { changes: List<ChangeView> }
 // This makes the real change on a copy of the tables, so that the two can't drift apart.
 fn preview(_: Curator, request: Request, wanted: WantedChange) -> Preview {
   change = wanted.checked()
-  database.read(request, state => {
+  tasks.limit_waits(corrections.max_cpu, () => database.read(request, state => {
     var trial = copy state
 
     // allow(lost-edit): a preview saves nothing
     changes = rechecking.apply(edit trial, "preview", change)
     Preview { changes: corrections.view_of_changes(changes) }
-  })
+  }))
 }

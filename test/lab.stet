@@ -61,11 +61,18 @@ pub fn longest_markers(last_allele: fn(Int) -> Int) -> Text {
 // The file's markers spell the plant's number.
 pub fn upload(api: web.Client, plate: Str, index: Int, plant: Int, contents: [u8]) -> File {
   markers = longest_markers(marker => if (plant >> (marker % 11)) & 1 == 1 { 1008 } else { 1009 })
-  upload_with(api, plate, index, markers, contents)
+  upload_with(api, plate, index, "S{index}", markers, contents)
 }
 
-pub fn upload_with(api: web.Client, plate: Str, index: Int, markers: Str, contents: [u8]) -> File {
-  path: Url = "/files?plate={plate}&well={well_name(index)}&sample=S{index}&markers={markers}"
+pub fn upload_with(
+  api: web.Client,
+  plate: Str,
+  index: Int,
+  sample: Str,
+  markers: Str,
+  contents: [u8],
+) -> File {
+  path: Url = "/files?plate={plate}&well={well_name(index)}&sample={sample}&markers={markers}"
   json.decode<File>(api.post(path, :bytes("application/octet-stream", contents)).body)
 }
 

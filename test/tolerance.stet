@@ -46,10 +46,12 @@ fn main() {
   _ = tasks.map_index(
     wells,
     max_tasks: 8,
-    i => upload_with(api, "right", i, markers_of(i, 0), "reads"),
+    i => upload_with(api, "right", i, "S{i}", markers_of(i, 0), "reads"),
   )
-  turned =
-    List.filled_by(wells, i => upload_with(api, "turned", i, markers_of(wells - 1 - i, 3), "reads"))
+  turned = List.filled_by(
+    wells,
+    i => upload_with(api, "turned", i, "S{i}", markers_of(wells - 1 - i, 3), "reads"),
+  )
 
   best = copy api.get_json<Suggestions>("/files/{turned[0].id}/suggestions").suggestions[0]
   if not best.id.starts_with("turn-180.") or best.confirmed != wells {
