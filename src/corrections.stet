@@ -79,6 +79,10 @@ pub fn approve(edit state: State, edit tx: Tx, reason: Reason, relabels: [Relabe
     }
   }
 
+  claim if succeeds {
+    every relabel in relabels { relabeling.has_earned_label(state, relabel.file) }
+  }
+
   access.check_is_curator(tx)
   id = tx.new_id()
   changes = relabeling.apply(edit state, id, relabels)

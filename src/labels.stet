@@ -15,7 +15,8 @@ pub spec fn is_witness(
   state.files.row(other) is some(file)
     and file.label is :released(name)
     and name == sample
-    and markers.expected_verdict(profile, file.upload.profile, state.tolerance_of(sample)) == wanted
+    and markers.expected_verdict(profile, file.upload.profile, state.expected_tolerance(sample))
+      == wanted
 }
 
 // Returns the first released file of the sample, other than `id`, whose profile gives that verdict.

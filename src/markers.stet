@@ -25,7 +25,9 @@ pub data Profile { calls: List<Call> }
 
 // A profile that has read too few markers can't share enough with any other.
 pub fn Profile.can_decide(self) -> Bool {
-  claim result or every other: Profile { shared_count(@calls, other.calls) < 8 }
+  claim result or every other: Profile {
+    every tolerance: Tolerance { expected_verdict(self, other, tolerance) is :too_few_markers }
+  }
 
   @calls.count(call => call.genotype is not none) >= min_shared
 }
@@ -133,6 +135,7 @@ pub fn Comparison.verdict(self, tolerance: Tolerance) -> Verdict {
 }
 
 pub spec fn expected_verdict(a: Profile, b: Profile, tolerance: Tolerance) -> Verdict {
+  opaque
   shared = shared_count(a.calls, b.calls)
   if shared < 8 { return :too_few_markers }
   if differing_count(a.calls, b.calls) * 100 <= tolerance * shared { :agrees } else { :disagrees }

@@ -66,7 +66,7 @@ pub spec fn is_exactly_done(
 }
 
 // Whether the file is in quarantine if a released file of its sample disagrees, and only then.
-spec fn has_earned_label(state: State, id: Str) -> Bool {
+pub spec fn has_earned_label(state: State, id: Str) -> Bool {
   state.files.row(id) is some(file)
     and (file.label is :quarantined(_)) == state.is_disputed(id, file)
 }

@@ -29,7 +29,7 @@ spec fn has_true_entries(sheet: Sheet, state: State, plate: Str) -> Bool {
 // Whether those are the sample's released files, and no others, and each has its tolerance.
 spec fn are_witnesses(witnesses: [Witness], state: State, sample: Str, plate: Str) -> Bool {
   (every witness in witnesses {
-    witness.tolerance == state.tolerance_of(sample) and any id: Text {
+    witness.tolerance == state.expected_tolerance(sample) and any id: Text {
       state.files.row(id) is some(file) and stands_for(witness, file, sample, plate)
     }
   })

@@ -99,9 +99,12 @@ pub fn State.check_well_is_free(self, plate: Str, well: Well) {
   }
 }
 
+pub spec fn State.expected_tolerance(self, sample: Str) -> Tolerance {
+  if @sample_tolerances.row(sample) is some(own) { own } else { @lab_tolerance }
+}
+
 pub fn State.tolerance_of(self, sample: Str) -> Tolerance {
-  // The rules and the code both call this, so only this would notice a mistake in it.
-  claim result == if @sample_tolerances.row(sample) is some(own) { own } else { @lab_tolerance }
+  claim result == @expected_tolerance(sample)
 
   @sample_tolerances.get(sample) else @lab_tolerance
 }
@@ -124,8 +127,11 @@ pub spec fn State.is_disputed(self, id: Str, file: SampleFile) -> Bool {
 pub spec fn State.disputes(self, rival: SampleFile, file: SampleFile) -> Bool {
   rival.label is :released(name)
     and file.label.sample() == name
-    and markers.expected_verdict(file.upload.profile, rival.upload.profile, @tolerance_of(name))
-      is :disagrees
+    and markers.expected_verdict(
+      file.upload.profile,
+      rival.upload.profile,
+      @expected_tolerance(name),
+    ) is :disagrees
 }
 
 spec fn State.releases_no_disputed_file(self) -> Bool {
@@ -154,6 +160,12 @@ fn State.has_released_rival(self, id: Str, file: SampleFile) -> Bool {
 
 // Whether no two released files of the sample disagree.
 fn State.is_in_agreement(self, sample: Str) -> Bool {
+  claim result == every id: Text {
+    if @files.row(id) is some(file) and file.label is :released(name) and name == sample {
+      not @is_disputed(id, file)
+    }
+  }
+
   for row in @files.all_with_key(it => it.released_as, sample) {
     if @has_released_rival(row.key(), row.value()) { return false }
   }
@@ -163,6 +175,14 @@ fn State.is_in_agreement(self, sample: Str) -> Bool {
 
 // The same, of every sample that goes by the lab's tolerance.
 fn State.is_lab_in_agreement(self) -> Bool {
+  claim result == every id: Text {
+    if @files.row(id) is some(file)
+        and file.label is :released(name)
+        and @sample_tolerances.row(name) is none {
+      not @is_disputed(id, file)
+    }
+  }
+
   for row in @files.all() {
     file = row.value()
     :released(sample) = file.label else continue

@@ -39,6 +39,10 @@ fn show(_: Technician, request: Request) -> Tolerances {
 data WantedChange is Json { sample: Name??, from: Tolerance??, to: Tolerance??, reason: Reason }
 
 fn WantedChange.checked(self) -> ToleranceChange {
+  claim if succeeds {
+    (@sample, @from, @to) == (some(result.sample), some(result.from), some(result.to))
+  }
+
   sample = error.check_field("sample", @sample, "is needed, and is null for the lab")
   from = error.check_field("from", @from, "is needed")
   to = error.check_field("to", @to, "is needed")
@@ -61,6 +65,15 @@ fn set(curator: Curator, request: Request, wanted: WantedChange) -> Response {
 
 // Makes the change and records it as one correction, by whoever the change is for.
 fn save(edit state: State, edit tx: Tx, reason: Reason, change: ToleranceChange) -> Response {
+  claim if succeeds {
+    any id: Text {
+      (old state).corrections.row(id) is none
+        and state.corrections.row(id) is some(saved)
+        and saved.tolerance == change
+        and rechecking.is_exactly_done(change, old state, state, id, saved.changes)
+    }
+  }
+
   access.check_is_curator(tx)
   id = tx.new_id()
   changes = rechecking.apply(edit state, id, change)
