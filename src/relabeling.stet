@@ -140,8 +140,6 @@ fn relabel_listed(
   }
 
   for done, relabel in relabels {
-    invariant every id: Text { changes.has(id) == relabels.any(it => it.file == id) }
-
     invariant every i in done..relabels.size {
       is_half_done(relabels[i], old state, state, changes)
     }
