@@ -88,6 +88,10 @@ None.
   does a preview. With 128 markers, releasing 1,536 files of *one* sample takes 1 s, 6,000 take
   23 s, and 8,000 are too many. A curator then has to take some of their labels off first, and put
   them back afterward.
+- A change of tolerance compares every two released files of each sample that it covers, while other
+  writes and downloads wait. With 128 markers, lowering it takes 3 s for 1,536 files of one sample
+  and 25 s for 4,600. Changing 230,000 files of small samples takes 23 s. A preview takes about a
+  third as long, so one can succeed for a change that then gets 503.
 - An unlabeled file frees its well, and can't be given a label while another file has that well.
 - A mistake is suggested if it renames the quarantined file or the one in its `compared_with`, and
   confirms more names than it contradicts. The greatest margin comes first, and then the fewest

@@ -37,6 +37,38 @@ back to an admin who was disabled or demoted. In another terminal, catch a swap:
     api -X POST $U/files/$FILE/suggestions/$SUGGESTION/approve
     api $U/wrong-downloads
 
+## Choosing a tolerance
+
+Real genotyping miscalls a few markers. A tolerance is the percent of two files' shared markers that
+may differ, from 0 to 25. The lab's starts at 0, so one difference quarantines a file.
+
+**A swap between two samples that differ by no more than the tolerance goes unseen.** Its files are
+verified under the wrong names, and their downloads aren't listed as wrong. So before you raise the
+lab's, give each close relative, such as a near-isogenic line and its parent, a stricter one:
+
+    api $U/tolerances --json '{"sample":"Col-0","from":null,"to":0,"reason":"parent of the NILs"}'
+
+Once a few plates that you trust have replicates, preview some values, which saves nothing:
+
+    change() { echo "{\"sample\":null,\"from\":0,\"to\":$1,\"reason\":\"miscalls\"}"; }
+    preview() { api $U/tolerances/preview --json "$(change $1)"; }
+    for TO in 3 5 10 15 25; do
+      echo "$TO% releases $(preview $TO | grep -o '"released":true' | wc -l)"
+    done
+
+The count climbs while it takes in the miscalled files, and then levels off. If it climbs again, it
+has probably reached files of the wrong plant. Take the lowest value at which it has leveled off,
+look through that preview's files, and send the same request to make the change:
+
+    api $U/tolerances --json "$(change 5)"
+
+Any two files of a sample have to agree, so allow for the miscalls of both. The fewer markers they
+share, the higher it has to be to allow one: 3 for 48 markers, and 13 for 8. If one marker keeps
+appearing in the files' `compared_with.differs_at`, suspect its assay first.
+
+A change rechecks the stored files, so a lower tolerance can put released ones in quarantine. Once
+you've changed one, a release from before there were tolerances can't open the store.
+
 ## The API
 
 The roles are researcher, technician, curator and admin, and each includes the ones before it.
@@ -53,8 +85,11 @@ The roles are researcher, technician, curator and admin, and each includes the o
 | `POST /files?plate&well&sample&markers` | technician | The body is the file, of up to 256 GiB |
 | `GET /files/:id/suggestions` | technician | The mistakes that explain a quarantined file, best first |
 | `GET /corrections`, `GET /corrections/:id` | technician | Who changed which labels, and why |
+| `GET /tolerances` | technician | Gives the `lab`'s, and the `samples` that have their own |
 | `POST /files/:id/suggestions/:suggestion/approve` | curator | Applies one, or gives 409 if it has changed |
 | `POST /corrections` | curator | Relabels by hand. Takes `reason`, and `changes` of `file`, `from` and `to` |
+| `POST /tolerances` | curator | Takes `sample` (null for the lab), `from`, `to` and `reason`, and gives the correction. A sample's `from` or `to` is null for none of its own |
+| `POST /tolerances/preview` | curator | Takes the same, and gives the `changes` that would follow |
 | `GET /wrong-downloads` | curator | Everyone's. Filter by `correction` |
 | `GET /users`, `POST /users` | admin | The second takes `name`, `password` and `role` |
 | `PUT /users/:id` | admin | Takes `role` and `disabled`, for any account but the caller's |
@@ -68,6 +103,8 @@ and their order doesn't matter. `-`, `.`, `?`, `N` or nothing means unread.
 **A file's status** is `verified` if another released file of its sample agrees with it, and
 `unverified` if none shares 8 read markers with it. Those two are *released*, and are all that a
 researcher sees. The others are `quarantined`, and `unlabeled` after a correction to `"to": null`.
+Its `compared_with` gives the file that decided that, how many markers are `shared` and `differing`,
+and their names in `differs_at`.
 
 **A suggestion** marks each new name as `confirmed` by the markers, `contradicted` or `undecided`.
 Finish uploading a plate before approving one, since a file loses its label if the well that it came
@@ -90,14 +127,18 @@ that its sign-in gives each caller their own id and role.
 
 **Markers and labels (1 and 2).** Proved:
 - A comparison counts exactly the markers that both profiles have read. It decides nothing with
-  fewer than 8, and otherwise disagrees exactly when one differs, whichever file came first.
-- No route leaves two released files of one sample that disagree.
+  fewer than 8, and otherwise disagrees exactly when more differ than the tolerance allows,
+  whichever file came first.
+- Wherever files agree or disagree below, it's at the tolerance of the name that's being tried: the
+  sample's own, or else the lab's.
+- No route leaves two released files of one sample that disagree, even one that changes a tolerance.
 - No route puts a file in quarantine unless a released file of its sample disagrees with it. A new
   file is either released or quarantined, under the name that's stored with its upload.
 - A released file is verified exactly when another released file of its sample agrees.
 
 The proofs start from a file's stored name and profile, which holds 64-bit hashes of its markers.
-Getting those from the request is only tested.
+Getting those from the request is only tested, and so is that a reply's `differs_at` names the
+markers that its `differing` counts.
 
 **What a researcher sees (3).** Proved:
 - The routes that describe, list and send files only do so for a released one, and the file in a
@@ -115,8 +156,8 @@ it was hidden, and a correction to a hidden file can release another, which they
 **Corrections and files (4, 5, 9 and 10).** Proved:
 - No route changes a label unless a curator asks, and a new correction records that change. Every
   change that a correction records is made.
-- A correction that succeeds gives each file in the request, or in the approved suggestion, the name
-  that was asked for.
+- A correction by hand or by approval that succeeds gives each file in the request, or in the
+  suggestion, the name that was asked for.
 - Any other file that it changes is of a sample that it names, and goes from quarantine to release
   under the same name. A released file of that sample agrees with it, and none disagrees.
 - The pass that does this releases a file exactly when that's so at its turn, in the order of the
@@ -128,6 +169,20 @@ It's only tested that a valid upload or correction is accepted, that a correctio
 checked in the order that NOTES.md gives, that every correction makes that pass and lists its
 releases last and oldest first, that a crash leaves all of a correction and its releases or none,
 and that the bytes come back as they were sent.
+
+**Tolerances (11 and 12).** Proved:
+- No route changes a tolerance unless a curator or an admin asks, and a new correction records its
+  `from` and `to`. That correction renames no file.
+- A change sets the tolerance that it names and no other, and is refused if its `from` is out of
+  date.
+- It quarantines a released file of the samples that it covers exactly when an older one that's
+  still released disagrees with it.
+- Any other file that it changes is of those samples, and goes from quarantine to release. A
+  released file agrees with it, and none disagrees.
+
+The compiler checks that a preview can't save. It's only tested that a preview lists what the change
+would, that a valid request is accepted as it was sent, that a change releases every file that it
+clears, the order of its `changes`, and that a crash leaves all of it or none.
 
 **Downloads (6).** Proved:
 - A labeled file is only sent after a change has been saved that records the file, its name at that
@@ -169,4 +224,4 @@ write, which saves nothing if one fails. That a well has one labeled file is onl
 write. Every index, sum and type's limit in src/ is proved to hold, so that code only panics where
 it says `panic`. The tests cover each route's roles, simulate races, crashes and disk faults, and
 compare the server with a plain model. The scripts in test/ run the built server on full 1,536-well
-plates.
+plates, and the one in slow/ checks the 503 for a change of tolerance that's too large.
