@@ -1,7 +1,9 @@
 # Notes
 
 ## Open questions about the spec
-None.
+- Should a researcher's matches include quarantined files? The ticket on matches opens the route to
+  anyone who's signed in and calls any labeled file a match, but rule 3 hides those files from a
+  researcher. Rule 3 is kept, so a researcher can get fewer matches than a technician does.
 
 ## What must always hold
 1. Two released files of a sample never disagree at the tolerance that it has at that moment, even
@@ -25,6 +27,9 @@ None.
     all of its quarantines and releases or not at all.
 12. A preview saves nothing, and lists exactly the changes that the same request would make to the
     same store.
+13. Every file that's listed as a match agrees with the one that was asked about, at the tolerance
+    of the match's name, and has another name.
+14. Asking for matches changes nothing, and doesn't count as a download.
 
 ## Other rules
 - A name has 1 to 64 ASCII letters, digits, dots, dashes or underscores. Case matters, since `phyB`
@@ -108,6 +113,11 @@ None.
 - In a shift, a file with no source well keeps its name if it's at the row's edge and the markers
   support that. Otherwise it takes a name that the shift left over if exactly one fits, or gets
   none.
+- A match is a labeled file on any plate that rule 13 allows. For a file with no label, every name
+  is another name. The smallest exact ratio of differing to shared markers comes first, then the
+  most shared, and then the oldest upload. The reply has the first 20, and its `total` counts all.
+- A researcher's `matches` and `total` have only released files, and they get 404 if they ask about
+  a file that isn't released.
 - A download counts as wrong unless the file is now released under the name that it was sent with.
   So staff who download a quarantined file are listed too. An unlabeled file's download has no name,
   and isn't recorded.
