@@ -53,6 +53,12 @@ pub fn add_file(lab: Lab, plate: Str, well: Str, sample: Str, calls: Str) -> Tex
   upload(lab.tech, plate, well, sample, calls).text_at("id")
 }
 
+// The same, with the markers written out.
+pub fn add_at(lab: Lab, plate: Str, well: Str, sample: Str, markers: Str) -> Text {
+  path = "/files?plate={plate}&well={well}&sample={sample}&markers={markers}"
+  lab.tech.call_with_bytes("POST", path, "reads").text_at("id")
+}
+
 // As in "S1 verified", or "null unlabeled".
 pub fn label_of(lab: Lab, id: Str) -> Text {
   file = lab.curator.get("/files/{id}")

@@ -15,3 +15,20 @@ pub fn calls_of(plant: u8) -> Text {
   if plant == '-' { return "--------" }
   List.filled_by(8, bit => if (plant >> bit) & 1 == 1 { "A" } else { "C" }).join("")
 }
+
+// The markers from m`first` to m`last`, all AA but for those in `miscalled`.
+pub fn x(miscalled: [Int] = [], first: Int = 1, last: Int = 20) -> Text {
+  all_but("AA", miscalled, first, last)
+}
+
+// The same with CC.
+pub fn y(miscalled: [Int] = [], last: Int = 20) -> Text { all_but("CC", miscalled, 1, last) }
+
+fn all_but(usual: Str, miscalled: [Int], first: Int, last: Int) -> Text {
+  var calls = List<Text>()
+  for number in first..=last {
+    calls.push("m{number}:{if miscalled.has(number) { "GG" } else { usual }}")
+  }
+
+  calls.join(",")
+}

@@ -1,33 +1,12 @@
 import tasks
 import server/scenarios { kill, set_disk_fault, start }
 import ./lab {
-  Lab, add_plate, changes_in, preview_tolerance, read_all, relabel, set_tolerance, statuses,
+  Lab, add_at, add_plate, changes_in, preview_tolerance, read_all, relabel, set_tolerance, statuses,
   with_lab,
 }
+import ./plants { x, y }
 
 with scenarios
-
-// The markers from m`first` to m`last`, all AA but for those in `miscalled`.
-fn x(miscalled: [Int] = [], first: Int = 1, last: Int = 20) -> Text {
-  spelled("AA", miscalled, first, last)
-}
-
-// The same with CC.
-fn y(miscalled: [Int] = [], last: Int = 20) -> Text { spelled("CC", miscalled, 1, last) }
-
-fn spelled(usual: Str, miscalled: [Int], first: Int, last: Int) -> Text {
-  var calls = List<Text>()
-  for number in first..=last {
-    calls.push("m{number}:{if miscalled.has(number) { "GG" } else { usual }}")
-  }
-
-  calls.join(",")
-}
-
-fn add_at(lab: Lab, plate: Str, well: Str, sample: Str, markers: Str) -> Text {
-  path = "/files?plate={plate}&well={well}&sample={sample}&markers={markers}"
-  lab.tech.call_with_bytes("POST", path, "reads").text_at("id")
-}
 
 // Uploads a file to a plate of its own, and returns its id.
 fn add(lab: Lab, sample: Str, markers: Str) -> Text {
