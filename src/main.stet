@@ -16,6 +16,7 @@ import ./accounts
 import ./corrections
 import ./downloads
 import ./files
+import ./matches
 import ./plates
 import ./roles { Role }
 import ./state { database }
@@ -51,6 +52,7 @@ fn add_routes(edit router: http.Router<Text>) {
   plates.add_routes(edit router)
   files.add_routes(edit router)
   downloads.add_routes(edit router)
+  matches.add_routes(edit router)
   corrections.add_routes(edit router)
   suggestions.add_routes(edit router)
   tolerances.add_routes(edit router)
