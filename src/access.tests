@@ -33,13 +33,16 @@ test "a researcher can't tell that an upload was quarantined" {
     lab = set_up_lab()
     _ = add_file(lab, "P1", "A1", "S1", "AAAAAAAA--------")
     _ = add_file(lab, "P1", "A2", "S1", "--------GGGGGGGG")
+    third = add_file(lab, "P2", "A1", "S2", "CCCCCCCCGGGGGGGG")
 
-    // It disagrees with the first file, and would verify the second if it counted.
-    _ = worlds.secretly(owner: lab.tech, outsiders: [lab.researcher, anonymous()], () => {
+    // It disagrees with the first file. If it counted, it would verify the second and match the
+    // third.
+    hidden = worlds.secretly(owner: lab.tech, outsiders: [lab.researcher, anonymous()], () => {
       upload(lab.tech, "P1", "A3", "S1", "CCCCCCCCGGGGGGGG")
     })
 
     if not is_last { _ = add_file(lab, "P1", "A4", "S1", "AAAAAAAA--------") }
+    for id in [third, hidden.text_at("id")] { _ = lab.researcher.get("/files/{id}/matches") }
     read_in_pages(lab)
   })
 }

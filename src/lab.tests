@@ -80,6 +80,15 @@ pub fn read_all(client: TestClient, query: Str, fields: [Str]) -> List<Text> {
   }
 }
 
+// Those fields of each match, as in "ID verified". The reply has to list all that it counts.
+pub fn matches_of(client: TestClient, id: Str, fields: [Str] = ["file"]) -> List<Text> {
+  reply = client.get("/files/{id}/matches")
+  expect reply.status() == 200 and reply.int_at("total") == reply.int_at("matches.size")
+  List.filled_by(reply.int_at("total"), i => {
+    fields.map(field => reply.json_at("matches.{i}.{field}").replace("\"", "")).join(" ")
+  })
+}
+
 data Change { file: Text, from: Text?, to: Text? }
 Change is json.Json { writes_null = true }
 

@@ -1,5 +1,5 @@
-import server/scenarios { TestClient, anonymous }
-import ./lab { Lab, add_at, add_plate, relabel, set_tolerance, with_lab }
+import server/scenarios { anonymous }
+import ./lab { Lab, add_at, add_plate, matches_of, relabel, set_tolerance, with_lab }
 import ./plants { x, y }
 
 with scenarios
@@ -11,15 +11,6 @@ fn add(lab: Lab, sample: Str, markers: Str) -> Text {
   number = lab.tech.get("/files").int_at("items.size") + 1
   if number > 2 { expect add_plate(lab.tech, "P{number}").status() == 201 }
   add_at(lab, "P{number}", "A1", sample, markers)
-}
-
-// Those fields of each match, as in "ID verified". The reply has to list all that it counts.
-fn matches_of(client: TestClient, id: Str, fields: [Str] = ["file"]) -> List<Text> {
-  reply = client.get("/files/{id}/matches")
-  expect reply.status() == 200 and reply.int_at("total") == reply.int_at("matches.size")
-  List.filled_by(reply.int_at("total"), i => {
-    fields.map(field => reply.json_at("matches.{i}.{field}").replace("\"", "")).join(" ")
-  })
 }
 
 test "matches name a swap between plates, which has no suggestion" {

@@ -5,7 +5,8 @@ import server/attachments
 import server/scenarios { TestClient, kill, start }
 import ./grid { Well }
 import ./lab {
-  Lab, add_file, changes_in, preview_tolerance, read_all, relabel, set_tolerance, with_lab,
+  Lab, add_file, changes_in, matches_of, preview_tolerance, read_all, relabel, set_tolerance,
+  with_lab,
 }
 import ./markers { Tolerance }
 import ./names { Name }
@@ -66,21 +67,31 @@ data Model {
   tolerances: Map<Text, Tolerance> = Map.of_pairs([("", 0)]),
 }
 
+fn Model.tolerance_of(self, sample: Str) -> Tolerance {
+  @tolerances.get(sample) else @tolerances.get("") else panic("the lab has one")
+}
+
+// How many are shared, and how many of those differ.
+fn count_markers(file: File, other: File) -> (Int, Int) {
+  var shared = 0, differing = 0
+  for i in 0..min(file.calls.size, other.calls.size) {
+    if file.calls[i] == '-' or other.calls[i] == '-' { continue }
+    shared += 1
+    if file.calls[i] != other.calls[i] { differing += 1 }
+  }
+
+  (shared, differing)
+}
+
 // Whether each released file of the same sample agrees with this one, if it shares enough to say.
 fn Model.votes(self, file: File) -> List<Bool> { @votes_among(@files, file) }
 
 fn Model.votes_among(self, others: [File], file: File) -> List<Bool> {
-  tolerance = @tolerances.get(file.sample) else @tolerances.get("") else panic("the lab has one")
+  tolerance = @tolerance_of(file.sample)
   var votes = List<Bool>()
   for other in others {
     if other.id == file.id or not other.is_released or other.sample != file.sample { continue }
-    var shared = 0, differing = 0
-    for i in 0..min(file.calls.size, other.calls.size) {
-      if file.calls[i] == '-' or other.calls[i] == '-' { continue }
-      shared += 1
-      if file.calls[i] != other.calls[i] { differing += 1 }
-    }
-
+    (shared, differing) = count_markers(file, other)
     if shared >= 8 { votes.push(differing * 100 <= tolerance * shared) }
   }
 
@@ -179,9 +190,26 @@ fn Model.wrong_downloads(self) -> List<Text> {
   lines.sorted()
 }
 
+// As in "ID S1 verified A1 16 1". With so few markers, floats put the ratios in their exact order.
+fn Model.matches(self, asked: File, person: Person) -> List<Text> {
+  var found = List<(F64, Int, Text)>()
+  for at, other in @files {
+    if other.sample == "" or other.sample == asked.sample { continue }
+    if person is :rita and not other.is_released { continue }
+    (shared, differing) = count_markers(asked, other)
+    if shared < 8 or differing * 100 > @tolerance_of(other.sample) * shared { continue }
+    line = "{@line(other)} {well_of(at)} {shared} {differing}"
+    found.push((F64(differing) / F64(shared), shared, line))
+  }
+
+  found.sorted_by(((ratio, shared, _)) => (ratio, -shared)).map(((_, _, line)) => line)
+}
+
+fn well_of(at: Size) -> Text { "{"ABCDEFGH"[at % 8..][..1]}{at / 8 + 1}" }
+
 fn Model.upload(edit self, lab: Lab, sample: Sample, plant: Plant) {
   at = @files.size
-  id = add_file(lab, "P1", "{"ABCDEFGH"[at % 8..][..1]}{at / 8 + 1}", sample.text, plant.calls)
+  id = add_file(lab, "P1", well_of(at), sample.text, plant.calls)
   @files.push(File { id, calls: plant.calls, sample: "", is_released: false })
   @name(at, sample.text)
 }
@@ -244,6 +272,17 @@ fn Model.compare_filters(self, lab: Lab) {
   }
 }
 
+fn Model.compare_matches(self, client: TestClient, person: Person) {
+  fields: [Str] = ["file", "sample", "status", "well", "shared", "differing"]
+  for file in @files {
+    if person is :rita and not file.is_released {
+      expect client.get("/files/{file.id}/matches").status() == 404
+    } else {
+      expect matches_of(client, file.id, fields) == @matches(file, person)
+    }
+  }
+}
+
 fn wrong_lines(client: TestClient, path: Str) -> List<Text> {
   read_all(client, "{path}?limit=2", ["user", "file", "downloaded_as"]).sorted()
 }
@@ -275,6 +314,9 @@ test "the server agrees with a plain model" (
     }
 
     model.compare_filters(lab)
+    model.compare_matches(lab.tech, :tom)
+    model.compare_matches(lab.researcher, :rita)
+    model.compare(lab)  // Asking for matches changed nothing.
   })
 }
 
