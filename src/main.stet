@@ -30,6 +30,7 @@ claim never uses attachments.send except [downloads.send]
 // A file is only described by the routes that are proved to hide it from a researcher, and by the
 // upload, which they can't call.
 claim never uses files.view_of except [files.show, files.list, files.receive]
+claim never uses matches.view_of except [matches.list]
 
 // Only the route that's proved to check its caller changes an account's access. The other two that
 // set a role are making a new account.
