@@ -37,6 +37,32 @@ back to an admin who was disabled or demoted. In another terminal, catch a swap:
     api -X POST $U/files/$FILE/suggestions/$SUGGESTION/approve
     api $U/wrong-downloads
 
+## From a file's matches to a correction
+
+When no mistake is suggested, or a name may be mistyped, ask which other samples a file's markers
+match. Here a Ler-1 file comes in as Col-0, alone on its plate:
+
+    api $U/plates --json '{"name":"P3","rows":8,"columns":12}'
+    FILE=$(upload P3 A1 Col-0 $LER | field id)     # quarantined
+    api $U/files/$FILE/suggestions                 # none
+    api $U/files/$FILE/matches                     # two verified files, both of Ler-1
+
+**A match is a lead to check, since close relatives can match too.** A near-isogenic line may not
+differ from its parent at any marker that both files have read. So look at how many are `shared` and
+`differing`, and check at the bench whether that sample could have reached this well. Look at each
+match's `status` too: if it's `quarantined`, its own name is in doubt, and it may be the one to
+correct.
+
+Once you're sure, a curator corrects the file that was asked about. `from` is the name that it has
+now, or null if it has none, and `to` is the match's `sample`:
+
+    api $U/corrections --json '{"reason":"matches Ler-1, and the bench sheet agrees",
+      "changes":[{"file":"'$FILE'","from":"Col-0","to":"Ler-1"}]}'
+    api $U/files/$FILE/matches                     # none, since its own name doesn't count
+
+If several files are wrong, as when part of a row slid, ask about each of them first, and then put
+all of the changes in one correction.
+
 ## Choosing a tolerance
 
 Real genotyping miscalls a few markers. A tolerance is the percent of two files' shared markers that
@@ -80,6 +106,7 @@ The roles are researcher, technician, curator and admin, and each includes the o
 | `GET /plates` | researcher | Lists the plates |
 | `GET /files`, `GET /files/:id` | researcher | Describes files. Filter by `plate`, `sample` or `status` |
 | `GET /files/:id/content` | researcher | Downloads a file, named for its sample, and records that |
+| `GET /files/:id/matches` | researcher | The closest 20 `matches` under other names, and the `total` of all |
 | `GET /me/wrong-downloads` | researcher | What the caller downloaded under a wrong label |
 | `POST /plates` | technician | Takes `name`, `rows` (up to 32) and `columns` (up to 48) |
 | `POST /files?plate&well&sample&markers` | technician | The body is the file, of up to 256 GiB |
@@ -105,6 +132,12 @@ and their order doesn't matter. `-`, `.`, `?`, `N` or nothing means unread.
 researcher sees. The others are `quarantined`, and `unlabeled` after a correction to `"to": null`.
 Its `compared_with` gives the file that decided that, how many markers are `shared` and `differing`,
 and their names in `differs_at`.
+
+**A match** is a labeled file under another name whose markers agree, at that name's tolerance. It
+has its `file`, `sample`, `status`, `plate` and `well`, and how many markers are `shared` and
+`differing`. The smallest ratio of differing to shared comes first, then the most shared, and then
+the oldest. A researcher can only ask about a released file, and only released ones are listed or
+counted for them.
 
 **A suggestion** marks each new name as `confirmed` by the markers, `contradicted` or `undecided`.
 Finish uploading a plate before approving one, since a file loses its label if the well that it came
@@ -208,6 +241,17 @@ together have every item, on lists of up to 1,536.
 It's only tested that the right mistake is suggested at all, that a name is marked contradicted when
 it should be, how ties are ordered, that the reply shows the ranked list as it is, and that a
 suggestion's id changes when its changes do.
+
+**Matches (13 and 14).** Proved:
+- A file is a match exactly when it has a label, its name isn't that of the file that was asked
+  about, their markers agree at its name's tolerance, and the caller may see it.
+- `total` counts each match once. The list has the closest 20, or all if there are fewer, in order
+  of their exact ratios, then of the most shared, and then of their ids.
+- Each has its stored file's name, status, plate and well, and the right counts of markers.
+- The lookup only refuses an id that's unknown or hidden from the caller.
+
+The compiler checks that asking can't save anything, so it can't record a download. It's only tested
+that ids are in the order of uploads, and that the route sends the lookup's answer as it is.
 
 **Admins (8).** Proved:
 - A request to change an account's role or `disabled` is only carried out after a check, in the same
