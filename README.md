@@ -158,6 +158,10 @@ right file has nothing to agree with, it stays in quarantine, so correct it with
 The numbers are those of the rules in NOTES.md. The proofs take on trust the library's store, and
 that its sign-in gives each caller their own id and role.
 
+The proofs start from a file's stored name, well and profile, which holds 64-bit hashes of its
+markers. Reading those from a request is only tested, and so is writing a well's name, such as `B7`,
+in a reply. They also take a lower id to mean an older file, which is only tested too.
+
 **Markers and labels (1 and 2).** Proved:
 - A comparison counts exactly the markers that both profiles have read. It decides nothing with
   fewer than 8, and otherwise disagrees exactly when more differ than the tolerance allows,
@@ -166,25 +170,25 @@ that its sign-in gives each caller their own id and role.
   sample's own, or else the lab's.
 - No route leaves two released files of one sample that disagree, even one that changes a tolerance.
 - No route puts a file in quarantine unless a released file of its sample disagrees with it. A new
-  file is either released or quarantined, under the name that's stored with its upload.
+  file is either released or quarantined, under the name that it came with.
 - A released file is verified exactly when another released file of its sample agrees.
 
-The proofs start from a file's stored name and profile, which holds 64-bit hashes of its markers.
-Getting those from the request is only tested, and so is that a reply's `differs_at` names the
-markers that its `differing` counts.
+It's only tested that a reply's `compared_with` has the right file, counts and `differs_at`, and
+that a `status` tells `quarantined` from `unlabeled`.
 
 **What a researcher sees (3).** Proved:
-- The routes that describe, list and send files only do so for a released one, and the file in a
-  `compared_with` is always a released one. No other route can reach the bytes.
-- The lookup by id that those routes share refuses a hidden file just as if it had never been
-  uploaded.
+- The routes that describe, list and send files give a researcher only released ones, and the file
+  in a `compared_with` is always a released one. No other route can reach the bytes.
+- Looking up a hidden file by its id is refused just as if it had never been uploaded.
 - A wrong download's `released_as` is never the name of a file in quarantine.
 
-It's only tested that their whole reply, with its order, `next` and `compared_with`, is the same
-whatever is hidden. Those tests call every route with and without a quarantined upload, and with and
-without a correction to a hidden file. How long a reply takes isn't hidden, and a list is slower if
-it skips many hidden files. Their own list of wrong downloads does name a file that they got before
-it was hidden, and a correction to a hidden file can release another, which they then see.
+It's only tested that a researcher is refused the staff's routes that name hidden files, such as
+suggestions and corrections, and that their whole reply from any route is the same whatever is
+hidden.
+
+Three things aren't hidden. A list is slower if it skips many hidden files. Their own list of wrong
+downloads names a file that they got before it was hidden. And a correction to a hidden file can
+release another, which they then see.
 
 **Corrections and files (4, 5, 9 and 10).** Proved:
 - No route changes a label unless a curator asks, and a new correction records that change. Every
@@ -193,8 +197,8 @@ it was hidden, and a correction to a hidden file can release another, which they
   suggestion, the name that was asked for.
 - Any other file that it changes is of a sample that it names, and goes from quarantine to release
   under the same name. A released file of that sample agrees with it, and none disagrees.
-- The pass that does this releases a file exactly when that's so at its turn, in the order of the
-  files' ids. So two files in quarantine can't clear each other.
+- The pass that releases those files takes the oldest first, and releases each one that meets that
+  test at its turn. So two files in quarantine can't clear each other.
 - No route changes which stored bytes a file has, its markers or its well. None removes a file, a
   correction or the record of a download.
 
@@ -220,23 +224,31 @@ clears, the order of its `changes`, and that a crash leaves all of it or none.
 **Downloads (6).** Proved:
 - A labeled file is only sent after a change has been saved that records the file, its name at that
   moment, and the account that the change was made for.
-- A record becomes an item of the list exactly when it matches the list's filters, and its file
-  isn't now released under that name.
+- A recorded download counts as wrong exactly when its file isn't now released under that name. The
+  list's filters keep just the ones that were asked for.
 
 It's only tested that the download's file name has the name that was recorded, that the account is
 the caller's, that an item shows that account's name and the right times, and that the pages
 together have every item, on lists of up to 1,536.
 
-**Suggestions (7).** Proved of each explanation that's listed or approved:
-- It renames the file that was asked about, or a released file of its sample that disagrees with it.
-- It's judged by the stored files: its plate's labeled ones, and the released ones of their samples
-  that the mistake doesn't involve.
-- Each new name is the one in the well that the mistake says the sample came from. If that has no
-  labeled file, it's no name, or one that a shift left over and that the markers support.
-- It lists every file that the mistake renames, and no other.
+**Suggestions (7).** Here the markers *support* a name if a released file of that sample agrees and
+none disagrees, leaving out the swapped wells, shifted row or turned plate. So a file that's only
+verified from within those can still be renamed or lose its label.
+
+Proved of each suggestion that's listed or approved:
+- Its changes include the file that was asked about, or a released file of its sample that disagrees
+  with it.
+- It's judged by the files as they're stored now.
+- Each new name is the one in the well that the mistake says the sample came from. If that well has
+  no labeled file, it's no name, or one that a shift left over and that the markers support.
+- It lists every file that the mistake renames, and none that the mistake doesn't involve.
 - It never trades a name that the markers support for one that they don't, and only calls a name
   confirmed if they support it. It has more confirmed names than contradicted ones.
-- Ranking puts them in order of that margin, and then of the fewest changes, and drops only repeats.
+- Those whose confirmed names outnumber their contradicted ones by the most are ranked first, and
+  then those with the fewest changes. Ranking drops only repeats.
+
+Each change should also be a rename. That isn't proved, and a shift can list a file with the same
+`from` and `to` (bug 1 in REVIEWS.md).
 
 It's only tested that the right mistake is suggested at all, that a name is marked contradicted when
 it should be, how ties are ordered, that the reply shows the ranked list as it is, and that a
@@ -246,12 +258,13 @@ suggestion's id changes when its changes do.
 - A file is a match exactly when it has a label, its name isn't that of the file that was asked
   about, their markers agree at its name's tolerance, and the caller may see it.
 - `total` counts each match once. The list has the closest 20, or all if there are fewer, in order
-  of their exact ratios, then of the most shared, and then of their ids.
-- Each has its stored file's name, status, plate and well, and the right counts of markers.
+  of their exact ratios, then of the most shared, and then of the oldest.
+- Each has its stored file's name, plate and well, and the right counts of markers. Its status is
+  worked out as any file's is.
 - The lookup only refuses an id that's unknown or hidden from the caller.
 
 The compiler checks that asking can't save anything, so it can't record a download. It's only tested
-that ids are in the order of uploads, and that the route sends the lookup's answer as it is.
+that the route sends the lookup's answer as it is.
 
 **Admins (8).** Proved:
 - A request to change an account's role or `disabled` is only carried out after a check, in the same
