@@ -89,6 +89,16 @@ pub fn matches_of(client: TestClient, id: Str, fields: [Str] = ["file"]) -> List
   })
 }
 
+// Each suggestion's id up to the dot, and then those fields, as in "turn-180 2 0".
+pub fn suggested(lab: Lab, id: Str, fields: [Str] = []) -> List<Text> {
+  reply = lab.tech.get("/files/{id}/suggestions")
+  List.filled_by(reply.int_at("suggestions.size"), i => {
+    var words: List<Text> = [reply.text_at("suggestions.{i}.id").cut('.').0]
+    for field in fields { words.push(reply.json_at("suggestions.{i}.{field}")) }
+    words.join(" ")
+  })
+}
+
 data Change { file: Text, from: Text?, to: Text? }
 Change is json.Json { writes_null = true }
 

@@ -24,6 +24,9 @@ pub fn x(miscalled: [Int] = [], first: Int = 1, last: Int = 20) -> Text {
 // The same with CC.
 pub fn y(miscalled: [Int] = [], last: Int = 20) -> Text { all_but("CC", miscalled, 1, last) }
 
+// The same with TT.
+pub fn z() -> Text { all_but("TT", [], 1, 20) }
+
 fn all_but(usual: Str, miscalled: [Int], first: Int, last: Int) -> Text {
   var calls = List<Text>()
   for number in first..=last {

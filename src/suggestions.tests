@@ -1,7 +1,7 @@
 import tasks
 import server/scenarios { Reply, TestClient }
-import ./lab { Lab, add_file, add_plate, label_of, read_all, relabel, with_lab }
-import ./plants { calls_of }
+import ./lab { Lab, add_at, add_file, add_plate, label_of, read_all, relabel, suggested, with_lab }
+import ./plants { calls_of, x, y, z }
 
 // Fills a new plate of 2 rows by 3 with files labeled a to f, which really hold these plants.
 // Returns their ids.
@@ -268,5 +268,31 @@ test "of two swaps that tie, the one that renames the quarantined file comes fir
     swaps = suggestions_for(lab, ids[3]).filter(suggestion => suggestion.kind == "pair_swap")
     expect swaps.map(swap => swap.changes.map(change => change.well).join(" "))
       == ["A1 A4", "A2 A3"]
+  })
+}
+
+// P2 is turned, and has the control Col in A1. Returns the id of that well's file.
+fn turn_with_controls(lab: Lab, sample_in_a2: Str, markers_in_h11: Str) -> Text {
+  _ = add_at(lab, "P1", "A1", "Col", x())
+  id = add_at(lab, "P2", "A1", "Col", y())
+  _ = add_at(lab, "P2", "A2", sample_in_a2, z())
+  _ = add_at(lab, "P2", "H11", "Bur", markers_in_h11)
+  _ = add_at(lab, "P2", "H12", "Cvi", x())
+  id
+}
+
+test "with one control, a swap and a turn say that they're tied" with scenarios {
+  with_lab(lab => {
+    id = turn_with_controls(lab, "Ws", x([1]))
+    expect suggested(lab, id, ["changes.size", "confirmed", "contradicted", "tied"])
+      == ["swap-A1-H12 2 1 0 true", "turn-180 4 1 0 true"]
+  })
+}
+
+test "a second control makes the turn stand out, and only the swaps are tied" with scenarios {
+  with_lab(lab => {
+    id = turn_with_controls(lab, "Col", x())
+    expect suggested(lab, id, ["confirmed", "contradicted", "tied"])
+      == ["turn-180 2 0 false", "swap-A1-H11 1 0 true", "swap-A1-H12 1 0 true"]
   })
 }
