@@ -296,3 +296,25 @@ test "a second control makes the turn stand out, and only the swaps are tied" wi
       == ["turn-180 2 0 false", "swap-A1-H11 1 0 true", "swap-A1-H12 1 0 true"]
   })
 }
+
+// Any well may hold any known plant, so some suggestions have contradicted names, and some are
+// found more than once.
+test "a suggestion is tied exactly when another in its reply has the same margin" (
+  wells: [(Plant, Plant); 8],
+) with scenarios {
+  set_time_limit(2m)
+  with_lab(lab => {
+    _ = fill_row(lab, "earlier", "abcd", "abcd")
+    _ = fill_row(
+      lab,
+      "drawn",
+      wells.map(it => it.0.name).join(""),
+      wells.map(it => it.1.name).join(""),
+    )
+    for id in read_all(lab.tech, "/files?status=quarantined", ["id"]) {
+      margins = suggestions_for(lab, id).map(it => it.confirmed - it.contradicted)
+      expect suggested(lab, id, ["tied"]).map(line => line.ends_with(" true"))
+        == margins.map(margin => margins.count(other => other == margin) > 1)
+    }
+  })
+}
