@@ -30,6 +30,7 @@
 13. Every file that's listed as a match agrees with the one that was asked about, at the tolerance
     of the match's name, and has another name.
 14. Asking for matches changes nothing, and doesn't count as a download.
+15. A suggestion's `tied` is true of the files as they're stored now.
 
 ## Other rules
 - A name has 1 to 64 ASCII letters, digits, dots, dashes or underscores. Case matters, since `phyB`

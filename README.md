@@ -143,6 +143,16 @@ counted for them.
 Finish uploading a plate before approving one, since a file loses its label if the well that it came
 from has no file yet. The wrong file may be the earlier one, so look at a suggestion's `plate`.
 
+**The markers can't settle a tie, so check a `tied` suggestion at the bench.** Its margin, which is
+`confirmed` minus `contradicted`, is the same as another's in that reply, and coming first doesn't
+make it right. On a turned plate of new samples with one control, a pair swap ties with the turn.
+Approving the swap would empty the quarantine, and leave the rest released under wrong names.
+
+**So put two different controls side by side in each row,** such as in columns 3 and 4. A control is
+a sample that has a released file on another plate. A shift of one or two wells then confirms two
+names and a turn confirms two in every row, where a swap confirms one. Keep them away from a row's
+ends, where a shift loses them, and out of wells that a turn exchanges, such as A1 and H12.
+
 **Check an `undecided` name at the bench before you approve it,** since it rests only on the wells'
 positions. A shift is only suggested if it's of up to half a row. The markers can't tell a longer
 one from a short one the other way with failed wells, so that's what is suggested, and it gives the
@@ -231,7 +241,7 @@ It's only tested that the download's file name has the name that was recorded, t
 the caller's, that an item shows that account's name and the right times, and that the pages
 together have every item, on lists of up to 1,536.
 
-**Suggestions (7).** Here the markers *support* a name if a released file of that sample agrees and
+**Suggestions (7 and 15).** Here the markers *support* a name if a released file of that sample agrees and
 none disagrees, leaving out the swapped wells, shifted row or turned plate. So a file that's only
 verified from within those can still be renamed or lose its label.
 
@@ -246,6 +256,7 @@ Proved of each suggestion that's listed or approved:
   confirmed if they support it. It has more confirmed names than contradicted ones.
 - Those whose confirmed names outnumber their contradicted ones by the most are ranked first, and
   then those with the fewest changes. Ranking drops only repeats.
+- It's `tied` exactly when another in the same reply has the same margin.
 
 Each change should also be a rename. That isn't proved, and a shift can list a file with the same
 `from` and `to` (bug 1 in REVIEWS.md).

@@ -36,7 +36,7 @@ pub fn Explanation.count(self, finding: Finding) -> Size {
 }
 
 // One failed or contaminated well shouldn't hide a mistake that explains all the others.
-fn Explanation.support(self) -> Int { Int(@count(:confirmed)) - @count(:contradicted) }
+pub fn Explanation.support(self) -> Int { Int(@count(:confirmed)) - @count(:contradicted) }
 
 spec fn Explanation.margin(self) -> Int {
   @moves.count(move => move.finding is :confirmed)

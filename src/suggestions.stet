@@ -33,32 +33,67 @@ data Suggestion {
   summary: Text,
   confirmed: Int,
   contradicted: Int,
+  tied: Bool,
   changes: List<ChangeView>,
 }
 
 data Suggestions is Json { suggestions: List<Suggestion> }
 
-// A suggestion's id is its mistake's code and a hash of its changes. So an approval only goes
-// through while the suggestion is exactly what the curator saw.
-fn suggestion_of(explanation: Explanation) -> Suggestion {
-  changes = explanation.moves.map(move => ChangeView {
+spec fn Suggestion.margin(self) -> Int { @confirmed - @contradicted }
+
+fn reply_for(explanations: [Explanation]) -> Suggestions {
+  claim result.suggestions.size == explanations.size
+  claim every at, suggestion in result.suggestions {
+    suggestion.tied == any other_at, other in result.suggestions {
+      other_at != at and other.margin() == suggestion.margin()
+    }
+  }
+
+  margins = explanations.map(explanation => explanation.support())
+  var suggestions = List<Suggestion>()
+  for at, explanation in explanations {
+    invariant suggestions.size == at
+    invariant every i in 0..at {
+      suggestions[i].margin() == margins[i] and suggestions[i].tied == is_repeated(margins, i)
+    }
+
+    suggestions.push(Suggestion {
+      id: id_of(explanation),
+      kind: kind_of(explanation.mistake),
+      plate: explanation.plate,
+      summary: summary_of(explanation.mistake),
+      confirmed: explanation.count(:confirmed),
+      contradicted: explanation.count(:contradicted),
+      tied: is_repeated(margins, at),
+      changes: changes_of(explanation),
+    })
+  }
+
+  Suggestions { suggestions }
+}
+
+fn is_repeated(margins: [Int], at: Size) -> Bool {
+  proved require at < margins.size
+  claim result == any other in 0..margins.size { other != at and margins[other] == margins[at] }
+
+  margins[..at].has(margins[at]) or margins[at + 1..].has(margins[at])
+}
+
+fn changes_of(explanation: Explanation) -> List<ChangeView> {
+  explanation.moves.map(move => ChangeView {
     file: move.file,
     well: move.well.name(),
     from: move.from,
     to: move.to,
     finding: move.finding,
   })
+}
 
-  digest = codec.hex(sha256.sha256(json.encode(changes))[..16])
-  Suggestion {
-    id: "{code_of(explanation.mistake)}.{digest}",
-    kind: kind_of(explanation.mistake),
-    plate: explanation.plate,
-    summary: summary_of(explanation.mistake),
-    confirmed: explanation.count(:confirmed),
-    contradicted: explanation.count(:contradicted),
-    changes,
-  }
+// A suggestion's id is its mistake's code and a hash of its changes. So an approval only goes
+// through while the changes are exactly those that the curator saw.
+fn id_of(explanation: Explanation) -> Text {
+  digest = codec.hex(sha256.sha256(json.encode(changes_of(explanation)))[..16])
+  "{code_of(explanation.mistake)}.{digest}"
 }
 
 fn kind_of(mistake: Mistake) -> Text {
@@ -146,9 +181,7 @@ fn list(_: Technician, request: Request, id: Str) -> Suggestions {
     any explanations_for(_, asked) returned found { asked == id and identical(found, explanations) }
   }
 
-  database.read(request, state => {
-    Suggestions { suggestions: explaining.ranked(explanations_for(state, id)).map(suggestion_of) }
-  })
+  database.read(request, state => reply_for(explaining.ranked(explanations_for(state, id))))
 }
 
 fn approve(curator: Curator, request: Request, id: Str, suggestion: Str) -> Response {
@@ -188,7 +221,7 @@ fn relabels_for(moves: [Move]) -> List<Relabel> {
 
 fn current_explanation(state: State, id: Str, suggestion: Str) -> Explanation? {
   claim if succeeds and result is some(explanation) {
-    explains(explanation, state, id) and suggestion_of(explanation).id == suggestion
+    explains(explanation, state, id) and id_of(explanation) == suggestion
   }
 
   (code, _) = suggestion.cut('.')
@@ -197,7 +230,7 @@ fn current_explanation(state: State, id: Str, suggestion: Str) -> Explanation? {
     candidates = mistakes.candidates(sheet.shape, well, sheet.entries.keys())
     named = candidates.first_where(mistake => code_of(mistake) == code) else continue
     explanation = sheet.explain(named, well) else continue
-    if suggestion_of(explanation).id == suggestion { return explanation }
+    if id_of(explanation) == suggestion { return explanation }
   }
 
   none

@@ -297,6 +297,30 @@ test "a second control makes the turn stand out, and only the swaps are tied" wi
   })
 }
 
+// README.md recommends this layout. The plate has two rows, and only "a" and "b" are known.
+test "controls in columns 3 and 4 of each row make a turn or a short shift stand out"
+    with scenarios {
+  planned = "CDabEFGHIJKLMNabOPQRSTUV"
+  (found, mistake) = each(
+    ("VUTSRQPObaNMLKJIHGFEbaDC", "turn-180"),
+    ("-CDabEFGHIJKMNabOPQRSTUV", "shift-A-right-1"),
+    ("--CDabEFGHIJMNabOPQRSTUV", "shift-A-right-2"),
+    ("DabEFGHIJKL-MNabOPQRSTUV", "shift-A-left-1"),
+    ("abEFGHIJKL--MNabOPQRSTUV", "shift-A-left-2"),
+  )
+
+  with_lab(lab => {
+    _ = fill_row(lab, "first", "ab", "ab")
+    expect add_plate(lab.tech, "second", rows: 2, columns: 12).status() == 201
+    ids = List.filled_by(24, i => {
+      well = Well { row: i / 12, column: i % 12 }
+      add_file(lab, "second", well.name(), planned[i..i + 1], calls_of(found[i]))
+    })
+
+    for id in ids[2..4] { expect suggested(lab, id, ["tied"])[0] == "{mistake} false" }
+  })
+}
+
 // Any well may hold any known plant, so some suggestions have contradicted names, and some are
 // found more than once.
 test "a suggestion is tied exactly when another in its reply has the same margin" (
