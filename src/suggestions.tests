@@ -1,6 +1,9 @@
 import tasks
 import server/scenarios { Reply, TestClient }
-import ./lab { Lab, add_at, add_file, add_plate, label_of, read_all, relabel, suggested, with_lab }
+import ./lab {
+  Lab, add_at, add_file, add_plate, changes_in, label_of, read_all, relabel, set_tolerance,
+  suggested, with_lab,
+}
 import ./plants { calls_of, x, y, z }
 
 // Fills a new plate of 2 rows by 3 with files labeled a to f, which really hold these plants.
@@ -284,8 +287,8 @@ fn turn_with_controls(lab: Lab, sample_in_a2: Str, markers_in_h11: Str) -> Text 
 test "with one control, a swap and a turn say that they're tied" with scenarios {
   with_lab(lab => {
     id = turn_with_controls(lab, "Ws", x([1]))
-    expect suggested(lab, id, ["changes.size", "confirmed", "contradicted", "tied"])
-      == ["swap-A1-H12 2 1 0 true", "turn-180 4 1 0 true"]
+    expect suggested(lab, id, ["changes.size", "confirmed", "contradicted", "tied", "opposed"])
+      == ["swap-A1-H12 2 1 0 true 0", "turn-180 4 1 0 true 0"]
   })
 }
 
@@ -340,5 +343,30 @@ test "a suggestion is tied exactly when another in its reply has the same margin
       expect suggested(lab, id, ["tied"]).map(line => line.ends_with(" true"))
         == margins.map(margin => margins.count(other => other == margin) > 1)
     }
+  })
+}
+
+// Col and Ler were swapped on P1, and the later plates are right.
+test "right files on other plates oppose a swap, which can still be approved" with scenarios {
+  with_lab(lab => {
+    for plate in ["P3", "P4"] { expect add_plate(lab.tech, plate).status() == 201 }
+    _ = add_at(lab, "P1", "A1", "Col", y())
+    _ = add_at(lab, "P1", "A2", "Ler", x())
+    col = add_at(lab, "P2", "A1", "Col", x())
+    ler = add_at(lab, "P2", "A2", "Ler", y())
+    expect suggested(lab, col, ["confirmed", "contradicted", "tied", "opposed"])
+      == ["swap-A1-A2 2 0 false 0"]
+    swap = best(lab, col, "id")
+
+    _ = add_at(lab, "P3", "A1", "Col", x())
+    _ = add_at(lab, "P3", "A2", "Ler", y())
+    expect best(lab, col, "id") == swap and suggested(lab, col, ["opposed"]) == ["swap-A1-A2 2"]
+    _ = add_at(lab, "P4", "A1", "Col", x([1]))
+    expect suggested(lab, col, ["opposed"]) == ["swap-A1-A2 2"]
+    expect set_tolerance(lab.curator, "Col", none, 5).status() == 201
+    expect suggested(lab, col, ["opposed"]) == ["swap-A1-A2 3"]
+
+    expect changes_in(send_approval(lab.curator, col, swap))
+      == ["{col} Col Ler true", "{ler} Ler Col true"]
   })
 }
