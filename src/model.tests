@@ -5,8 +5,8 @@ import server/attachments
 import server/scenarios { TestClient, kill, start }
 import ./grid { Well }
 import ./lab {
-  Lab, add_file, changes_in, matches_of, preview_tolerance, read_all, relabel, set_tolerance,
-  with_lab,
+  Lab, add_file, add_plate, changes_in, matches_of, preview_tolerance, read_all, relabel,
+  set_tolerance, with_lab,
 }
 import ./markers { Tolerance }
 import ./names { Name }
@@ -58,7 +58,14 @@ type Action =
   | crash
 
 // `sample` is "" for no label.
-data File { id: Text, calls: Text, sample: Text, is_released: Bool, corrections: List<Text> = [] }
+data File {
+  id: Text,
+  calls: Text,
+  sample: Text,
+  is_released: Bool,
+  plate: Text = "P1",
+  corrections: List<Text> = [],
+}
 
 // The lab's tolerance is under "".
 data Model {
@@ -205,12 +212,26 @@ fn Model.matches(self, asked: File, person: Person) -> List<Text> {
   found.sorted_by(((ratio, shared, _)) => (ratio, -shared)).map(((_, _, line)) => line)
 }
 
+// How many files oppose a suggestion that renames those with these ids.
+fn Model.opposed(self, ids: [Text]) -> Int {
+  renamed = @files.filter(file => ids.has(file.id))
+  @files.count(
+    other => not other.is_released and renamed.any(file => {
+      (shared, differing) = count_markers(file, other)
+      other.plate != file.plate
+        and other.sample == file.sample
+        and shared >= 8
+        and differing * 100 <= @tolerance_of(file.sample) * shared
+    })
+  )
+}
+
 fn well_of(at: Size) -> Text { "{"ABCDEFGH"[at % 8..][..1]}{at / 8 + 1}" }
 
-fn Model.upload(edit self, lab: Lab, sample: Sample, plant: Plant) {
+fn Model.upload(edit self, lab: Lab, sample: Sample, plant: Plant, plate: Str = "P1") {
   at = @files.size
-  id = add_file(lab, "P1", well_of(at), sample.text, plant.calls)
-  @files.push(File { id, calls: plant.calls, sample: "", is_released: false })
+  id = add_file(lab, plate, well_of(at), sample.text, plant.calls)
+  @files.push(File { id, calls: plant.calls, sample: "", is_released: false, plate })
   @name(at, sample.text)
 }
 
@@ -283,6 +304,19 @@ fn Model.compare_matches(self, client: TestClient, person: Person) {
   }
 }
 
+fn Model.compare_opposed(self, lab: Lab) {
+  for file in @files {
+    reply = lab.tech.get("/files/{file.id}/suggestions")
+    for i in 0..reply.int_at("suggestions.size") {
+      ids = List.filled_by(reply.int_at("suggestions.{i}.changes.size"), j => {
+        reply.text_at("suggestions.{i}.changes.{j}.file")
+      })
+
+      expect reply.int_at("suggestions.{i}.opposed") == @opposed(ids)
+    }
+  }
+}
+
 fn wrong_lines(client: TestClient, path: Str) -> List<Text> {
   read_all(client, "{path}?limit=2", ["user", "file", "downloaded_as"]).sorted()
 }
@@ -317,6 +351,27 @@ test "the server agrees with a plain model" (
     model.compare_matches(lab.tech, :tom)
     model.compare_matches(lab.researcher, :rita)
     model.compare(lab)  // Asking for matches changed nothing.
+  })
+}
+
+// The first two files disagree, so that there's something to tell the samples apart by.
+test "a suggestion is opposed by as many files as in the model, after each kind of change" (
+  uploads: [(Sample, Plant); 18],
+  setting: Setting,
+  changes: Changes,
+) with scenarios {
+  set_time_limit(2m)
+  with_lab(lab => {
+    expect add_plate(lab.tech, "P3").status() == 201
+    var model = Model {}
+    model.upload(lab, :first, :a_and_g)
+    model.upload(lab, :second, :two_off)
+    for at, (sample, plant) in uploads { model.upload(lab, sample, plant, "P{at % 3 + 1}") }
+    model.compare_opposed(lab)
+    model.tolerate(lab, setting)
+    model.compare_opposed(lab)
+    model.correct(lab, changes.map(((pick, to)) => (Int(pick) % 20, "{to?.text else ""}")))
+    model.compare_opposed(lab)
   })
 }
 
