@@ -30,7 +30,7 @@
 13. Every file that's listed as a match agrees with the one that was asked about, at the tolerance
     of the match's name, and has another name.
 14. Asking for matches changes nothing, and doesn't count as a download.
-15. A suggestion's `tied` is true of the files as they're stored now.
+15. A suggestion's `tied` and `opposed` are true of the files as they're stored now.
 
 ## Other rules
 - A name has 1 to 64 ASCII letters, digits, dots, dashes or underscores. Case matters, since `phyB`
@@ -106,6 +106,10 @@
   Within each, swaps come first, by when the other file was uploaded. Then come shifts, shortest
   first and right before left, and then turns of 90, 180 and 270 degrees. Mistakes that make the
   same changes, with the same findings, are suggested once, as the first of them.
+- For `opposed`, the other plates are all but the suggestion's own `plate`, which may not be that of
+  the file that was asked about. A file that would lose its label counts as renamed.
+- Each suggestion's files are compared with the quarantined files of their names. With 128 markers,
+  that takes 1 to 2 s for a turned plate of 1,536 wells and two samples, each with 3,000 of those.
 - A shifted row is a whole row's samples, slid left or right by up to half its length. A shift of
   part of a row, a shift into another row and a swap between two plates aren't suggested, and nor is
   a shift that moved only new samples. A curator corrects those by hand. A longer shift that leaves

@@ -153,6 +153,12 @@ a sample that has a released file on another plate. A shift of one or two wells 
 names and a turn confirms two in every row, where a swap confirms one. Keep them away from a row's
 ends, where a shift loses them, and out of wells that a turn exchanges, such as A1 and H12.
 
+**If a suggestion is `opposed`, suspect the sample's first file.** That counts the quarantined files
+on other plates that have the present name of a file that it renames, and agree with that file. So
+the present names may be right, and the released file that quarantined them wrong. The same mistake
+made twice looks just the same, so check at the bench, and correct the first file by hand if it's
+the wrong one. Neither `tied` nor `opposed` changes a suggestion's rank or id, or stops an approval.
+
 **Check an `undecided` name at the bench before you approve it,** since it rests only on the wells'
 positions. A shift is only suggested if it's of up to half a row. The markers can't tell a longer
 one from a short one the other way with failed wells, so that's what is suggested, and it gives the
@@ -257,6 +263,8 @@ Proved of each suggestion that's listed or approved:
 - Those whose confirmed names outnumber their contradicted ones by the most are ranked first, and
   then those with the fewest changes. Ranking drops only repeats.
 - It's `tied` exactly when another in the same reply has the same margin.
+- Its `opposed` counts, once each, exactly the quarantined files on other plates that have the
+  present name of a file that it renames, and agree with that file.
 
 Each change should also be a rename. That isn't proved, and a shift can list a file with the same
 `from` and `to` (bug 1 in REVIEWS.md).

@@ -20,7 +20,7 @@ spec fn meets_in_turn(
   }
 }
 
-spec fn is_waiting(state: State, id: Text, samples: Set<Name>) -> Bool {
+pub spec fn is_waiting(state: State, id: Text, samples: Set<Name>) -> Bool {
   state.files.row(id) is some(file) and file.label is :quarantined(sample) and samples.has(sample)
 }
 
@@ -97,7 +97,7 @@ pub fn release_cleared(
   }
 }
 
-fn quarantined_files(state: State, samples: Set<Name>) -> List<Text> {
+pub fn quarantined_files(state: State, samples: Set<Name>) -> List<Text> {
   claim every id: Text { result.has(id) == is_waiting(state, id, samples) }
   claim every j in 0..result.size {
     every i in 0..j { result[i] < result[j] }

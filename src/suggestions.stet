@@ -12,6 +12,7 @@ import ./explaining { Explanation, Finding, Move, Sheet }
 import ./grid { Well }
 import ./labels
 import ./mistakes { Mistake }
+import ./opposing
 import ./relabeling { Relabel }
 import ./sheets
 import ./state { database, Reason, State }
@@ -34,6 +35,7 @@ data Suggestion {
   confirmed: Int,
   contradicted: Int,
   tied: Bool,
+  opposed: Int,
   changes: List<ChangeView>,
 }
 
@@ -41,7 +43,7 @@ data Suggestions is Json { suggestions: List<Suggestion> }
 
 spec fn Suggestion.margin(self) -> Int { @confirmed - @contradicted }
 
-fn reply_for(explanations: [Explanation]) -> Suggestions {
+fn reply_for(state: State, explanations: [Explanation]) -> Suggestions {
   claim result.suggestions.size == explanations.size
   claim every at, suggestion in result.suggestions {
     suggestion.tied == any other_at, other in result.suggestions {
@@ -49,12 +51,22 @@ fn reply_for(explanations: [Explanation]) -> Suggestions {
     }
   }
 
+  claim any opposing.gather(_, _) returned held {
+    opposing.is_complete(held, state, explanations) and every at, suggestion in result.suggestions {
+      suggestion.opposed == held.count(file => opposing.opposes(state, file.id, explanations[at]))
+    }
+  }
+
   margins = explanations.map(explanation => explanation.support())
+  held = opposing.gather(state, explanations)
   var suggestions = List<Suggestion>()
   for at, explanation in explanations {
     invariant suggestions.size == at
     invariant every i in 0..at {
-      suggestions[i].margin() == margins[i] and suggestions[i].tied == is_repeated(margins, i)
+      suggestions[i].margin() == margins[i]
+        and suggestions[i].tied == is_repeated(margins, i)
+        and suggestions[i].opposed
+          == held.count(file => opposing.opposes(state, file.id, explanations[i]))
     }
 
     suggestions.push(Suggestion {
@@ -65,6 +77,7 @@ fn reply_for(explanations: [Explanation]) -> Suggestions {
       confirmed: explanation.count(:confirmed),
       contradicted: explanation.count(:contradicted),
       tied: is_repeated(margins, at),
+      opposed: opposing.count(state, held, explanation),
       changes: changes_of(explanation),
     })
   }
@@ -181,7 +194,7 @@ fn list(_: Technician, request: Request, id: Str) -> Suggestions {
     any explanations_for(_, asked) returned found { asked == id and identical(found, explanations) }
   }
 
-  database.read(request, state => reply_for(explaining.ranked(explanations_for(state, id))))
+  database.read(request, state => reply_for(state, explaining.ranked(explanations_for(state, id))))
 }
 
 fn approve(curator: Curator, request: Request, id: Str, suggestion: Str) -> Response {
