@@ -370,3 +370,45 @@ test "right files on other plates oppose a swap, which can still be approved" wi
       == ["{col} Col Ler true", "{ler} Ler Col true"]
   })
 }
+
+// P2's A2 has no file, and A4 holds Col under the name Ler. Returns the ids of A3 and A4.
+fn row_with_gap(lab: Lab, known_col: Str, in_a1: Str, in_a3: Str) -> (Text, Text) {
+  _ = add_at(lab, "P1", "A1", "Col", known_col)
+  _ = add_at(lab, "P1", "A2", "Ler", y())
+  _ = add_at(lab, "P2", "A1", "Col", in_a1)
+  a3 = add_at(lab, "P2", "A3", "Col", in_a3)
+  (a3, add_at(lab, "P2", "A4", "Ler", x()))
+}
+
+// The first suggestion's changes, as in "A4 Ler Col confirmed".
+fn best_changes(lab: Lab, id: Str) -> List<Text> {
+  suggestions_for(lab, id)[0].changes
+    .map(it => "{it.well} {it.from} {it.to else "-"} {it.finding.name}")
+}
+
+test "a shift doesn't list a replicate that keeps its name" with scenarios {
+  with_lab(lab => {
+    (_, a4) = row_with_gap(lab, x(), x(), x())
+    expect suggested(lab, a4, ["tied"]) == ["shift-A-right-1 false"]
+    expect best_changes(lab, a4) == ["A4 Ler Col confirmed"]
+  })
+}
+
+test "a shift isn't suggested for a quarantined file that it doesn't rename" with scenarios {
+  with_lab(lab => {
+    expect set_tolerance(lab.curator, "", 0, 5).status() == 201
+    (a3, _) = row_with_gap(lab, x(), x([1]), x([2]))
+    expect label_of(lab, a3) == "Col quarantined" and suggested(lab, a3).is_empty()
+  })
+}
+
+test "approving a shift doesn't quarantine a verified file that keeps its name" with scenarios {
+  with_lab(lab => {
+    (a3, a4) = row_with_gap(lab, x(last: 10), x(last: 10), x([20]))
+    expect lab.researcher.get("/files/{a3}/content").status() == 200
+    expect suggested(lab, a4) == ["shift-A-right-1"]
+    expect changes_in(send_approval(lab.curator, a4, best(lab, a4, "id"))) == ["{a4} Ler Col false"]
+    expect label_of(lab, a3) == "Col verified"
+    expect lab.curator.get("/wrong-downloads").json_at("items") == "[]"
+  })
+}
