@@ -28,7 +28,9 @@ pub data Sheet {
 pub type Finding = confirmed | contradicted | undecided
 pub Finding is Json
 
-pub data Move { well: Well, file: Text, from: Name, to: Name?, finding: Finding }
+// An approval checks each listed file's name afresh, so one that keeps its name mustn't be listed.
+pub data Move { well: Well, file: Text, from: Name, to: Name?, finding: Finding } where to != from
+
 pub data Explanation { plate: Text, mistake: Mistake, moves: List<Move> }
 
 pub fn Explanation.count(self, finding: Finding) -> Size {
