@@ -412,3 +412,55 @@ test "approving a shift doesn't quarantine a verified file that keeps its name" 
     expect lab.curator.get("/wrong-downloads").json_at("items") == "[]"
   })
 }
+
+// Uploads a file of sample S`number` that holds the plant of S`plant`. `at` counts along the rows.
+fn add_numbered(lab: Lab, plate: Str, at: Int, number: Int, plant: Int) -> Text {
+  well = Well { row: at / 12, column: at % 12 }
+  add_file(lab, plate, well.name(), "S{number}", calls_of(u8(128 + plant)))
+}
+
+test "a shift is suggested when its first well has its own sample, and isn't at the row's edge"
+    with scenarios {
+  with_lab(lab => {
+    for i in 0..10 { _ = add_numbered(lab, "P1", i, i, i) }
+    ids = List.filled_by(10, i => add_numbered(lab, "P2", i + 1, i, max(i - 1, 0)))
+    expect suggested(lab, ids[4], ["contradicted"]) == ["shift-A-right-1 0"]
+    expect best_changes(lab, ids[4]) == List.filled_by(9, i => "A{i + 3} S{i + 1} S{i} confirmed")
+
+    _ = approve_best(lab, ids[4])
+    expect ids.map(id => label_of(lab, id)) == List.filled_by(10, i => "S{max(i - 1, 0)} verified")
+  })
+}
+
+// P1 has the control Col in A1 and H12. P2 is turned, and has no file for H12. Returns the ids of
+// its A1 and A2.
+fn turn_without_h12(lab: Lab) -> (Text, Text) {
+  _ = add_at(lab, "P1", "A1", "Col", x())
+  for i in 1..=94 { _ = add_numbered(lab, "P1", i, i, i) }
+  _ = add_at(lab, "P1", "H12", "Col", x())
+
+  a1 = add_at(lab, "P2", "A1", "Col", x())
+  ids = List.filled_by(94, i => add_numbered(lab, "P2", i + 1, i + 1, 94 - i))
+  (a1, ids[0])
+}
+
+test "a turn is suggested though the well opposite a control has no file" with scenarios {
+  with_lab(lab => {
+    (a1, a2) = turn_without_h12(lab)
+    expect suggested(lab, a2, ["changes.size", "confirmed", "contradicted"])
+      == ["turn-180 94 94 0", "swap-A2-H11 2 2 0"]
+
+    _ = approve_best(lab, a2)
+    expect read_all(lab.tech, "/files?plate=P2", ["status"]) == List<Text>.filled(95, "verified")
+    expect label_of(lab, a1) == "Col verified"
+  })
+}
+
+test "a turn is dropped if it would give a control a name that the markers don't support"
+    with scenarios {
+  with_lab(lab => {
+    (_, a2) = turn_without_h12(lab)
+    _ = add_at(lab, "P2", "H12", "NIL", x())
+    expect suggested(lab, a2) == ["swap-A2-H11"]
+  })
+}
