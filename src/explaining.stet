@@ -171,6 +171,12 @@ fn Sheet.outcome(self, mistake: Mistake, well: Well, entry: Entry, spare_names: 
   claim if result is :moves(move) { move.well == well and @is_right(mistake, move) }
   claim (result is :stays) == @keeps_name(mistake, well)
 
+  // A file only rules a mistake out if the name at its source would break rule 7.
+  claim (result is :refutes)
+    == (@name_at_source(mistake, well) is some(name)
+      and @supports(mistake, entry.profile, entry.sample)
+      and not @supports(mistake, entry.profile, name))
+
   source = mistake.source(@shape, well)
   planned = if source is some(other) { @entries.get(other)?.sample } else { none }
   if planned == entry.sample { return :stays }

@@ -151,3 +151,41 @@ test "the first suggestion undoes a mistake on any plate of known samples" (
     (planned.map(it => it.utf8_lossy()).join("/"), found.map(it => it.utf8_lossy()).join("/"))
   expect explained(plan, truth, "{grid.row_name(row)}1")[0].ends_with(truth)
 }
+
+// What a well has if no file's sample was moved into it.
+type Filling = own_sample | stranger
+
+// A well that's drawn as none has no file. The mistake is made here without mistakes.stet.
+test "a shift or a turn of known samples is suggested whichever wells have no file" (
+  wells: [Filling?; 12],
+) {
+  offset = each(0, 1, -1, 2, -2, 3, -3)  // of the top row of two, or 0 for a half turn
+  var planned = "", found = "", repaired = "", asked = List<Text>()
+  for at, filling in wells {
+    source = if offset == 0 { 11 - at } else if at < 6 { at - offset } else { at }
+    is_off_row = offset != 0 and at < 6 and not (0 <= source < 6)
+    (label, plant, name) = if filling is none {
+      (".", ".", ".")
+    } else if not is_off_row and wells[source] is not none {
+      if source != at { asked.push(Well { row: at / 6, column: at % 6 }.name()) }
+      (letter(at), letter(source), letter(source))
+    } else if filling is some(:own_sample) {
+      (letter(at), letter(at), letter(at))
+    } else {
+      (letter(at), "z", "?")
+    }
+
+    planned.add(label)
+    found.add(plant)
+    repaired.add(name)
+  }
+
+  for well in asked {
+    offered = explained(two_rows(planned), two_rows(found), well)
+    expect offered.any(text => text.ends_with(two_rows(repaired)))
+  }
+}
+
+fn letter(at: Int) -> Str { "abcdefghijkl"[at..at + 1] }
+
+fn two_rows(letters: Str) -> Text { "{letters[..6]}/{letters[6..]}" }
