@@ -31,6 +31,8 @@
     of the match's name, and has another name.
 14. Asking for matches changes nothing, and doesn't count as a download.
 15. A suggestion's `tied` and `opposed` are true of the files as they're stored now.
+16. Every change in a suggestion gives its file another name, or none. A correction by hand may have
+    the same `from` and `to`.
 
 ## Other rules
 - A name has 1 to 64 ASCII letters, digits, dots, dashes or underscores. Case matters, since `phyB`
@@ -115,9 +117,9 @@
   a shift that moved only new samples. A curator corrects those by hand. A longer shift that leaves
   empty wells is suggested as a short one the other way, which gives those wells the lost samples'
   names, as `undecided`.
-- In a shift, a file with no source well keeps its name if it's at the row's edge and the markers
-  support that. Otherwise it takes a name that the shift left over if exactly one fits, or gets
-  none.
+- In a shift or a turn, a file whose source well is off the plate or has no labeled file keeps its
+  name if the markers support that, and isn't listed. Otherwise it gets none, or in a shift a name
+  that was left over, if exactly one fits.
 - A match is a labeled file on any plate that rule 13 allows. For a file with no label, every name
   is another name. The smallest exact ratio of differing to shared markers comes first, then the
   most shared, and then the oldest upload. The reply has the first 20, and its `total` counts all.

@@ -141,7 +141,13 @@ counted for them.
 
 **A suggestion** marks each new name as `confirmed` by the markers, `contradicted` or `undecided`.
 Finish uploading a plate before approving one, since a file loses its label if the well that it came
-from has no file yet. The wrong file may be the earlier one, so look at a suggestion's `plate`.
+from has no file yet, unless the markers support the name that it has. The wrong file may be the
+earlier one, so look at a suggestion's `plate`.
+
+**One file can still hide a shift or a turn.** A mistake isn't suggested if a file's source well has
+another name, and the markers support only its present one. That happens when a control is opposite
+a new line with the same markers. The other files then get pair swaps or nothing, so look at their
+matches, and correct them by hand.
 
 **The markers can't settle a tie, so check a `tied` suggestion at the bench.** Its margin, which is
 `confirmed` minus `contradicted`, is the same as another's in that reply, and coming first doesn't
@@ -247,7 +253,7 @@ It's only tested that the download's file name has the name that was recorded, t
 the caller's, that an item shows that account's name and the right times, and that the pages
 together have every item, on lists of up to 1,536.
 
-**Suggestions (7 and 15).** Here the markers *support* a name if a released file of that sample agrees and
+**Suggestions (7, 15 and 16).** Here the markers *support* a name if a released file of that sample agrees and
 none disagrees, leaving out the swapped wells, shifted row or turned plate. So a file that's only
 verified from within those can still be renamed or lose its label.
 
@@ -257,7 +263,8 @@ Proved of each suggestion that's listed or approved:
 - It's judged by the files as they're stored now.
 - Each new name is the one in the well that the mistake says the sample came from. If that well has
   no labeled file, it's no name, or one that a shift left over and that the markers support.
-- It lists every file that the mistake renames, and none that the mistake doesn't involve.
+- It lists every file that the mistake renames, and no other. Each change gives its file another
+  name, or none. A file whose source well has no labeled file keeps a name that the markers support.
 - It never trades a name that the markers support for one that they don't, and only calls a name
   confirmed if they support it. It has more confirmed names than contradicted ones.
 - Those whose confirmed names outnumber their contradicted ones by the most are ranked first, and
@@ -266,8 +273,8 @@ Proved of each suggestion that's listed or approved:
 - Its `opposed` counts, once each, exactly the quarantined files on other plates that have the
   present name of a file that it renames, and agree with that file.
 
-Each change should also be a rename. That isn't proved, and a shift can list a file with the same
-`from` and `to` (bug 1 in REVIEWS.md).
+It's also proved that one file only rules a mistake out if its source well has another name, and the
+markers support only its present one.
 
 It's only tested that the right mistake is suggested at all, that a name is marked contradicted when
 it should be, how ties are ordered, that the reply shows the ranked list as it is, and that a

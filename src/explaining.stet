@@ -133,7 +133,7 @@ spec fn Sheet.keeps_name(self, mistake: Mistake, well: Well) -> Bool {
   entry = @entries.get(well) else return true
   not mistake.involves(well)
     or @name_at_source(mistake, well) == entry.sample
-    or (mistake.source(@shape, well) is none and @supports(mistake, entry.profile, entry.sample))
+    or (@name_at_source(mistake, well) is none and @supports(mistake, entry.profile, entry.sample))
 }
 
 // A file takes the name at its source. If there's none, it gets no name, or one that a shift left
@@ -183,8 +183,8 @@ fn Sheet.outcome(self, mistake: Mistake, well: Well, entry: Entry, spare_names: 
 
   fits_now = @verdict(mistake, entry.profile, entry.sample) is :agrees
 
-  // The well at the start of a shift may have been filled twice from its own sample.
-  if fits_now and source is none { return :stays }
+  // No file's name leads here, and the well may have been filled from its own sample.
+  if fits_now and planned is none { return :stays }
 
   to = planned else @only_fitting(mistake, entry.profile, spare_names)
   verdict: Verdict = if to is some(name) {

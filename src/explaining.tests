@@ -79,7 +79,10 @@ test "a shifted row is found, and its first well is named only if its markers sa
 test "a file that's verified where it is refutes a shift or a turn" {
   expect explained("abcde", "zabce").is_empty()
   expect explained("abc/def", "fbd/cea") == ["swap: fbc/dea"]
-  expect explained("abc/d.f", "fbd/c.a") == ["swap: fbc/d.a"]
+}
+
+test "a file that's verified where it is stays out of a turn if its opposite well has no file" {
+  expect explained("abc/d.f", "fbd/c.a") == ["turn 180: fbd/c.a", "swap: fbc/d.a"]
 }
 
 test "a rotated plate comes before the swaps that it's made of" {
