@@ -1,5 +1,8 @@
-import server/scenarios { anonymous, becomes_true, power_loss, set_disk_fault, start, stored_rows }
-import ./lab { add_file, read_all, relabel, upload, with_lab }
+import server/scenarios {
+  TestClient, anonymous, becomes_true, power_loss, set_disk_fault, start, stored_rows,
+}
+import ./lab { add_file, add_user, log_in, read_all, relabel, upload, with_lab }
+import ./plants { x }
 
 test "a download has the bytes that were uploaded, under the sample's name" with scenarios {
   with_lab(lab => {
@@ -55,4 +58,43 @@ test "a download that can't be recorded isn't sent" with scenarios {
     expect becomes_true(1m, () => lab.researcher.get(path).body == "reads of P1 A1")
     expect stored_rows("downloads").size == 1
   })
+}
+
+test "a download can be resumed with a plain Range, and a part counts as a download"
+    with scenarios {
+  with_lab(lab => {
+    contents = List.filled_by(1 << 20, i => u8(i % 251))
+    id = lab.tech.call_with_bytes(
+      "POST",
+      "/files?plate=P1&well=A1&sample=Col&markers={x()}",
+      contents,
+    ).text_at("id")
+    path = "/files/{id}/content"
+    rest = ranged(lab.researcher, "1000-").get(path)
+    expect rest.status() == 206 and rest.header("content-range") == "bytes 1000-1048575/1048576"
+    expect rest.bytes() == contents[1000..]
+    whole = lab.researcher.get(path)
+    for name in ["content-disposition", "etag"] { expect rest.header(name) == whole.header(name) }
+
+    expect ranged(lab.researcher, "-5").get(path).bytes() == contents.last_items(5)
+    expect ranged(lab.researcher, "1048576-").get(path).status() == 416
+    for client in [
+      ranged(lab.researcher, "0-1,5-6"),
+      ranged(lab.researcher, "1000-").with_header("if-range", `"other"`),
+    ] {
+      got = client.get(path)
+      expect got.status() == 200 and got.bytes() == contents
+    }
+
+    expect add_user(lab.admin, "ray", "researcher").status() == 201
+    ray = log_in("ray")
+    expect ranged(ray, "0-9").get(path).bytes() == contents[..10]
+    expect relabel(lab.curator, [(id, "Col", "")]).status() == 201
+    expect read_all(lab.curator, "/wrong-downloads?", ["user"]).sorted() == ["ray", "rita"]
+    for client in [lab.researcher, ray] { expect ranged(client, "0-9").get(path).status() == 404 }
+  })
+}
+
+fn ranged(client: TestClient, range: Str) -> TestClient {
+  client.with_header("range", "bytes={range}")
 }
