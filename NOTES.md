@@ -33,6 +33,7 @@
 15. A suggestion's `tied` and `opposed` are true of the files as they're stored now.
 16. Every change in a suggestion gives its file another name, or none. A correction by hand may have
     the same `from` and `to`.
+17. Part of a file goes only to someone who may download all of it, and counts as a download.
 
 ## Other rules
 - A name has 1 to 64 ASCII letters, digits, dots, dashes or underscores. Case matters, since `phyB`
@@ -133,6 +134,9 @@
 - A person's own list of wrong downloads ignores `correction`, which would tell a researcher what
   was done to a hidden file.
 - A download counts even if it's cut off, and is refused if it can't be recorded, as on a full disk.
+  It also counts if the reply has none of the file, as with a 416.
+- A stored file that's damaged gets 503, or a download that breaks off. A range far from an altered
+  byte is still sent, so check a resumed file against its `sha256`.
 - Accounts are disabled, never removed. An admin chooses a person's first password. There's no reset
   for a forgotten one.
 - An admin may set the role and `disabled` of any account but their own, including another admin's

@@ -133,6 +133,9 @@ researcher sees. The others are `quarantined`, and `unlabeled` after a correctio
 Its `compared_with` gives the file that decided that, how many markers are `shared` and `differing`,
 and their names in `differs_at`.
 
+**A download** can be resumed, as by `curl -C -`. One `Range` gets 206, or 416 if it starts past the
+end. Several ranges, or an `If-Range` that isn't the file's `ETag`, get the whole file.
+
 **A match** is a labeled file under another name whose markers agree, at that name's tolerance. It
 has its `file`, `sample`, `status`, `plate` and `well`, and how many markers are `shared` and
 `differing`. The smallest ratio of differing to shared comes first, then the most shared, and then
@@ -243,15 +246,17 @@ The compiler checks that a preview can't save. It's only tested that a preview l
 would, that a valid request is accepted as it was sent, that a change releases every file that it
 clears, the order of its `changes`, and that a crash leaves all of it or none.
 
-**Downloads (6).** Proved:
-- A labeled file is only sent after a change has been saved that records the file, its name at that
-  moment, and the account that the change was made for.
+**Downloads (6 and 17).** Proved:
+- A labeled file, or any part of one, is only sent after a change has been saved that records the
+  file, its name at that moment, and the account that the change was made for. That change checks
+  that they may see the file.
 - A recorded download counts as wrong exactly when its file isn't now released under that name. The
   list's filters keep just the ones that were asked for.
 
 It's only tested that the download's file name has the name that was recorded, that the account is
 the caller's, that an item shows that account's name and the right times, and that the pages
-together have every item, on lists of up to 1,536.
+together have every item, on lists of up to 1,536. It's also only tested that a range has the right
+bytes, and that one of a damaged file is refused.
 
 **Suggestions (7, 15 and 16).** Here the markers *support* a name if a released file of that sample agrees and
 none disagrees, leaving out the swapped wells, shifted row or turned plate. So a file that's only

@@ -1,5 +1,5 @@
 import server/scenarios {
-  TestClient, anonymous, becomes_true, power_loss, set_disk_fault, start, stored_rows,
+  TestClient, anonymous, becomes_true, main_host, power_loss, set_disk_fault, start, stored_rows,
 }
 import ./lab { add_file, add_user, log_in, read_all, relabel, upload, with_lab }
 import ./plants { x }
@@ -97,4 +97,45 @@ test "a download can be resumed with a plain Range, and a part counts as a downl
 
 fn ranged(client: TestClient, range: Str) -> TestClient {
   client.with_header("range", "bytes={range}")
+}
+
+test "a range of a quarantined file tells a researcher nothing, and is recorded for staff"
+    with scenarios {
+  with_lab(lab => {
+    _ = add_file(lab, "P1", "A1", "S1", "AAAAAAAA")
+    path = "/files/{add_file(lab, "P1", "A2", "S1", "CCCCCCCC")}/content"
+    for range in ["0-4", "999-"] {
+      expect ranged(lab.researcher, range).get(path).status() == 404
+    }
+
+    expect ranged(anonymous(), "0-4").get(path).status() == 401
+    expect ranged(lab.tech, "0-4").get(path).body == "reads"
+    expect read_all(lab.curator, "/wrong-downloads?", ["user"]) == ["tom"]
+  })
+}
+
+type Damage = altered | cut | removed
+
+test "a range of a damaged file gets 503, with or without If-Range" with scenarios {
+  damage = each(Damage.all)
+  with_lab(lab => {
+    path = "/files/{add_file(lab, "P1", "A1", "S1", "A")}/content"
+    tag = lab.researcher.get(path).header("etag")
+    main_host().edit_disk(disk => {
+      stored = disk.files.keys()
+          .first_where(name => name.contains("blobs/") and not name.contains("/-"))
+        else panic("the upload is on the disk")
+      edit bytes = disk.files.get(stored) else panic("it was just found")
+      match damage {
+        :altered => bytes[10] ^= 1
+        :cut => bytes.truncate(10)
+        :removed => _ = disk.files.swap_remove(stored)
+      }
+    })
+
+    plain = ranged(lab.researcher, "9-")
+    for client in [plain, plain.with_header("if-range", tag)] {
+      expect client.get(path).status() == 503
+    }
+  })
 }

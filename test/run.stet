@@ -47,6 +47,11 @@ fn main() {
   server = start()
   if count_verified(api, "turned") != wells { panic("some labels weren't corrected") }
   if api.request("/files/{first.id}/content", download).body != large { panic("the bytes changed") }
+  resume = web.Request { ..download, headers: [("range", "bytes=1000-")] }
+  if api.request("/files/{first.id}/content", resume).body != large[1000..] {
+    panic("the download wasn't resumed")
+  }
+
   wrong = List.filled_by(wells, i => WrongDownload {
     file: if i == 0 { first.id } else { others[i - 1].id },
     downloaded_as: "S{i}",
