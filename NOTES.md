@@ -1,9 +1,7 @@
 # Notes
 
 ## Open questions about the spec
-- Should a researcher's matches include quarantined files? The ticket on matches opens the route to
-  anyone who's signed in and calls any labeled file a match, but rule 3 hides those files from a
-  researcher. Rule 3 is kept, so a researcher can get fewer matches than a technician does.
+None.
 
 ## What must always hold
 1. Two released files of a sample never disagree at the tolerance that it has at that moment, even
@@ -125,7 +123,7 @@
   is another name. The smallest exact ratio of differing to shared markers comes first, then the
   most shared, and then the oldest upload. The reply has the first 20, and its `total` counts all.
 - A researcher's `matches` and `total` have only released files, and they get 404 if they ask about
-  a file that isn't released.
+  a file that isn't released. So they can get fewer matches than a technician does.
 - Asking for matches goes through every stored file, and doesn't make writes wait. With 128 markers,
   it takes about 0.1 s for each 100,000 files.
 - A download counts as wrong unless the file is now released under the name that it was sent with.
