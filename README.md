@@ -258,9 +258,9 @@ the caller's, that an item shows that account's name and the right times, and th
 together have every item, on lists of up to 1,536. It's also only tested that a range has the right
 bytes, and that one of a damaged file is refused.
 
-**Suggestions (7, 15 and 16).** Here the markers *support* a name if a released file of that sample agrees and
-none disagrees, leaving out the swapped wells, shifted row or turned plate. So a file that's only
-verified from within those can still be renamed or lose its label.
+**Suggestions (7, 15 and 16).** Here the markers *support* a name if a released file of that sample
+agrees and none disagrees, leaving out the swapped wells, shifted row or turned plate. So a file
+that's only verified from within those can still be renamed or lose its label.
 
 Proved of each suggestion that's listed or approved:
 - Its changes include the file that was asked about, or a released file of its sample that disagrees
