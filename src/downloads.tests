@@ -1,7 +1,8 @@
 import server/scenarios {
-  TestClient, anonymous, becomes_true, main_host, power_loss, set_disk_fault, start, stored_rows,
+  Reply, TestClient, anonymous, becomes_true, kill, main_host, power_loss, set_disk_fault, start,
+  stored_rows,
 }
-import ./lab { add_file, add_user, log_in, read_all, relabel, upload, with_lab }
+import ./lab { Lab, add_file, add_user, log_in, read_all, relabel, upload, with_lab }
 import ./plants { x }
 
 test "a download has the bytes that were uploaded, under the sample's name" with scenarios {
@@ -60,43 +61,96 @@ test "a download that can't be recorded isn't sent" with scenarios {
   })
 }
 
-test "a download can be resumed with a plain Range, and a part counts as a download"
-    with scenarios {
-  with_lab(lab => {
-    contents = List.filled_by(1 << 20, i => u8(i % 251))
-    id = lab.tech.call_with_bytes(
-      "POST",
-      "/files?plate=P1&well=A1&sample=Col&markers={x()}",
-      contents,
-    ).text_at("id")
-    path = "/files/{id}/content"
-    rest = ranged(lab.researcher, "1000-").get(path)
-    expect rest.status() == 206 and rest.header("content-range") == "bytes 1000-1048575/1048576"
-    expect rest.bytes() == contents[1000..]
-    whole = lab.researcher.get(path)
-    for name in ["content-disposition", "etag"] { expect rest.header(name) == whole.header(name) }
+// A file of 1 MiB, which is released as Col, and the researcher's download of all of it.
+type Downloaded { id: Text, path: Text, contents: List<u8>, whole: Reply, tag: Text }
 
-    expect ranged(lab.researcher, "-5").get(path).bytes() == contents.last_items(5)
-    expect ranged(lab.researcher, "1048576-").get(path).status() == 416
-    for client in [
-      ranged(lab.researcher, "0-1,5-6"),
-      ranged(lab.researcher, "1000-").with_header("if-range", `"other"`),
-    ] {
-      got = client.get(path)
-      expect got.status() == 200 and got.bytes() == contents
-    }
-
-    expect add_user(lab.admin, "ray", "researcher").status() == 201
-    ray = log_in("ray")
-    expect ranged(ray, "0-9").get(path).bytes() == contents[..10]
-    expect relabel(lab.curator, [(id, "Col", "")]).status() == 201
-    expect read_all(lab.curator, "/wrong-downloads?", ["user"]).sorted() == ["ray", "rita"]
-    for client in [lab.researcher, ray] { expect ranged(client, "0-9").get(path).status() == 404 }
-  })
+fn download_large_file(lab: Lab) -> Downloaded {
+  contents = List.filled_by(1 << 20, i => u8(i % 251))
+  id = lab.tech.call_with_bytes(
+    "POST",
+    "/files?plate=P1&well=A1&sample=Col&markers={x()}",
+    contents,
+  ).text_at("id")
+  path = "/files/{id}/content"
+  whole = lab.researcher.get(path)
+  expect whole.status() == 200 and whole.bytes() == contents
+  Downloaded { id, path, contents, whole, tag: whole.header("etag") }
 }
 
 fn ranged(client: TestClient, range: Str) -> TestClient {
   client.with_header("range", "bytes={range}")
+}
+
+fn resuming(client: TestClient, range: Str, tag: Str) -> TestClient {
+  ranged(client, range).with_header("if-range", tag)
+}
+
+fn with_and_without_if_range(client: TestClient, range: Str, tag: Str) -> List<TestClient> {
+  [resuming(client, range, tag), ranged(client, range)]
+}
+
+test "a download can be resumed with its ETag in If-Range" with scenarios {
+  with_lab(lab => {
+    Downloaded { path, contents, whole, tag, .. } = download_large_file(lab)
+    rest = resuming(lab.researcher, "1000-", tag).get(path)
+    expect rest.status() == 206 and rest.header("content-range") == "bytes 1000-1048575/1048576"
+    expect rest.bytes() == contents[1000..]
+    for name in ["content-disposition", "etag", "cache-control"] {
+      expect rest.header(name) == whole.header(name)
+    }
+
+    expect resuming(lab.researcher, "-5", tag).get(path).bytes() == contents.last_items(5)
+    expect resuming(lab.researcher, "1048576-", tag).get(path).status() == 416
+  })
+}
+
+test "any other request for a range gets the whole file, under the same name" with scenarios {
+  with_lab(lab => {
+    Downloaded { path, contents, whole, tag, .. } = download_large_file(lab)
+    for client in [
+      resuming(lab.researcher, "1000-", `"other"`),
+      resuming(lab.researcher, "0-1,5-6", tag),
+      ranged(lab.researcher, "0-1,5-6"),
+    ] {
+      got = client.get(path)
+      expect got.status() == 200 and got.bytes() == contents
+      expect got.header("content-disposition") == whole.header("content-disposition")
+    }
+  })
+}
+
+test "part of a file counts as a download, and is refused once the file is hidden" with scenarios {
+  with_lab(lab => {
+    Downloaded { id, path, contents, tag, .. } = download_large_file(lab)
+    expect add_user(lab.admin, "ray", "researcher").status() == 201
+    ray = log_in("ray")
+    got = resuming(ray, "0-9", tag).get(path)
+    expect got.status() == 206 and got.bytes() == contents[..10]
+
+    expect relabel(lab.curator, [(id, "Col", "")]).status() == 201
+    expect read_all(lab.curator, "/wrong-downloads?", ["user"]).sorted() == ["ray", "rita"]
+    for researcher in [lab.researcher, ray] {
+      for client in with_and_without_if_range(researcher, "0-9", tag) {
+        expect client.get(path).status() == 404
+      }
+    }
+  })
+}
+
+test "a download can be resumed after a correction and a restart, under the new name"
+    with scenarios {
+  with_lab(lab => {
+    Downloaded { id, path, contents, tag, .. } = download_large_file(lab)
+    expect relabel(lab.curator, [(id, "Col", "Ler")]).status() == 201
+    kill()
+    start([])
+
+    rest = resuming(lab.researcher, "1000-", tag).get(path)
+    expect rest.status() == 206 and rest.bytes() == contents[1000..]
+    expect rest.header("content-disposition").contains("\"Ler_{id}\"")
+    wrong = read_all(lab.curator, "/wrong-downloads?", ["downloaded_as", "released_as"])
+    expect wrong == ["Col Ler"]
+  })
 }
 
 test "a range of a quarantined file tells a researcher nothing, and is recorded for staff"
@@ -104,37 +158,55 @@ test "a range of a quarantined file tells a researcher nothing, and is recorded 
   with_lab(lab => {
     _ = add_file(lab, "P1", "A1", "S1", "AAAAAAAA")
     path = "/files/{add_file(lab, "P1", "A2", "S1", "CCCCCCCC")}/content"
+    tag = lab.curator.get(path).header("etag")
     for range in ["0-4", "999-"] {
-      expect ranged(lab.researcher, range).get(path).status() == 404
+      for client in with_and_without_if_range(lab.researcher, range, tag) {
+        expect client.get(path).status() == 404
+      }
     }
 
-    expect ranged(anonymous(), "0-4").get(path).status() == 401
-    expect ranged(lab.tech, "0-4").get(path).body == "reads"
-    expect read_all(lab.curator, "/wrong-downloads?", ["user"]) == ["tom"]
+    for client in with_and_without_if_range(anonymous(), "0-4", tag) {
+      expect client.get(path).status() == 401
+    }
+
+    expect resuming(lab.tech, "0-4", tag).get(path).body == "reads"
+    expect read_all(lab.curator, "/wrong-downloads?", ["user"]).sorted() == ["cora", "tom"]
   })
 }
 
-type Damage = altered | cut | removed
+type Damage = altered(at: Size) | cut(to: Size) | removed
+
+fn damage_the_only_file(damage: Damage) {
+  main_host().edit_disk(disk => {
+    stored = disk.files.keys()
+        .first_where(name => name.contains("blobs/") and not name.contains("/-"))
+      else panic("the upload is on the disk")
+    edit bytes = disk.files.get(stored) else panic("it was just found")
+    match damage {
+      :altered(at) => bytes[at] ^= 1
+      :cut(size) => bytes.truncate(size)
+      :removed => _ = disk.files.swap_remove(stored)
+    }
+  })
+}
 
 test "a range of a damaged file gets 503, with or without If-Range" with scenarios {
-  damage = each(Damage.all)
+  damage = each(Damage.altered(10), Damage.cut(10), Damage.removed)
   with_lab(lab => {
     path = "/files/{add_file(lab, "P1", "A1", "S1", "A")}/content"
     tag = lab.researcher.get(path).header("etag")
-    main_host().edit_disk(disk => {
-      stored = disk.files.keys()
-          .first_where(name => name.contains("blobs/") and not name.contains("/-"))
-        else panic("the upload is on the disk")
-      edit bytes = disk.files.get(stored) else panic("it was just found")
-      match damage {
-        :altered => bytes[10] ^= 1
-        :cut => bytes.truncate(10)
-        :removed => _ = disk.files.swap_remove(stored)
-      }
-    })
+    damage_the_only_file(damage)
+    for client in with_and_without_if_range(lab.researcher, "9-", tag) {
+      expect client.get(path).status() == 503
+    }
+  })
+}
 
-    plain = ranged(lab.researcher, "9-")
-    for client in [plain, plain.with_header("if-range", tag)] {
+test "a file that was cut short gets 503, even for a range that's still there" with scenarios {
+  with_lab(lab => {
+    Downloaded { path, tag, .. } = download_large_file(lab)
+    damage_the_only_file(:cut(1000))
+    for client in with_and_without_if_range(lab.researcher, "0-9", tag) {
       expect client.get(path).status() == 503
     }
   })

@@ -46,8 +46,10 @@ fn main() {
   _ = exec.stop(server, :kill, 0s)
   server = start()
   if count_verified(api, "turned") != wells { panic("some labels weren't corrected") }
-  if api.request("/files/{first.id}/content", download).body != large { panic("the bytes changed") }
-  resume = web.Request { ..download, headers: [("range", "bytes=1000-")] }
+  whole = api.request("/files/{first.id}/content", download)
+  if whole.body != large { panic("the bytes changed") }
+  tag = whole.header("etag") else panic("the download has no ETag")
+  resume = web.Request { ..download, headers: [("range", "bytes=1000-"), ("if-range", tag)] }
   if api.request("/files/{first.id}/content", resume).body != large[1000..] {
     panic("the download wasn't resumed")
   }
