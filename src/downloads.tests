@@ -108,6 +108,8 @@ test "any other request for a range gets the whole file, under the same name" wi
   with_lab(lab => {
     Downloaded { path, contents, whole, tag, .. } = download_large_file(lab)
     for client in [
+      ranged(lab.researcher, "1000-"),
+      ranged(lab.researcher, "1048576-"),
       resuming(lab.researcher, "1000-", `"other"`),
       resuming(lab.researcher, "0-1,5-6", tag),
       ranged(lab.researcher, "0-1,5-6"),
