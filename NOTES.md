@@ -32,6 +32,8 @@ None.
 16. Every change in a suggestion gives its file another name, or none. A correction by hand may have
     the same `from` and `to`.
 17. Part of a file goes only to someone who may download all of it, and counts as a download.
+18. A file's bytes leave only by a download, which has recorded who got them and under which name.
+    An unlabeled file has no name to record, and only staff can download it.
 
 ## Other rules
 - A name has 1 to 64 ASCII letters, digits, dots, dashes or underscores. Case matters, since `phyB`

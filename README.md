@@ -133,8 +133,9 @@ researcher sees. The others are `quarantined`, and `unlabeled` after a correctio
 Its `compared_with` gives the file that decided that, how many markers are `shared` and `differing`,
 and their names in `differs_at`.
 
-**A download** can be resumed, as by `curl -C -`. One `Range` gets 206, or 416 if it starts past the
-end. Several ranges, or an `If-Range` that isn't the file's `ETag`, get the whole file.
+**A download** can be resumed with one `Range`, and the file's `ETag` in `If-Range`. That gets 206,
+or 416 if it starts past the end. A `Range` alone, several ranges, or an `If-Range` that isn't the
+file's `ETag`, get 200 and the whole file.
 
 **A match** is a labeled file under another name whose markers agree, at that name's tolerance. It
 has its `file`, `sample`, `status`, `plate` and `well`, and how many markers are `shared` and
@@ -246,7 +247,7 @@ The compiler checks that a preview can't save. It's only tested that a preview l
 would, that a valid request is accepted as it was sent, that a change releases every file that it
 clears, the order of its `changes`, and that a crash leaves all of it or none.
 
-**Downloads (6 and 17).** Proved:
+**Downloads (6, 17 and 18).** Proved:
 - A labeled file, or any part of one, is only sent after a change has been saved that records the
   file, its name at that moment, and the account that the change was made for. That change checks
   that they may see the file.

@@ -1,7 +1,8 @@
 # Reviews
 
 The owner has answered both reviews below. Bug 1 is mended, and so are items 1 and 2 of the first
-review and items 1 and 5 of the second, as README.md describes. The rest stay as they were seen.
+review and item 1 of the second, as README.md describes. For item 5 of the second, README.md now
+says that resuming needs `If-Range`. The rest stay as they were seen.
 
 ## 2027-01-09, at 1da5ad1
 One small bug was found. Nothing that was tried lost data, panicked, or showed a researcher a hidden

@@ -1,5 +1,5 @@
 // Sends files, and keeps track of who got each one under which label.
-import server/blobs
+import server/attachments
 import server/http { Request, SignedIn }
 import server/saved_state
 import server/verbs { Verbs }
@@ -13,26 +13,22 @@ pub fn add_routes(edit router: http.Router<Text>) {
 // The record is on disk before the first byte is sent, so a download counts even if it's cut off,
 // or is only of a range.
 pub fn send(caller: SignedIn<Text>, edit out: http.Stream, request: Request, id: Str) {
-  claim before blobs.send_with_headers(_, _, blob, sent_headers, _) {
+  claim before attachments.send(_, _, contents, _, name, _) {
     any save_download(by, recorded) returned saved {
       identical(by, caller)
         and recorded == id
-        and identical(saved.upload.contents.blob, blob)
-        and any http.user_file_download(_, name, _) returned made {
-          name == download_name(id, saved) and identical(made, sent_headers)
-        }
+        and identical(saved.upload.contents, contents)
+        and name == download_name(id, saved)
     }
   }
 
   file = save_download(caller, id)
-  headers = http.user_file_download("application/octet-stream", download_name(id, file), [])
-
-  // A file's bytes never change, so a range needs no If-Range, which attachments.send insists on.
-  blobs.send_with_headers(
+  attachments.send(
     request,
     database.upload_folder(),
-    file.upload.contents.blob,
-    headers,
+    file.upload.contents,
+    "application/octet-stream",
+    download_name(id, file),
     edit out,
   )
 }

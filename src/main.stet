@@ -8,7 +8,6 @@ import settings
 import system
 import server/attachments
 import server/auth
-import server/blobs
 import server/config
 import server/http
 import server/members
@@ -26,7 +25,7 @@ import ./tolerances
 import ./wrong_downloads
 
 // A file's bytes only leave by the route that records who gets them.
-claim never uses blobs.send_with_headers except [downloads.send]
+claim never uses attachments.send except [downloads.send]
 
 // A file is only described by the routes that are proved to hide it from a researcher, and by the
 // upload, which they can't call.
@@ -48,7 +47,7 @@ claim never uses members.remove_account
 
 fn add_routes(edit router: http.Router<Text>) {
   // No route can reach the stored bytes in another way.
-  claim never uses files except [saved_state.Store, blobs.send_with_headers, attachments.receive]
+  claim never uses files except [saved_state.Store, attachments.send, attachments.receive]
 
   accounts.add_routes(edit router)
   plates.add_routes(edit router)
