@@ -135,6 +135,8 @@ None.
   was done to a hidden file.
 - A download counts even if it's cut off, and is refused if it can't be recorded, as on a full disk.
   It also counts if the reply has none of the file, as with a 416.
+- A file keeps its `ETag` through a correction or a restart. The rest of a resumed download is sent
+  and recorded under the name that the file has by then.
 - A stored file that's damaged gets 503, or a download that breaks off. A range far from an altered
   byte is still sent, so check a resumed file against its `sha256`.
 - Accounts are disabled, never removed. An admin chooses a person's first password. There's no reset

@@ -63,6 +63,21 @@ now, or null if it has none, and `to` is the match's `sample`:
 If several files are wrong, as when part of a row slid, ask about each of them first, and then put
 all of the changes in one correction.
 
+## Resuming a download
+
+**`curl -C -` alone stops with error 33,** since a `Range` by itself gets the whole file. So keep
+the download's `ETag`, and send it back in `If-Range`:
+
+    download() { curl -fsS -H "Authorization: Bearer $TOKEN" "$@" $U/files/$FILE/content; }
+    download -o /tmp/got.fastq --etag-save /tmp/got.etag
+    truncate -s 3 /tmp/got.fastq                   # only here, as if it had been cut off
+    download -o /tmp/got.fastq -C - -H "If-Range: $(cat /tmp/got.etag)"
+
+**Check a resumed file against its `sha256`,** since the server can't vouch for the part that you
+already had:
+
+    echo "$(api $U/files/$FILE | field sha256)  /tmp/got.fastq" | sha256sum -c
+
 ## Choosing a tolerance
 
 Real genotyping miscalls a few markers. A tolerance is the percent of two files' shared markers that
@@ -257,7 +272,7 @@ clears, the order of its `changes`, and that a crash leaves all of it or none.
 It's only tested that the download's file name has the name that was recorded, that the account is
 the caller's, that an item shows that account's name and the right times, and that the pages
 together have every item, on lists of up to 1,536. It's also only tested that a range has the right
-bytes, and that one of a damaged file is refused.
+bytes, that a `Range` alone gets the whole file, and that a range of a damaged file is refused.
 
 **Suggestions (7, 15 and 16).** Here the markers *support* a name if a released file of that sample
 agrees and none disagrees, leaving out the swapped wells, shifted row or turned plate. So a file
@@ -313,4 +328,5 @@ write, which saves nothing if one fails. That a well has one labeled file is onl
 write. Every index, sum and type's limit in src/ is proved to hold, so that code only panics where
 it says `panic`. The tests cover each route's roles, simulate races, crashes and disk faults, and
 compare the server with a plain model. The scripts in test/ run the built server on full 1,536-well
-plates, and the one in slow/ checks the 503 for a change of tolerance that's too large.
+plates and resume a download with curl, and the one in slow/ checks the 503 for a change of
+tolerance that's too large.
