@@ -1,7 +1,9 @@
 # Notes
 
 ## Open questions about the spec
-None.
+- May a `Range` with no `If-Range` still get a part if `If-Match` has the file's `ETag`? It does,
+  and always has. `attachments.send` takes either header, and a route can't hide one from it. Rules
+  17 and 18 hold for such a part too. The route could refuse the request, but can't give it 200.
 
 ## What must always hold
 1. Two released files of a sample never disagree at the tolerance that it has at that moment, even

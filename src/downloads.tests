@@ -139,6 +139,22 @@ test "part of a file counts as a download, and is refused once the file is hidde
   })
 }
 
+// See the open question in NOTES.md.
+test "a part that's asked for with If-Match is recorded and refused in the same way"
+    with scenarios {
+  with_lab(lab => {
+    Downloaded { id, path, contents, tag, .. } = download_large_file(lab)
+    expect add_user(lab.admin, "ray", "researcher").status() == 201
+    ray = ranged(log_in("ray"), "0-9").with_header("if-match", tag)
+    got = ray.get(path)
+    expect got.status() == 206 and got.bytes() == contents[..10]
+
+    expect relabel(lab.curator, [(id, "Col", "")]).status() == 201
+    expect read_all(lab.curator, "/wrong-downloads?", ["user"]).sorted() == ["ray", "rita"]
+    expect ray.get(path).status() == 404
+  })
+}
+
 test "a download can be resumed after a correction and a restart, under the new name"
     with scenarios {
   with_lab(lab => {
