@@ -150,7 +150,8 @@ and their names in `differs_at`.
 
 **A download** can be resumed with one `Range`, and the file's `ETag` in `If-Range`. That gets 206,
 or 416 if it starts past the end. A `Range` alone, several ranges, or an `If-Range` that isn't the
-file's `ETag`, get 200 and the whole file.
+file's `ETag`, get 200 and the whole file. A `Range` whose `If-Match` has the file's `ETag` also
+gets that part.
 
 **A match** is a labeled file under another name whose markers agree, at that name's tolerance. It
 has its `file`, `sample`, `status`, `plate` and `well`, and how many markers are `shared` and
@@ -231,7 +232,7 @@ Three things aren't hidden. A list is slower if it skips many hidden files. Thei
 downloads names a file that they got before it was hidden. And a correction to a hidden file can
 release another, which they then see.
 
-**Corrections and files (4, 5, 9 and 10).** Proved:
+**Corrections and files (4, 5 and 9).** Proved:
 - No route changes a label unless a curator asks, and a new correction records that change. Every
   change that a correction records is made.
 - A correction by hand or by approval that succeeds gives each file in the request, or in the
@@ -248,7 +249,7 @@ checked in the order that NOTES.md gives, that every correction makes that pass 
 releases last and oldest first, that a crash leaves all of a correction and its releases or none,
 and that the bytes come back as they were sent.
 
-**Tolerances (11 and 12).** Proved:
+**Tolerances (4 and 10).** Proved:
 - No route changes a tolerance unless a curator or an admin asks, and a new correction records its
   `from` and `to`. That correction renames no file.
 - A change sets the tolerance that it names and no other, and is refused if its `from` is out of
@@ -262,7 +263,7 @@ The compiler checks that a preview can't save. It's only tested that a preview l
 would, that a valid request is accepted as it was sent, that a change releases every file that it
 clears, the order of its `changes`, and that a crash leaves all of it or none.
 
-**Downloads (6, 17 and 18).** Proved:
+**Downloads (6).** Proved:
 - A labeled file, or any part of one, is only sent after a change has been saved that records the
   file, its name at that moment, and the account that the change was made for. That change checks
   that they may see the file.
@@ -274,7 +275,7 @@ the caller's, that an item shows that account's name and the right times, and th
 together have every item, on lists of up to 1,536. It's also only tested that a range has the right
 bytes, that a `Range` alone gets the whole file, and that a range of a damaged file is refused.
 
-**Suggestions (7, 15 and 16).** Here the markers *support* a name if a released file of that sample
+**Suggestions (7).** Here the markers *support* a name if a released file of that sample
 agrees and none disagrees, leaving out the swapped wells, shifted row or turned plate. So a file
 that's only verified from within those can still be renamed or lose its label.
 
@@ -301,7 +302,7 @@ It's only tested that the right mistake is suggested at all, that a name is mark
 it should be, how ties are ordered, that the reply shows the ranked list as it is, and that a
 suggestion's id changes when its changes do.
 
-**Matches (13 and 14).** Proved:
+**Matches (11).** Proved:
 - A file is a match exactly when it has a label, its name isn't that of the file that was asked
   about, their markers agree at its name's tolerance, and the caller may see it.
 - `total` counts each match once. The list has the closest 20, or all if there are fewer, in order

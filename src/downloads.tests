@@ -139,7 +139,6 @@ test "part of a file counts as a download, and is refused once the file is hidde
   })
 }
 
-// See the open question in NOTES.md.
 test "a part that's asked for with If-Match is recorded and refused in the same way"
     with scenarios {
   with_lab(lab => {
