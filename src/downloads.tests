@@ -3,7 +3,7 @@ import server/scenarios {
   stored_rows,
 }
 import ./lab { Lab, add_file, add_user, log_in, read_all, relabel, upload, with_lab }
-import ./plants { x }
+import ./plants { x, y }
 
 test "a download has the bytes that were uploaded, under the sample's name" with scenarios {
   with_lab(lab => {
@@ -151,6 +151,35 @@ test "a part that's asked for with If-Match is recorded and refused in the same 
     expect relabel(lab.curator, [(id, "Col", "")]).status() == 201
     expect read_all(lab.curator, "/wrong-downloads?", ["user"]).sorted() == ["ray", "rita"]
     expect ray.get(path).status() == 404
+  })
+}
+
+test "a range with any other If-Match gets 412 or the whole file, until the file is hidden"
+    with scenarios {
+  with_lab(lab => {
+    Downloaded { id, path, contents, .. } = download_large_file(lab)
+    other_tag = ranged(lab.researcher, "0-9").with_header("if-match", `"other"`)
+    any_tag = ranged(lab.researcher, "0-9").with_header("if-match", "*")
+    expect other_tag.get(path).status() == 412
+    got = any_tag.get(path)
+    expect got.status() == 200 and got.bytes() == contents
+
+    expect relabel(lab.curator, [(id, "Col", "")]).status() == 201
+    for client in [other_tag, any_tag] { expect client.get(path).status() == 404 }
+  })
+}
+
+test "a range past the end counts as a download, though none of the file is sent" with scenarios {
+  with_lab(lab => {
+    query = "plate=P1&well=A1&sample=Ler&markers={y()}"
+    id = lab.tech.call_with_bytes("POST", "/files?{query}", "ACGT").text_at("id")
+    path = "/files/{id}/content"
+    tag = lab.tech.get(path).header("etag")
+    expect resuming(lab.researcher, "99-", tag).get(path).status() == 416
+
+    expect relabel(lab.curator, [(id, "Ler", "Ws")]).status() == 201
+    wrong = read_all(lab.curator, "/wrong-downloads?", ["user", "downloaded_as"])
+    expect wrong.sorted() == ["rita Ler", "tom Ler"]
   })
 }
 

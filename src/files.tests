@@ -2,7 +2,8 @@ import codec
 import sha256
 import tasks
 import server/scenarios
-import ./lab { upload, with_lab }
+import ./lab { add_at, read_all, relabel, statuses, upload, with_lab }
+import ./plants { x, y }
 
 test "an upload is described as it was sent" with scenarios {
   with_lab(lab => {
@@ -32,6 +33,48 @@ test "an upload needs a technician, a well on a known plate, and markers that ca
     expect upload(lab.tech, "P1", "A1", "S%201", "A").text_at("field") == "sample"
     expect upload(lab.tech, "P1", "A1", "S1", "X").text_at("field") == "markers"
     expect lab.tech.get("/files").int_at("items.size") == 0
+  })
+}
+
+test "an empty file is stored, and takes its well" with scenarios {
+  with_lab(lab => {
+    path = "/files?plate=P1&well=A3&sample=Col&markers={x()}"
+    uploaded = lab.tech.call_with_bytes("POST", path, "")
+    expect uploaded.status() == 201 and uploaded.int_at("size") == 0
+    got = lab.researcher.get("/files/{uploaded.text_at("id")}/content")
+    expect got.status() == 200 and got.bytes().is_empty()
+
+    refusal = lab.tech.call_with_bytes("POST", path, "reads")
+    expect refusal.status() == 409 and refusal.text_at("error") == "well_taken"
+  })
+}
+
+test "the same bytes can be uploaded under two names, and each file keeps the one it came with"
+    with scenarios {
+  with_lab(lab => {
+    for well in ["A1", "A2"] { _ = add_at(lab, "P1", well, "Col", x()) }
+    third = add_at(lab, "P1", "A3", "Ler", y())
+    expect statuses(lab) == "verified verified unverified"
+    digest = codec.hex(sha256.sha256("reads"))
+    expect read_all(lab.tech, "/files?", ["sha256"]) == [digest, digest, digest]
+
+    expect relabel(lab.curator, [(third, "Ler", "Ws")]).status() == 201
+    expect relabel(lab.curator, [(third, "Ws", "Bur")]).status() == 201
+    expect read_all(lab.tech, "/files?sample=Bur", ["id", "uploaded_as"]) == ["{third} Ler"]
+  })
+}
+
+test "a list ignores a filter that's empty or unknown, and refuses a bad value" with scenarios {
+  with_lab(lab => {
+    ids = ["A1", "A2", "A3"].map(well => add_at(lab, "P1", well, "Col", x()))
+    for query in ["status=", "sample=", "colour=red", "from=nonsense"] {
+      page = lab.tech.get("/files?{query}")
+      expect List.filled_by(page.int_at("items.size"), i => page.text_at("items.{i}.id")) == ids
+    }
+
+    for query in ["status=bogus", "limit=0", "limit=2001"] {
+      expect lab.tech.get("/files?{query}").status() == 400
+    }
   })
 }
 

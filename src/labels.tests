@@ -3,8 +3,8 @@ import tasks
 import server/attachments
 import server/scenarios
 import ./grid { Well }
-import ./lab { Lab, upload, with_lab }
-import ./plants
+import ./lab { Lab, add_at, read_all, statuses, upload, with_lab }
+import ./plants { x, y }
 import ./state { Upload }
 
 fn status_of(lab: Lab, well: Str, calls: Str) -> Text {
@@ -82,6 +82,26 @@ test "of two first files that disagree and arrive together, one is quarantined" 
     })
 
     expect Set.of([a, b]) == Set<Text>.of(["quarantined", "unverified"])
+  })
+}
+
+test "names that differ only in case are different samples" with scenarios {
+  with_lab(lab => {
+    first = add_at(lab, "P1", "A1", "phyB", x())
+    _ = add_at(lab, "P1", "A2", "PHYB", y())
+    expect statuses(lab) == "unverified unverified"
+    expect read_all(lab.tech, "/files?sample=phyB", ["id"]) == [first]
+  })
+}
+
+test "numbered alleles agree in either order, and disagree with bases" with scenarios {
+  with_lab(lab => {
+    for at, genotype in ["0/1", "AG", "1/0"] {
+      written = List.filled_by(8, i => "m{i + 1}:{genotype}").join(",")
+      _ = add_at(lab, "P1", "A{at + 1}", "Col", written)
+    }
+
+    expect statuses(lab) == "verified quarantined verified"
   })
 }
 

@@ -62,6 +62,26 @@ test "an approved shift leaves a stranger in the first well with no label" with 
   })
 }
 
+test "a quarter turn of a square plate is suggested, and approving it verifies every file"
+    with scenarios {
+  with_lab(lab => {
+    wells = ["A1", "A2", "B1", "B2"]
+    for plate in ["first", "second"] {
+      expect add_plate(lab.tech, plate, rows: 2, columns: 2).status() == 201
+    }
+
+    for i, well in wells {
+      _ = add_file(lab, "first", well, "S{i}", calls_of("0123"[i]))
+    }
+
+    ids = List.filled_by(4, i => add_file(lab, "second", wells[i], "S{i}", calls_of("2031"[i])))
+    expect suggested(lab, ids[0], ["confirmed"])[0] == "turn-90 4"
+    expect approve_best(lab, ids[0]) == "The plate was rotated 90 degrees clockwise."
+    expect ids.map(id => label_of(lab, id))
+      == ["S2 verified", "S0 verified", "S3 verified", "S1 verified"]
+  })
+}
+
 test "a swap on a rotated plate is found after the rotation is approved" with scenarios {
   with_lab(lab => {
     ids = fill_second(lab, "efdcba")
