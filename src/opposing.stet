@@ -2,7 +2,7 @@
 import ./explaining { Explanation, Move }
 import ./markers { Profile, Tolerance }
 import ./names { Name }
-import ./releasing
+import ./quarantine
 import ./state { State }
 
 // Whether the file `id` is in quarantine on another plate, has the present name of a file that the
@@ -57,7 +57,7 @@ pub fn gather(state: State, explanations: [Explanation]) -> List<Held> {
   claim is_complete(result, state, explanations)
 
   samples = Set.of(explanations.flat_map(explanation => explanation.moves.map(move => move.from)))
-  releasing.quarantined_files(state, samples).map(id => held_file(state, id))
+  quarantine.files_on(state, :quarantined, samples).map(id => held_file(state, id))
 }
 
 fn held_file(state: State, id: Text) -> Held {

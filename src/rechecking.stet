@@ -4,6 +4,7 @@ import error
 import ./labels { is_witness }
 import ./markers { Profile }
 import ./names { Name }
+import ./quarantine { is_moved_to }
 import ./releasing
 import ./state { LabelChange, State, ToleranceChange }
 
@@ -33,26 +34,6 @@ spec fn is_disputed_by_older(state: State, id: Text, profile: Profile, sample: S
   }
 }
 
-// Whether the file went from release to quarantine under the same name, as `changes` says, and has
-// the correction in its history.
-spec fn is_quarantined_as_it_was(
-  id: Text,
-  before: State,
-  after: State,
-  correction_id: Str,
-  changes: Map<Text, LabelChange>,
-) -> Bool {
-  before.files.row(id) is some(was)
-    and after.files.row(id) is some(file)
-    and changes.get(id) is some(change)
-    and was.label is :released(sample)
-    and file.label == :quarantined(sample)
-    and change.before == was.label
-    and change.after == file.label
-    and file.corrections == was.corrections + [correction_id]
-    and identical(file.upload, was.upload)
-}
-
 // Whether the file is of a sample that the change covers, and either went into quarantine for an
 // older file that's still released, or came out with one that agrees.
 spec fn is_fairly_changed(
@@ -66,10 +47,10 @@ spec fn is_fairly_changed(
   file = after.files.row(id) else return false
   match file.label {
     :quarantined(sample) => covers(change, after, sample)
-      and is_quarantined_as_it_was(id, before, after, correction_id, changes)
+      and is_moved_to(:quarantined, id, before, after, correction_id, changes)
       and is_disputed_by_older(after, id, file.upload.profile, sample)
     :released(sample) => covers(change, after, sample)
-      and releasing.is_released_as_it_was(id, before, after, correction_id, changes)
+      and is_moved_to(:released, id, before, after, correction_id, changes)
       and any other: Text {
         other != id and is_witness(after, other, file.upload.profile, sample, :agrees)
       }
@@ -160,10 +141,6 @@ fn samples_under(state: State, change: ToleranceChange) -> Set<Name> {
   samples
 }
 
-spec fn is_released_in(state: State, id: Text, samples: Set<Name>) -> Bool {
-  state.files.row(id) is some(file) and file.label is :released(sample) and samples.has(sample)
-}
-
 // By a file's turn the older ones have had theirs, so they're already as they will be afterward.
 spec fn loses_in_turn(before: State, after: State, id: Text) -> Bool {
   before.files.row(id) is some(file)
@@ -180,19 +157,19 @@ fn quarantine_disputed(
 ) -> Map<Text, LabelChange> {
   claim identical(state, State { ..old state, files: state.files })
   claim every id: Text {
-    if is_released_in(old state, id, samples) and loses_in_turn(old state, state, id) {
-      is_quarantined_as_it_was(id, old state, state, correction_id, result)
+    if quarantine.is_on(old state, id, :released, samples) and loses_in_turn(old state, state, id) {
+      is_moved_to(:quarantined, id, old state, state, correction_id, result)
     } else {
       identical(state.files.row(id), (old state).files.row(id)) and not result.has(id)
     }
   }
 
   var changes = Map<Text, LabelChange>()
-  released = released_files(state, samples)
+  released = quarantine.files_on(state, :released, samples)
   for done, id in released {
     invariant every it: Text {
       if released[..done].has(it) and loses_in_turn(old state, state, it) {
-        is_quarantined_as_it_was(it, old state, state, correction_id, changes)
+        is_moved_to(:quarantined, it, old state, state, correction_id, changes)
       } else {
         identical(state.files.row(it), (old state).files.row(it)) and not changes.has(it)
       }
@@ -201,41 +178,10 @@ fn quarantine_disputed(
     var file = state.files.get(id) else panic("files are never removed")
     :released(sample) = file.label else panic("each file comes up once")
     if not has_older_rival(state, id, file.upload.profile, sample) { continue }
-
-    change = LabelChange { before: file.label, after: :quarantined(sample) }
-    file.label = change.after
-    file.corrections.push(correction_id)
-    state.files.put(id, file)
-    changes[id] = change
+    quarantine.move_file(edit state, id, file, :quarantined(sample), correction_id, edit changes)
   }
 
   changes
-}
-
-fn released_files(state: State, samples: Set<Name>) -> List<Text> {
-  claim every id: Text { result.has(id) == is_released_in(state, id, samples) }
-  claim every j in 0..result.size {
-    every i in 0..j { result[i] < result[j] }
-  }
-
-  var ids = Set<Text>()
-  for sample in samples {
-    invariant every id: Text {
-      if ids.has(id) { is_released_in(state, id, samples) }
-    }
-
-    ids.extend(released_as(state, sample))
-  }
-
-  ids.keys().sorted()
-}
-
-fn released_as(state: State, sample: Name) -> List<Text> {
-  claim every id: Text {
-    result.has(id) == (state.files.row(id)?.label == :released(sample))
-  }
-
-  state.files.all_with_key(it => it.released_as, sample).keys()
 }
 
 fn has_older_rival(state: State, id: Text, profile: Profile, sample: Str) -> Bool {

@@ -2,6 +2,7 @@
 import error
 import ./labels
 import ./names { Name }
+import ./quarantine { is_moved_to }
 import ./releasing
 import ./state { Label, LabelChange, SampleFile, State }
 
@@ -38,7 +39,7 @@ spec fn is_fairly_released(
   correction_id: Str,
   changes: Map<Text, LabelChange>,
 ) -> Bool {
-  releasing.is_released_as_it_was(id, before, after, correction_id, changes)
+  is_moved_to(:released, id, before, after, correction_id, changes)
     and after.files.row(id) is some(file)
     and file.label is :released(sample)
     and relabels.any(relabel => relabel.from == sample or relabel.to == sample)
