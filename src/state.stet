@@ -1,5 +1,7 @@
 // The stored data, and the rules that it follows. Rows are kept in memory, and each change is
 // synced to a log on disk before its response is sent.
+part state_rules
+
 import error
 import server/attachments
 import server/saved_state { Tx }
@@ -134,195 +136,102 @@ pub spec fn State.disputes(self, rival: SampleFile, file: SampleFile) -> Bool {
     ) is :disagrees
 }
 
-spec fn State.releases_no_disputed_file(self) -> Bool {
-  every id: Text {
-    if @files.row(id) is some(file) and file.label is :released(_) { not @is_disputed(id, file) }
-  }
-}
-
-pub proof fn new_state_releases_no_disputed_file() { claim State {}.releases_no_disputed_file() }
-
-// This doesn't use labels.stet, so that it can catch a slip there.
-fn State.has_released_rival(self, id: Str, file: SampleFile) -> Bool {
-  claim result == @is_disputed(id, file)
-
-  sample = file.label.sample() else return false
-  if not file.upload.profile.can_decide() { return false }
-  tolerance = @tolerance_of(sample)
-  for row in @files.all_with_key(it => it.released_as, sample) {
-    verdict =
-      row.read(other => markers.verdict(file.upload.profile, other.upload.profile, tolerance))
-    if verdict is :disagrees and row.key() != id { return true }
-  }
-
-  false
-}
-
-// Whether no two released files of the sample disagree.
-fn State.is_in_agreement(self, sample: Str) -> Bool {
-  claim result == every id: Text {
-    if @files.row(id) is some(file) and file.label is :released(name) and name == sample {
-      not @is_disputed(id, file)
-    }
-  }
-
-  for row in @files.all_with_key(it => it.released_as, sample) {
-    if @has_released_rival(row.key(), row.value()) { return false }
-  }
-
-  true
-}
-
-// The same, of every sample that goes by the lab's tolerance.
-fn State.is_lab_in_agreement(self) -> Bool {
-  claim result == every id: Text {
-    if @files.row(id) is some(file)
-        and file.label is :released(name)
-        and @sample_tolerances.row(name) is none {
-      not @is_disputed(id, file)
-    }
-  }
-
-  for row in @files.all() {
-    file = row.value()
-    :released(sample) = file.label else continue
-    if not @sample_tolerances.has(sample) and @has_released_rival(row.key(), file) { return false }
-  }
-
-  true
-}
-
-// Whether a correction that's new since `before` is about that sample's tolerance, or the lab's.
-fn State.records_tolerance(self, before: State, sample: Text?) -> Bool {
-  not @corrections.all_changes(before.corrections, (_, _, correction) => {
-    correction?.tolerance is not some(change) or change.sample != sample
-  })
-}
-
 pub State is saved_state.Stored {
   keeps_members = true
   keeps_files = true
 
   // This runs after every change, whichever route made it. If a rule is broken, nothing is saved.
   fn rules(before: State, after: State, edit tx: Tx) {
-    // A new table won't compile until it's listed here.
-    State { plates, files, corrections, downloads, lab_tolerance, sample_tolerances } = after
+    // A new table won't compile until it's listed here, so that its rules aren't forgotten.
+    State {
+      plates: _,
+      files: _,
+      corrections: _,
+      downloads: _,
+      lab_tolerance: _,
+      sample_tolerances: _,
+    } = after
 
-    shapes_kept = plates.all_old_rows(before.plates, _ => false)
-    shapes_rule = tx.keeps_rule("a plate keeps its shape", shapes_kept)
-    proved require shapes_rule
+    // Uploads (rule 5 of NOTES.md)
+    var kept = tx.keeps_rule("a plate keeps its shape", a_plate_keeps_its_shape(before, after))
+    proved require kept
+    kept = tx.keeps_rule(
+      "an upload is never changed or removed",
+      an_upload_is_never_changed_or_removed(before, after),
+    )
+    proved require kept
+    kept = tx.keeps_rule(
+      "a new file has the name that it came with",
+      a_new_file_has_the_name_that_it_came_with(before, after),
+    )
+    proved require kept
 
-    uploads_kept = files.all_changes(before.files, (_, old_file, new_file) => {
-      was = old_file else return true
-      new_file is some(file) and file.upload == was.upload
-    })
+    // Agreement (rules 1 and 2)
+    kept = tx.keeps_rule(
+      "released files of one sample never disagree",
+      released_files_of_one_sample_never_disagree(before, after),
+    )
+    proved require kept
+    kept = tx.keeps_rule(
+      "released files still agree at a lower tolerance",
+      released_files_still_agree_at_a_lower_tolerance(before, after),
+    )
+    proved require kept
+    kept = tx.keeps_rule(
+      "only a disagreement quarantines a file",
+      only_a_disagreement_quarantines_a_file(before, after),
+    )
+    proved require kept
 
-    uploads_rule = tx.keeps_rule("an upload is never changed or removed", uploads_kept)
-    proved require uploads_rule
-
-    none_disagree = files.all_changes(before.files, (id, _, new_file) => {
-      file = new_file else return true
-      file.label is not :released(_) or not after.has_released_rival(id, file)
-    })
-
-    agreement_rule = tx.keeps_rule("released files of one sample never disagree", none_disagree)
-    proved require agreement_rule
-
-    // A lower tolerance can set two files against each other, though neither of them changed.
-    still_agree = (lab_tolerance >= before.lab_tolerance or after.is_lab_in_agreement())
-      and sample_tolerances.all_changes(before.sample_tolerances, (sample, _, _) => {
-        after.tolerance_of(sample) >= before.tolerance_of(sample) or after.is_in_agreement(sample)
-      })
-
-    lowering_rule = tx.keeps_rule("released files still agree at a lower tolerance", still_agree)
-    proved require lowering_rule
-
-    // Those rules only read what changed. This is the same of all the files.
+    // Those only read what changed. This is rule 1 for all the files.
     if not tx.skips_proof {
       proved require if before.releases_no_disputed_file() { after.releases_no_disputed_file() }
     }
 
-    named_as_sent = files.all_changes(before.files, (_, old_file, new_file) => {
-      (none, some(file)) = (old_file, new_file) else return true
-      file.label.sample() == file.upload.sample
-    })
+    // Curators (rule 4)
+    kept = tx.keeps_rule(
+      "only a curator changes a label",
+      only_a_curator_changes_a_label(before, after, tx),
+    )
+    proved require kept
+    kept = tx.keeps_rule(
+      "only a curator changes a tolerance",
+      only_a_curator_changes_a_tolerance(before, after, tx),
+    )
+    proved require kept
 
-    naming_rule = tx.keeps_rule("a new file has the name that it came with", named_as_sent)
-    proved require naming_rule
+    // Downloads (rule 6)
+    kept =
+      tx.keeps_rule("a download is never forgotten", a_download_is_never_forgotten(before, after))
+    proved require kept
 
-    // A file may stay in quarantine after its rival has gone, so this is only about going in.
-    has_cause = files.all_changes(before.files, (id, old_file, new_file) => {
-      file = new_file else return true
-      file.label is not :quarantined(_)
-        or old_file?.label == file.label
-        or after.has_released_rival(id, file)
-    })
+    // Corrections (rule 9)
+    kept = tx.keeps_rule(
+      "a label changes only as a new correction says",
+      a_label_changes_only_as_a_new_correction_says(before, after),
+    )
+    proved require kept
+    kept = tx.keeps_rule(
+      "a correction changes all of its labels",
+      a_correction_changes_all_of_its_labels(before, after),
+    )
+    proved require kept
+    kept = tx.keeps_rule(
+      "a correction is never changed or removed",
+      a_correction_is_never_changed_or_removed(before, after),
+    )
+    proved require kept
 
-    quarantine_rule = tx.keeps_rule("only a disagreement quarantines a file", has_cause)
-    proved require quarantine_rule
-
-    by_curator = files.all_changes(before.files, (_, old_file, new_file) => {
-      old_file is none or old_file?.label == new_file?.label or tx.role >= Role.curator.rank
-    })
-
-    curator_rule = tx.keeps_rule("only a curator changes a label", by_curator)
-    proved require curator_rule
-
-    is_recorded = files.all_changes(before.files, (id, old_file, new_file) => {
-      (some(was), some(file)) = (old_file, new_file) else return true
-      if file.label == was.label { return true }
-      correction_id = file.corrections.last() else return false
-      change = LabelChange { before: was.label, after: file.label }
-      not before.corrections.has(correction_id)
-        and corrections.read(correction_id, correction => correction.changes.get(id) == change)
-          == true
-    })
-
-    recorded_rule = tx.keeps_rule("a label changes only as a new correction says", is_recorded)
-    proved require recorded_rule
-
-    is_whole = corrections.all_changes(before.corrections, (_, _, correction) => {
-      correction is not some(saved)
-        or saved.changes.all((id, change) => files.get(id)?.label == change.after)
-    })
-
-    whole_rule = tx.keeps_rule("a correction changes all of its labels", is_whole)
-    proved require whole_rule
-
-    same_lab = lab_tolerance == before.lab_tolerance
-    set_by_curator = tx.role >= Role.curator.rank
-      or (same_lab and sample_tolerances.all_changes(before.sample_tolerances, (_, _, _) => false))
-
-    setter_rule = tx.keeps_rule("only a curator changes a tolerance", set_by_curator)
-    proved require setter_rule
-
-    has_record = (same_lab or after.records_tolerance(before, none))
-      and sample_tolerances.all_changes(before.sample_tolerances, (sample, _, _) => {
-        after.records_tolerance(before, sample)
-      })
-
-    history_rule = tx.keeps_rule("a tolerance changes only by a new correction", has_record)
-    proved require history_rule
-
-    is_as_recorded = corrections.all_changes(before.corrections, (_, _, correction) => {
-      saved = correction else return true
-      change = saved.tolerance else return true
-      before.own_tolerance(change.sample) == change.from
-        and after.own_tolerance(change.sample) == change.to
-        and saved.changes.all((_, label) => label.before.sample() == label.after.sample())
-    })
-
-    setting_rule =
-      tx.keeps_rule("a tolerance is set as recorded, and renames no file", is_as_recorded)
-    proved require setting_rule
-
-    corrections_kept = corrections.all_old_rows(before.corrections, _ => false)
-    corrections_rule = tx.keeps_rule("a correction is never changed or removed", corrections_kept)
-    proved require corrections_rule
-
-    downloads_kept =
-      downloads.all_changes(before.downloads, (_, _, download) => download is not none)
-    downloads_rule = tx.keeps_rule("a download is never forgotten", downloads_kept)
-    proved require downloads_rule
+    // Tolerances (rule 10)
+    kept = tx.keeps_rule(
+      "a tolerance changes only by a new correction",
+      a_tolerance_changes_only_by_a_new_correction(before, after),
+    )
+    proved require kept
+    kept = tx.keeps_rule(
+      "a tolerance is set as recorded, and renames no file",
+      a_tolerance_is_set_as_recorded_and_renames_no_file(before, after),
+    )
+    proved require kept
   }
 }
