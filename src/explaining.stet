@@ -38,18 +38,19 @@ pub fn Explanation.count(self, finding: Finding) -> Size {
 }
 
 // One failed or contaminated well shouldn't hide a mistake that explains all the others.
-pub fn Explanation.support(self) -> Int { Int(@count(:confirmed)) - @count(:contradicted) }
+pub fn Explanation.margin(self) -> Int { Int(@count(:confirmed)) - @count(:contradicted) }
 
-spec fn Explanation.margin(self) -> Int {
+spec fn Explanation.expected_margin(self) -> Int {
   @moves.count(move => move.finding is :confirmed)
     - @moves.count(move => move.finding is :contradicted)
 }
 
 spec fn Explanation.outranks(self, other: Explanation) -> Bool {
-  @margin() > other.margin() or (@margin() == other.margin() and @moves.size < other.moves.size)
+  @expected_margin() > other.expected_margin()
+    or (@expected_margin() == other.expected_margin() and @moves.size < other.moves.size)
 }
 
-// The best supported come first, and among those the ones that change the fewest labels. Any
+// The greatest margins come first, and among those the ones that change the fewest labels. Any
 // that still tie stay in order, and of those that make the same moves only the first is kept.
 pub fn ranked(explanations: [Explanation]) -> List<Explanation> {
   claim every kept in result { explanations.has(kept) }
@@ -63,7 +64,7 @@ pub fn ranked(explanations: [Explanation]) -> List<Explanation> {
     if not found.any(simpler => simpler.moves == explanation.moves) { found.push(explanation) }
   }
 
-  found.sort_by(explanation => (-explanation.support(), explanation.moves.size))
+  found.sort_by(explanation => (-explanation.margin(), explanation.moves.size))
   found
 }
 
@@ -74,7 +75,7 @@ pub fn Sheet.explanations(self, well: Well) -> List<Explanation> {
   mistakes.candidates(@shape, well, @entries.keys()).filter_map(mistake => @explain(mistake, well))
 }
 
-// Returns none unless the markers support this mistake, and it changes the label in `asked`.
+// Returns none unless the markers bear this mistake out, and it changes the label in `asked`.
 pub fn Sheet.explain(self, mistake: Mistake, asked: Well) -> Explanation? {
   claim if result is some(explanation) {
     explanation.mistake == mistake and @is_sound(explanation, asked)
@@ -97,7 +98,7 @@ pub fn Sheet.explain(self, mistake: Mistake, asked: Well) -> Explanation? {
   }
 
   explanation = Explanation { plate: @plate, mistake, moves }
-  if explanation.support() > 0 and moves.any(move => move.well == asked) {
+  if explanation.margin() > 0 and moves.any(move => move.well == asked) {
     explanation
   } else {
     none
@@ -109,7 +110,7 @@ pub fn Sheet.explain(self, mistake: Mistake, asked: Well) -> Explanation? {
 pub spec fn Sheet.is_sound(self, explanation: Explanation, asked: Well) -> Bool {
   Explanation { plate, mistake, moves } = explanation
   plate == @plate
-    and explanation.margin() > 0
+    and explanation.expected_margin() > 0
     and moves.any(move => move.well == asked)
     and moves.all(move => @is_right(mistake, move))
     and every well, _ in @entries {

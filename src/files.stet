@@ -12,7 +12,7 @@ import ./marker_text
 import ./markers { Comparison, Profile, Readings }
 import ./names { Name }
 import ./paging { Page, PageSize }
-import ./state { database, SampleFile, State, Upload }
+import ./state { all_files, database, hidden_files, SampleFile, State, Upload }
 
 const max_file_bytes = 256 << 30
 
@@ -175,8 +175,8 @@ fn list(caller: SignedIn<Text>, request: Request, wanted: Wanted) -> Page<FileVi
     } else if wanted.plate is some(plate) {
       state.files.all_with_key(it => it.plate, plate)
     } else {
-      is_held = wanted.status is some(status) and not status.is_released()
-      state.files.all_with_key(it => it.listed_in, if is_held { "held" } else { "all" })
+      is_hidden = wanted.status is some(status) and not status.is_released()
+      state.files.all_with_key(it => it.listed_in, if is_hidden { hidden_files } else { all_files })
     }
 
     paging.reply(candidates.page(wanted.from, wanted.limit, (id, file) => {

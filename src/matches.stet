@@ -30,11 +30,11 @@ spec fn is_closer(a: Match, b: Match) -> Bool {
       and (a.shared > b.shared or (a.shared == b.shared and a.file < b.file)))
 }
 
-// Whether `other` is a match for `asked`, and a caller of that rank may see it.
-spec fn is_match(state: State, rank: Int, asked: SampleFile, other: SampleFile) -> Bool {
+// Whether `other` is a match for `asked`, and a caller in that role may see it.
+spec fn is_match(state: State, role: Int, asked: SampleFile, other: SampleFile) -> Bool {
   other.label is :released(name) | :quarantined(name)
     and asked.label.sample() != name
-    and access.may_see(rank, other)
+    and access.may_see(role, other)
     and markers.expected_verdict(
       asked.upload.profile,
       other.upload.profile,
@@ -47,25 +47,25 @@ spec fn are_counts(shared: Int, differing: Int, asked: SampleFile, other: Sample
     and differing == markers.differing_count(asked.upload.profile.calls, other.upload.profile.calls)
 }
 
-fn compare_if_match(state: State, rank: Int, asked: SampleFile, other: SampleFile) -> Comparison? {
-  claim (result is not none) == is_match(state, rank, asked, other)
+fn compare_if_match(state: State, role: Int, asked: SampleFile, other: SampleFile) -> Comparison? {
+  claim (result is not none) == is_match(state, role, asked, other)
   claim if result is some(found) { are_counts(found.shared, found.differing, asked, other) }
 
   sample = try other.label.sample()
-  if asked.label.sample() == sample or not access.may_see(rank, other) { return none }
+  if asked.label.sample() == sample or not access.may_see(role, other) { return none }
   comparison = markers.compare(asked.upload.profile, other.upload.profile)
   if comparison.verdict(state.tolerance_of(sample)) is :agrees { comparison } else { none }
 }
 
 // Whether `found` has each match once, and nothing else.
-spec fn are_matches(found: [Match], state: State, rank: Int, asked: SampleFile) -> Bool {
+spec fn are_matches(found: [Match], state: State, role: Int, asked: SampleFile) -> Bool {
   (every one in found {
     state.files.row(one.file) is some(other)
-      and is_match(state, rank, asked, other)
+      and is_match(state, role, asked, other)
       and are_counts(one.shared, one.differing, asked, other)
   })
     and (every id: Text {
-      if state.files.row(id) is some(other) and is_match(state, rank, asked, other) {
+      if state.files.row(id) is some(other) and is_match(state, role, asked, other) {
         found.any(one => one.file == id)
       }
     })
@@ -74,12 +74,12 @@ spec fn are_matches(found: [Match], state: State, rank: Int, asked: SampleFile) 
     }
 }
 
-fn find_matches(state: State, rank: Int, asked: SampleFile) -> List<Match> {
-  claim are_matches(result, state, rank, asked)
+fn find_matches(state: State, role: Int, asked: SampleFile) -> List<Match> {
+  claim are_matches(result, state, role, asked)
 
   var found = List<Match>()
   for row in state.files.all() {
-    comparison = row.read(other => compare_if_match(state, rank, asked, other)) else continue
+    comparison = row.read(other => compare_if_match(state, role, asked, other)) else continue
     found.push(Match {
       file: row.key(),
       shared: comparison.shared,
@@ -90,13 +90,13 @@ fn find_matches(state: State, rank: Int, asked: SampleFile) -> List<Match> {
   found
 }
 
-fn ranked_matches(state: State, rank: Int, asked: SampleFile) -> List<Match> {
-  claim are_matches(result, state, rank, asked)
+fn ranked_matches(state: State, role: Int, asked: SampleFile) -> List<Match> {
+  claim are_matches(result, state, role, asked)
   claim every j in 0..result.size {
     every i in 0..j { not is_closer(result[j], result[i]) }
   }
 
-  var found = find_matches(state, rank, asked)
+  var found = find_matches(state, role, asked)
   found.sort_with((a, b) => a.outranks(b))
   found
 }
@@ -138,12 +138,12 @@ fn view_of(state: State, found: Match) -> MatchView {
 
 data Matches is Json { total: Int, matches: List<MatchView> }
 
-fn matches_for(state: State, rank: Int, id: Str) -> Matches {
-  claim succeeds == (state.files.row(id) is some(asked) and access.may_see(rank, asked))
+fn matches_for(state: State, role: Int, id: Str) -> Matches {
+  claim succeeds == (state.files.row(id) is some(asked) and access.may_see(role, asked))
   claim if succeeds {
     any ranked_matches(_, _, asked) returned found {
       identical(state.files.row(id), some(asked))
-        and are_matches(found, state, rank, asked)
+        and are_matches(found, state, role, asked)
         and result.total == found.size
         and result.matches.size == min(found.size, 20)
         and every at, view in result.matches { shows(view, state, found[at]) }
@@ -155,11 +155,11 @@ fn matches_for(state: State, rank: Int, id: Str) -> Matches {
     every view in result.matches {
       view.file != id
         and state.files.row(view.file) is some(file)
-        and access.is_fit_to_show(rank, file)
+        and access.is_fit_to_show(role, file)
     }
   }
 
-  found = ranked_matches(state, rank, access.visible_file(state, rank, id))
+  found = ranked_matches(state, role, access.visible_file(state, role, id))
   Matches {
     total: found.size,
     matches: found.first_items(max_listed).map(it => view_of(state, it)),
@@ -167,7 +167,7 @@ fn matches_for(state: State, rank: Int, id: Str) -> Matches {
 }
 
 fn list(caller: SignedIn<Text>, request: Request, id: Str) -> Matches {
-  claim before matches_for(_, rank, asked) { rank == caller.role and asked == id }
+  claim before matches_for(_, role, asked) { role == caller.role and asked == id }
 
   database.read(request, state => matches_for(state, caller.role, id))
 }

@@ -22,8 +22,8 @@ pub spec fn opposes(state: State, id: Text, explanation: Explanation) -> Bool {
     )
 }
 
-// A quarantined file, with its sample's tolerance.
-pub data Held {
+// `tolerance` is its sample's.
+pub data QuarantinedFile {
   id: Text,
   sample: Name,
   plate: Text,
@@ -31,7 +31,7 @@ pub data Held {
   tolerance: Tolerance,
 }
 
-spec fn Held.is_stored(self, state: State) -> Bool {
+spec fn QuarantinedFile.is_stored(self, state: State) -> Bool {
   state.files.row(@id) is some(file)
     and file.label == :quarantined(@sample)
     and file.upload.plate == @plate
@@ -40,32 +40,36 @@ spec fn Held.is_stored(self, state: State) -> Bool {
 }
 
 // Whether it has every file that opposes one of the explanations, and none twice.
-pub spec fn is_complete(held: [Held], state: State, explanations: [Explanation]) -> Bool {
+pub spec fn is_complete(
+  quarantined: [QuarantinedFile],
+  state: State,
+  explanations: [Explanation],
+) -> Bool {
   (every explanation in explanations {
     every id: Text {
-      if opposes(state, id, explanation) { held.any(file => file.id == id) }
+      if opposes(state, id, explanation) { quarantined.any(file => file.id == id) }
     }
   })
-    and every j in 0..held.size {
-      every i in 0..j { held[i].id != held[j].id }
+    and every j in 0..quarantined.size {
+      every i in 0..j { quarantined[i].id != quarantined[j].id }
     }
 }
 
 // A reply can have a suggestion for each well, so the files are read once for all of them.
-pub fn gather(state: State, explanations: [Explanation]) -> List<Held> {
+pub fn gather(state: State, explanations: [Explanation]) -> List<QuarantinedFile> {
   claim result.all(file => file.is_stored(state))
   claim is_complete(result, state, explanations)
 
   samples = Set.of(explanations.flat_map(explanation => explanation.moves.map(move => move.from)))
-  quarantine.files_on(state, :quarantined, samples).map(id => held_file(state, id))
+  quarantine.files_on(state, :quarantined, samples).map(id => quarantined_file(state, id))
 }
 
-fn held_file(state: State, id: Text) -> Held {
+fn quarantined_file(state: State, id: Text) -> QuarantinedFile {
   claim result.id == id and result.is_stored(state)
 
   file = state.files.get(id) else panic("files are never removed")
   :quarantined(sample) = file.label else panic("it was just found in quarantine")
-  Held {
+  QuarantinedFile {
     id,
     sample,
     plate: file.upload.plate,
@@ -74,12 +78,12 @@ fn held_file(state: State, id: Text) -> Held {
   }
 }
 
-pub fn count(state: State, held: [Held], explanation: Explanation) -> Size {
-  proved require held.all(file => file.is_stored(state))
-  claim result == held.count(file => opposes(state, file.id, explanation))
+pub fn count(state: State, quarantined: [QuarantinedFile], explanation: Explanation) -> Size {
+  proved require quarantined.all(file => file.is_stored(state))
+  claim result == quarantined.count(file => opposes(state, file.id, explanation))
 
   renamed = explanation.moves.map(move => (move.from, profile_of(state, move)))
-  held.count(
+  quarantined.count(
     file => file.plate != explanation.plate and renamed.any(((name, profile)) => {
       name == file.sample and markers.verdict(profile, file.profile, file.tolerance) is :agrees
     })

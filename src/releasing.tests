@@ -96,16 +96,16 @@ test "a released file clears those after it, and not those before it" {
 test "an upload, a restart and a correction of other samples release nothing" {
   with_lab(lab => {
     wrong = add_file(lab, "P1", "A1", "Col", y)
-    held = add_file(lab, "P1", "A2", "Col", x)
+    quarantined = add_file(lab, "P1", "A2", "Col", x)
     expect relabel(lab.curator, [(wrong, "Col", "Ler")]).status() == 201
     agreeing = add_file(lab, "P1", "A3", "Col", x)
     kill()
     start([])
     expect relabel(lab.curator, [(wrong, "Ler", "Ws")]).status() == 201
-    expect label_of(lab, held) == "Col quarantined"
+    expect label_of(lab, quarantined) == "Col quarantined"
 
     expect relabel(lab.curator, [(agreeing, "Col", "Col")]).status() == 201
-    expect label_of(lab, held) == "Col verified"
+    expect label_of(lab, quarantined) == "Col verified"
   })
 }
 

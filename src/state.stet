@@ -55,12 +55,17 @@ pub data Correction {
   tolerance: ToleranceChange? = none,
 }
 
+// The keys of `listed_in`. A hidden file is one that's quarantined or unlabeled. A page's `next`
+// depends on its key's text, so changing that would break the ones that clients hold.
+pub const all_files = "all"
+pub const hidden_files = "held"
+
 pub data FileIndexes {
   plate: store.Index<Text>,
   well: store.Index<(Text, Well)>,
   sample: store.Index<Text>,
   released_as: store.Index<Text>,
-  listed_in: store.Index<Text>,  // "all", and "held" too for a file that isn't released
+  listed_in: store.Index<Text>,
 }
 
 pub FileIndexes is store.Indexes<Text, SampleFile> {
@@ -71,8 +76,12 @@ pub FileIndexes is store.Indexes<Text, SampleFile> {
       @sample.add(name)
     }
 
-    @listed_in.add("all")
-    if file.label is :released(name) { @released_as.add(name) } else { @listed_in.add("held") }
+    @listed_in.add(all_files)
+    if file.label is :released(name) {
+      @released_as.add(name)
+    } else {
+      @listed_in.add(hidden_files)
+    }
   }
 }
 

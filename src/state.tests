@@ -76,13 +76,13 @@ test "released files of one sample never disagree" {
   rule = "released files of one sample never disagree"
   rival = example_file(1, "AAAAAAAC")
   expect broken_rule(state => state.files.insert("f2", rival)) == rule
-  held = SampleFile { ..rival, label: :quarantined("S1") }
+  quarantined = SampleFile { ..rival, label: :quarantined("S1") }
   other_sample = SampleFile {
     upload: Upload { ..rival.upload, sample: "S2" },
     label: :released("S2"),
   }
 
-  expect broken_rule(state => state.files.insert("f2", each(held, other_sample))) == ""
+  expect broken_rule(state => state.files.insert("f2", each(quarantined, other_sample))) == ""
 }
 
 test "a new file has the name that it came with" {

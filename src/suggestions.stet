@@ -51,14 +51,16 @@ fn reply_for(state: State, explanations: [Explanation]) -> Suggestions {
     }
   }
 
-  claim any opposing.gather(_, _) returned held {
-    opposing.is_complete(held, state, explanations) and every at, suggestion in result.suggestions {
-      suggestion.opposed == held.count(file => opposing.opposes(state, file.id, explanations[at]))
-    }
+  claim any opposing.gather(_, _) returned quarantined {
+    opposing.is_complete(quarantined, state, explanations)
+      and every at, suggestion in result.suggestions {
+        suggestion.opposed
+          == quarantined.count(file => opposing.opposes(state, file.id, explanations[at]))
+      }
   }
 
-  margins = explanations.map(explanation => explanation.support())
-  held = opposing.gather(state, explanations)
+  margins = explanations.map(explanation => explanation.margin())
+  quarantined = opposing.gather(state, explanations)
   var suggestions = List<Suggestion>()
   for at, explanation in explanations {
     invariant suggestions.size == at
@@ -66,7 +68,7 @@ fn reply_for(state: State, explanations: [Explanation]) -> Suggestions {
       suggestions[i].margin() == margins[i]
         and suggestions[i].tied == is_repeated(margins, i)
         and suggestions[i].opposed
-          == held.count(file => opposing.opposes(state, file.id, explanations[i]))
+          == quarantined.count(file => opposing.opposes(state, file.id, explanations[i]))
     }
 
     suggestions.push(Suggestion {
@@ -77,7 +79,7 @@ fn reply_for(state: State, explanations: [Explanation]) -> Suggestions {
       confirmed: explanation.count(:confirmed),
       contradicted: explanation.count(:contradicted),
       tied: is_repeated(margins, at),
-      opposed: opposing.count(state, held, explanation),
+      opposed: opposing.count(state, quarantined, explanation),
       changes: changes_of(explanation),
     })
   }
