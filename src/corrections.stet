@@ -9,8 +9,9 @@ import ./access { Curator, Technician }
 import ./accounts
 import ./names { Name }
 import ./paging { Page, PageSize }
+import ./rechecking
 import ./relabeling { Relabel }
-import ./state { Correction, database, LabelChange, Reason, State }
+import ./state { Correction, database, LabelChange, Reason, State, ToleranceChange }
 
 // A correction is one change, however many files it has to compare.
 pub const max_cpu = 30s
@@ -65,30 +66,43 @@ fn view_of(people: Members, id: Str, correction: Correction) -> CorrectionView {
   }
 }
 
-pub fn created(people: Members, id: Str, correction: Correction) -> Response {
-  Created(view_of(people, id, correction)).respond()
-}
+// What a curator asks for. Relabels come by hand, or from a suggestion that they approve.
+pub type Decision = relabel([Relabel]) | set_tolerance(ToleranceChange)
 
-// Applies the relabels and records them as one correction, by whoever the change is for.
-pub fn approve(edit state: State, edit tx: Tx, reason: Reason, relabels: [Relabel]) -> Response {
+// Carries out the decision and records it as one correction, by whoever the change is for.
+pub fn save(edit state: State, edit tx: Tx, reason: Reason, decision: Decision) -> Response {
   claim if succeeds {
     any id: Text {
       (old state).corrections.row(id) is none
         and state.corrections.row(id) is some(saved)
-        and relabeling.is_exactly_done(relabels, old state, state, id, saved.changes)
+        and match decision {
+          :relabel(relabels) =>
+            relabeling.is_exactly_done(relabels, old state, state, id, saved.changes)
+          :set_tolerance(change) => saved.tolerance == change
+            and rechecking.is_exactly_done(change, old state, state, id, saved.changes)
+        }
     }
   }
 
-  claim if succeeds {
+  claim if succeeds and decision is :relabel(relabels) {
     every relabel in relabels { relabeling.has_earned_label(state, relabel.file) }
+  }
+
+  claim if succeeds and (old state).releases_no_disputed_file() {
+    state.releases_no_disputed_file()
   }
 
   access.check_is_curator(tx)
   id = tx.new_id()
-  changes = relabeling.apply(edit state, id, relabels)
-  correction = Correction { by: tx.user_id, at: tx.now, reason, changes }
+  changes = match decision {
+    :relabel(relabels) => relabeling.apply(edit state, id, relabels)
+    :set_tolerance(change) => rechecking.apply(edit state, id, change)
+  }
+
+  tolerance = if decision is :set_tolerance(change) { some(change) } else { none }
+  correction = Correction { by: tx.user_id, at: tx.now, reason, changes, tolerance }
   state.corrections.insert(id, correction)
-  created(tx.members, id, correction)
+  Created(view_of(tx.members, id, correction)).respond()
 }
 
 // Both names have to be sent, even as null, so that a forgotten field can't take a label off.
@@ -98,12 +112,14 @@ data NewCorrection is Json { reason: Reason, changes: WantedChanges }
 
 fn correct(curator: Curator, request: Request, new: NewCorrection) -> Response {
   // No change that the curator sent is dropped, altered or moved.
-  claim before approve(_, _, _, relabels) {
-    relabels.size == new.changes.size and every i, sent in new.changes {
-      relabels[i].file == sent.file
-        and some(relabels[i].from) == sent.from
-        and some(relabels[i].to) == sent.to
-    }
+  claim before save(_, _, _, decision) {
+    decision is :relabel(relabels)
+      and relabels.size == new.changes.size
+      and every i, sent in new.changes {
+        relabels[i].file == sent.file
+          and some(relabels[i].from) == sent.from
+          and some(relabels[i].to) == sent.to
+      }
   }
 
   relabels = new.changes.map(change => Relabel {
@@ -115,7 +131,7 @@ fn correct(curator: Curator, request: Request, new: NewCorrection) -> Response {
   database.write(
     request,
     curator.caller,
-    (state, tx) => approve(edit state, edit tx, new.reason, relabels),
+    (state, tx) => save(edit state, edit tx, new.reason, :relabel(relabels)),
   )
 }
 

@@ -44,7 +44,7 @@ fn only_a_disagreement_quarantines_a_file(before: State, after: State) -> Bool {
   })
 }
 
-spec fn State.releases_no_disputed_file(self) -> Bool {
+pub spec fn State.releases_no_disputed_file(self) -> Bool {
   every id: Text {
     if @files.row(id) is some(file) and file.label is :released(_) { not @is_disputed(id, file) }
   }

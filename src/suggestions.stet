@@ -201,9 +201,12 @@ fn list(_: Technician, request: Request, id: Str) -> Suggestions {
 
 fn approve(curator: Curator, request: Request, id: Str, suggestion: Str) -> Response {
   database.write(request, curator.caller, (state, tx) => {
-    claim before corrections.approve(_, _, _, relabels) {
+    claim before corrections.save(_, _, _, decision) {
       any current_explanation(_, asked, named) returned some(approved) {
-        asked == id and named == suggestion and are_moves(relabels, approved.moves)
+        asked == id
+          and named == suggestion
+          and decision is :relabel(relabels)
+          and are_moves(relabels, approved.moves)
       }
     }
 
@@ -211,7 +214,7 @@ fn approve(curator: Curator, request: Request, id: Str, suggestion: Str) -> Resp
       else fail error.conflict("That isn't one of this file's suggestions now.", code: "stale")
 
     reason = Reason.of(summary_of(explanation.mistake)) else panic("a summary is one sentence")
-    corrections.approve(edit state, edit tx, reason, relabels_for(explanation.moves))
+    corrections.save(edit state, edit tx, reason, :relabel(relabels_for(explanation.moves)))
   })
 }
 

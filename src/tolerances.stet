@@ -4,14 +4,13 @@ import json { Json }
 import system
 import tasks
 import server/http { Request, Response }
-import server/saved_state { Tx }
 import server/verbs { Verbs }
 import ./access { Curator, Technician }
 import ./corrections { ChangeView }
 import ./markers { Tolerance }
 import ./names { Name }
 import ./rechecking
-import ./state { Correction, database, Reason, State, ToleranceChange }
+import ./state { database, Reason, ToleranceChange }
 
 pub fn add_routes(edit router: http.Router<Text>) {
   router.read("GET /tolerances", show)
@@ -59,27 +58,8 @@ fn set(curator: Curator, request: Request, wanted: WantedChange) -> Response {
   database.write(
     request,
     curator.caller,
-    (state, tx) => save(edit state, edit tx, wanted.reason, change),
+    (state, tx) => corrections.save(edit state, edit tx, wanted.reason, :set_tolerance(change)),
   )
-}
-
-// Makes the change and records it as one correction, by whoever the change is for.
-fn save(edit state: State, edit tx: Tx, reason: Reason, change: ToleranceChange) -> Response {
-  claim if succeeds {
-    any id: Text {
-      (old state).corrections.row(id) is none
-        and state.corrections.row(id) is some(saved)
-        and saved.tolerance == change
-        and rechecking.is_exactly_done(change, old state, state, id, saved.changes)
-    }
-  }
-
-  access.check_is_curator(tx)
-  id = tx.new_id()
-  changes = rechecking.apply(edit state, id, change)
-  correction = Correction { by: tx.user_id, at: tx.now, reason, changes, tolerance: change }
-  state.corrections.insert(id, correction)
-  corrections.created(tx.members, id, correction)
 }
 
 data Preview is Json { changes: List<ChangeView> }
