@@ -13,6 +13,7 @@ import server/http
 import server/members
 import server/saved_state
 import ./accounts
+import ./approvals
 import ./corrections
 import ./downloads
 import ./files
@@ -56,6 +57,7 @@ fn add_routes(edit router: http.Router<Text>) {
   matches.add_routes(edit router)
   corrections.add_routes(edit router)
   suggestions.add_routes(edit router)
+  approvals.add_routes(edit router)
   tolerances.add_routes(edit router)
   wrong_downloads.add_routes(edit router)
   router.health("/healthz", () => true)

@@ -1,5 +1,6 @@
 import tasks
 import server/scenarios { Reply, TestClient }
+import ./grid { Well }
 import ./lab {
   Lab, add_at, add_file, add_plate, changes_in, label_of, read_all, relabel, set_tolerance,
   suggested, with_lab,
