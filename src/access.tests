@@ -3,7 +3,8 @@
 import server/scenarios { anonymous }
 import server/two_worlds { Worlds }
 import ./lab {
-  Lab, add_file, preview_tolerance, relabel, set_tolerance, set_up_lab, upload, with_server,
+  Lab, preview_tolerance, relabel, set_tolerance, set_up_lab, try_upload_calls, upload_calls,
+  with_server,
 }
 
 with scenarios
@@ -31,17 +32,17 @@ test "a researcher can't tell that an upload was quarantined" {
   is_last = each(false, true)
   two_worlds.run(with_server, worlds => {
     lab = set_up_lab()
-    _ = add_file(lab, "P1", "A1", "S1", "AAAAAAAA--------")
-    _ = add_file(lab, "P1", "A2", "S1", "--------GGGGGGGG")
-    third = add_file(lab, "P2", "A1", "S2", "CCCCCCCCGGGGGGGG")
+    _ = upload_calls(lab, "P1", "A1", "S1", "AAAAAAAA--------")
+    _ = upload_calls(lab, "P1", "A2", "S1", "--------GGGGGGGG")
+    third = upload_calls(lab, "P2", "A1", "S2", "CCCCCCCCGGGGGGGG")
 
     // It disagrees with the first file. If it counted, it would verify the second and match the
     // third.
     hidden = worlds.secretly(owner: lab.tech, outsiders: [lab.researcher, anonymous()], () => {
-      upload(lab.tech, "P1", "A3", "S1", "CCCCCCCCGGGGGGGG")
+      try_upload_calls(lab.tech, "P1", "A3", "S1", "CCCCCCCCGGGGGGGG")
     })
 
-    if not is_last { _ = add_file(lab, "P1", "A4", "S1", "AAAAAAAA--------") }
+    if not is_last { _ = upload_calls(lab, "P1", "A4", "S1", "AAAAAAAA--------") }
     for id in [third, hidden.text_at("id")] { _ = lab.researcher.get("/files/{id}/matches") }
     read_in_pages(lab)
   })
@@ -52,9 +53,9 @@ test "a researcher can't tell that a file in quarantine was corrected" {
   to = each("S2", "S1", "")
   two_worlds.run(with_server, worlds => {
     lab = set_up_lab()
-    first = add_file(lab, "P1", "A1", "S1", "AAAAAAAA")
-    second = add_file(lab, "P1", "A2", "S1", "CCCCCCCC")
-    _ = add_file(lab, "P1", "A3", "S2", "GGGGGGGG")
+    first = upload_calls(lab, "P1", "A1", "S1", "AAAAAAAA")
+    second = upload_calls(lab, "P1", "A2", "S1", "CCCCCCCC")
+    _ = upload_calls(lab, "P1", "A3", "S2", "GGGGGGGG")
 
     // They downloaded the first file before it was quarantined.
     expect lab.researcher.get("/files/{first}/content").status() == 200

@@ -1,12 +1,12 @@
 import tasks
 import server/scenarios
-import ./lab { Lab, add_file, label_of, relabel, upload, with_lab }
+import ./lab { Lab, label_of, relabel, try_upload_calls, upload_calls, with_lab }
 
 // S1 is all A and S2 is all C on P1. On P2 they're swapped, and this returns those two files.
 fn upload_swapped_pair(lab: Lab) -> (Text, Text) {
-  _ = add_file(lab, "P1", "A1", "S1", "AAAAAAAA")
-  _ = add_file(lab, "P1", "A2", "S2", "CCCCCCCC")
-  (add_file(lab, "P2", "A1", "S1", "CCCCCCCC"), add_file(lab, "P2", "A2", "S2", "AAAAAAAA"))
+  _ = upload_calls(lab, "P1", "A1", "S1", "AAAAAAAA")
+  _ = upload_calls(lab, "P1", "A2", "S2", "CCCCCCCC")
+  (upload_calls(lab, "P2", "A1", "S1", "CCCCCCCC"), upload_calls(lab, "P2", "A2", "S2", "AAAAAAAA"))
 }
 
 test "a curator's swap releases both files, with the same bytes" with scenarios {
@@ -51,8 +51,8 @@ test "a curator can't release a file against its markers" with scenarios {
 
 test "when the earlier file was the wrong one, the later waits for a curator" with scenarios {
   with_lab(lab => {
-    first = add_file(lab, "P1", "A1", "S1", "AAAAAAAA")
-    second = add_file(lab, "P2", "A1", "S1", "CCCCCCCC")
+    first = upload_calls(lab, "P1", "A1", "S1", "AAAAAAAA")
+    second = upload_calls(lab, "P2", "A1", "S1", "CCCCCCCC")
     expect relabel(lab.curator, [(first, "S1", "S9")]).status() == 201
     expect label_of(lab, second) == "S1 quarantined"
     expect relabel(lab.curator, [(second, "S1", "S1")]).status() == 201
@@ -62,15 +62,15 @@ test "when the earlier file was the wrong one, the later waits for a curator" wi
 
 test "a file with no label is hidden, verifies nothing and frees its well" with scenarios {
   with_lab(lab => {
-    first = add_file(lab, "P1", "A1", "S1", "AAAAAAAA")
-    second = add_file(lab, "P2", "A1", "S1", "AAAAAAAA")
+    first = upload_calls(lab, "P1", "A1", "S1", "AAAAAAAA")
+    second = upload_calls(lab, "P2", "A1", "S1", "AAAAAAAA")
     expect relabel(lab.curator, [(first, "S1", "")]).status() == 201
     expect lab.researcher.get("/files/{first}/content").status() == 404
     expect lab.curator.get("/files/{first}/content").body == "reads of P1 A1"
     expect lab.curator.get("/files?status=unlabeled").text_at("items.0.id") == first
     expect label_of(lab, second) == "S1 unverified"
 
-    expect upload(lab.tech, "P1", "A1", "S2", "").status() == 201
+    expect try_upload_calls(lab.tech, "P1", "A1", "S2", "").status() == 201
     expect relabel(lab.curator, [(first, "", "S1")]).text_at("error") == "well_taken"
   })
 }

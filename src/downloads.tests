@@ -2,15 +2,13 @@ import server/scenarios {
   Reply, TestClient, anonymous, becomes_true, kill, main_host, power_loss, set_disk_fault, start,
   stored_rows,
 }
-import ./lab { Lab, add_file, add_user, log_in, read_all, relabel, upload, with_lab }
+import ./lab { Lab, add_user, log_in, read_all, relabel, try_upload_bytes, upload_calls, with_lab }
 import ./plants { x, y }
 
 test "a download has the bytes that were uploaded, under the sample's name" with scenarios {
   with_lab(lab => {
     contents = List.filled_by(256, i => u8(i))
-    uploaded =
-      lab.tech.call_with_bytes("POST", "/files?plate=P1&well=A1&sample=S1&markers=", contents)
-    id = uploaded.text_at("id")
+    id = try_upload_bytes(lab.tech, "P1", "A1", "S1", "", contents).text_at("id")
 
     power_loss()
     start([])
@@ -22,8 +20,8 @@ test "a download has the bytes that were uploaded, under the sample's name" with
 
 test "only staff can download a quarantined file, and its name warns them" with scenarios {
   with_lab(lab => {
-    _ = upload(lab.tech, "P1", "A1", "S1", "AAAAAAAA")
-    path = "/files/{upload(lab.tech, "P1", "A2", "S1", "CCCCCCCC").text_at("id")}/content"
+    _ = upload_calls(lab, "P1", "A1", "S1", "AAAAAAAA")
+    path = "/files/{upload_calls(lab, "P1", "A2", "S1", "CCCCCCCC")}/content"
     expect lab.researcher.get(path).status() == 404
     expect stored_rows("downloads").is_empty()
     expect lab.curator.get(path).header("content-disposition").contains("QUARANTINED_S1_")
@@ -36,8 +34,8 @@ test "a corrected file is sent under the name that's recorded, whether or not it
     with scenarios {
   (name, shown) = each(("S2", "QUARANTINED_S2"), ("S3", "S3"))
   with_lab(lab => {
-    id = add_file(lab, "P1", "A1", "S1", "AAAAAAAA")
-    _ = add_file(lab, "P1", "A2", "S2", "CCCCCCCC")
+    id = upload_calls(lab, "P1", "A1", "S1", "AAAAAAAA")
+    _ = upload_calls(lab, "P1", "A2", "S2", "CCCCCCCC")
     _ = relabel(lab.curator, [(id, "S1", name)])
     got = lab.tech.get("/files/{id}/content")
     expect got.header("content-disposition").contains("\"{shown}_{id}\"")
@@ -49,7 +47,7 @@ test "a corrected file is sent under the name that's recorded, whether or not it
 
 test "a download that can't be recorded isn't sent" with scenarios {
   with_lab(lab => {
-    path = "/files/{upload(lab.tech, "P1", "A1", "S1", "A").text_at("id")}/content"
+    path = "/files/{upload_calls(lab, "P1", "A1", "S1", "A")}/content"
     set_disk_fault(:full)
     refused = lab.researcher.get(path)
     expect refused.status() == 507 and not refused.contains("reads of")
@@ -66,11 +64,7 @@ type Downloaded { id: Text, path: Text, contents: List<u8>, whole: Reply, tag: T
 
 fn download_large_file(lab: Lab) -> Downloaded {
   contents = List.filled_by(1 << 20, i => u8(i % 251))
-  id = lab.tech.call_with_bytes(
-    "POST",
-    "/files?plate=P1&well=A1&sample=Col&markers={x()}",
-    contents,
-  ).text_at("id")
+  id = try_upload_bytes(lab.tech, "P1", "A1", "Col", x(), contents).text_at("id")
   path = "/files/{id}/content"
   whole = lab.researcher.get(path)
   expect whole.status() == 200 and whole.bytes() == contents
@@ -171,8 +165,7 @@ test "a range with any other If-Match gets 412 or the whole file, until the file
 
 test "a range past the end counts as a download, though none of the file is sent" with scenarios {
   with_lab(lab => {
-    query = "plate=P1&well=A1&sample=Ler&markers={y()}"
-    id = lab.tech.call_with_bytes("POST", "/files?{query}", "ACGT").text_at("id")
+    id = try_upload_bytes(lab.tech, "P1", "A1", "Ler", y(), "ACGT").text_at("id")
     path = "/files/{id}/content"
     tag = lab.tech.get(path).header("etag")
     expect resuming(lab.researcher, "99-", tag).get(path).status() == 416
@@ -202,8 +195,8 @@ test "a download can be resumed after a correction and a restart, under the new 
 test "a range of a quarantined file tells a researcher nothing, and is recorded for staff"
     with scenarios {
   with_lab(lab => {
-    _ = add_file(lab, "P1", "A1", "S1", "AAAAAAAA")
-    path = "/files/{add_file(lab, "P1", "A2", "S1", "CCCCCCCC")}/content"
+    _ = upload_calls(lab, "P1", "A1", "S1", "AAAAAAAA")
+    path = "/files/{upload_calls(lab, "P1", "A2", "S1", "CCCCCCCC")}/content"
     tag = lab.curator.get(path).header("etag")
     for range in ["0-4", "999-"] {
       for client in with_and_without_if_range(lab.researcher, range, tag) {
@@ -239,7 +232,7 @@ fn damage_the_only_file(damage: Damage) {
 test "a range of a damaged file gets 503, with or without If-Range" with scenarios {
   damage = each(Damage.altered(10), Damage.cut(10), Damage.removed)
   with_lab(lab => {
-    path = "/files/{add_file(lab, "P1", "A1", "S1", "A")}/content"
+    path = "/files/{upload_calls(lab, "P1", "A1", "S1", "A")}/content"
     tag = lab.researcher.get(path).header("etag")
     damage_the_only_file(damage)
     for client in with_and_without_if_range(lab.researcher, "9-", tag) {

@@ -42,21 +42,55 @@ pub fn add_plate(client: TestClient, name: Str, rows: Int = 8, columns: Int = 12
   client.post("/plates", plate.finish())
 }
 
-// The file's bytes name its plate and well. `calls` has a character for each marker.
-pub fn upload(client: TestClient, plate: Str, well: Str, sample: Str, calls: Str) -> Reply {
-  path = "/files?plate={plate}&well={well}&sample={sample}&markers={plants.spelled(calls)}"
-  client.call_with_bytes("POST", path, "reads of {plate} {well}")
-}
-
-// Uploads a file as the technician, and returns its id.
-pub fn add_file(lab: Lab, plate: Str, well: Str, sample: Str, calls: Str) -> Text {
-  upload(lab.tech, plate, well, sample, calls).text_at("id")
-}
-
-// The same, with the markers written out.
-pub fn add_at(lab: Lab, plate: Str, well: Str, sample: Str, markers: Str) -> Text {
+// A helper whose name begins with `try_upload` sends a file as any client, and returns the reply.
+// One that begins with `upload` sends it as the technician, and returns its id. `markers` are
+// written out, as in "m0:A,m1:G", and `calls` have a character for each, as in "AG".
+pub fn try_upload_bytes(
+  client: TestClient,
+  plate: Str,
+  well: Str,
+  sample: Str,
+  markers: Str,
+  contents: [u8],
+) -> Reply {
   path = "/files?plate={plate}&well={well}&sample={sample}&markers={markers}"
-  lab.tech.call_with_bytes("POST", path, "reads").text_at("id")
+  client.call_with_bytes("POST", path, contents)
+}
+
+// The file's bytes name its plate and well, here and in the helpers below.
+pub fn try_upload_markers(
+  client: TestClient,
+  plate: Str,
+  well: Str,
+  sample: Str,
+  markers: Str,
+) -> Reply {
+  try_upload_bytes(client, plate, well, sample, markers, "reads of {plate} {well}")
+}
+
+pub fn try_upload_calls(
+  client: TestClient,
+  plate: Str,
+  well: Str,
+  sample: Str,
+  calls: Str,
+) -> Reply {
+  try_upload_markers(client, plate, well, sample, plants.spelled(calls))
+}
+
+pub fn upload_markers(lab: Lab, plate: Str, well: Str, sample: Str, markers: Str) -> Text {
+  try_upload_markers(lab.tech, plate, well, sample, markers).text_at("id")
+}
+
+pub fn upload_calls(lab: Lab, plate: Str, well: Str, sample: Str, calls: Str) -> Text {
+  upload_markers(lab, plate, well, sample, plants.spelled(calls))
+}
+
+// The file goes in A1. A lab starts with P1 and P2, so the first new plate is P3.
+pub fn upload_to_new_plate(lab: Lab, sample: Str, markers: Str) -> Text {
+  plate = "P{lab.tech.get("/plates").int_at("items.size") + 1}"
+  expect add_plate(lab.tech, plate).status() == 201
+  upload_markers(lab, plate, "A1", sample, markers)
 }
 
 // As in "S1 verified", or "null unlabeled".

@@ -3,17 +3,20 @@ import tasks
 import server/attachments
 import server/scenarios
 import ./grid { Well }
-import ./lab { Lab, add_at, read_all, statuses, upload, with_lab }
+import ./lab {
+  Lab, read_all, statuses, try_upload_calls, try_upload_markers, upload_calls, upload_markers,
+  with_lab,
+}
 import ./plants { x, y }
 import ./state { Upload }
 
 fn status_of(lab: Lab, well: Str, calls: Str) -> Text {
-  upload(lab.tech, "P1", well, "S1", calls).text_at("status")
+  try_upload_calls(lab.tech, "P1", well, "S1", calls).text_at("status")
 }
 
 test "a sample's first file is unverified until another agrees with it" with scenarios {
   with_lab(lab => {
-    first = upload(lab.tech, "P1", "A1", "S1", "ACGTACGT")
+    first = try_upload_calls(lab.tech, "P1", "A1", "S1", "ACGTACGT")
     expect first.text_at("status") == "unverified" and first.json_at("compared_with") == "null"
     expect status_of(lab, "A2", "ACGTACGT") == "verified"
     expect lab.researcher.get("/files/{first.text_at("id")}").text_at("status") == "verified"
@@ -22,8 +25,8 @@ test "a sample's first file is unverified until another agrees with it" with sce
 
 test "a disagreement is quarantined, and only staff see it" with scenarios {
   with_lab(lab => {
-    first = upload(lab.tech, "P1", "A1", "S1", "ACGTACGTA").text_at("id")
-    second = upload(lab.tech, "P2", "A1", "S1", "ACGTACGC-")
+    first = upload_calls(lab, "P1", "A1", "S1", "ACGTACGTA")
+    second = try_upload_calls(lab.tech, "P2", "A1", "S1", "ACGTACGC-")
     expect second.status() == 201 and second.text_at("status") == "quarantined"
     expect second.json_at("compared_with")
       == json.object()
@@ -48,9 +51,9 @@ test "a disagreement is quarantined, and only staff see it" with scenarios {
 test "a comparison names the markers that differ, in ASCII order" with scenarios {
   with_lab(lab => {
     expect status_of(lab, "A1", "AAAAAAAAAAA-A") == "unverified"
-    same = upload(lab.tech, "P1", "A2", "S1", "AAAAAAAAAAA")
+    same = try_upload_calls(lab.tech, "P1", "A2", "S1", "AAAAAAAAAAA")
     expect same.json_at("compared_with.differs_at") == "[]"
-    other = upload(lab.tech, "P1", "A3", "S1", "AAGAAAAAAAGG-G")
+    other = try_upload_calls(lab.tech, "P1", "A3", "S1", "AAGAAAAAAAGG-G")
     expect other.json_at("compared_with.differs_at") == `["m10","m2"]`
   })
 }
@@ -87,8 +90,8 @@ test "of two first files that disagree and arrive together, one is quarantined" 
 
 test "names that differ only in case are different samples" with scenarios {
   with_lab(lab => {
-    first = add_at(lab, "P1", "A1", "phyB", x())
-    _ = add_at(lab, "P1", "A2", "PHYB", y())
+    first = upload_markers(lab, "P1", "A1", "phyB", x())
+    _ = upload_markers(lab, "P1", "A2", "PHYB", y())
     expect statuses(lab) == "unverified unverified"
     expect read_all(lab.tech, "/files?sample=phyB", ["id"]) == [first]
   })
@@ -98,7 +101,7 @@ test "numbered alleles agree in either order, and disagree with bases" with scen
   with_lab(lab => {
     for at, genotype in ["0/1", "AG", "1/0"] {
       written = List.filled_by(8, i => "m{i + 1}:{genotype}").join(",")
-      _ = add_at(lab, "P1", "A{at + 1}", "Col", written)
+      _ = upload_markers(lab, "P1", "A{at + 1}", "Col", written)
     }
 
     expect statuses(lab) == "verified quarantined verified"
@@ -109,8 +112,7 @@ test "numbered alleles agree in either order, and disagree with bases" with scen
 test "a well that failed in another tool's notation isn't taken for a genotype" with scenarios {
   with_lab(lab => {
     failed = List.filled_by(8, i => "m{i}:00").join(",")
-    path = "/files?plate=P2&well=A1&sample=S1&markers={failed}"
-    reply = lab.tech.call_with_bytes("POST", path, "reads")
+    reply = try_upload_markers(lab.tech, "P2", "A1", "S1", failed)
     expect status_of(lab, "A1", "ACGTACGT") == "unverified"
     expect reply.status() == 400 and reply.text_at("field") == "markers"
   })

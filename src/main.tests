@@ -3,7 +3,9 @@ import tasks
 import server/access_test { Customer }
 import server/request_search
 import server/scenarios { Reply, TestClient }
-import ./lab { add_plate, add_user, log_in, relabel, set_tolerance, upload, with_lab, with_server }
+import ./lab {
+  add_plate, add_user, log_in, relabel, set_tolerance, try_upload_calls, with_lab, with_server,
+}
 
 // The lab is shared, so a "customer" here is a team with a person in each role. Its plate goes
 // through a swap, a correction by hand and a change of tolerance, and ends with a swap that's still
@@ -18,7 +20,7 @@ fn set_up_team(name: Str) -> Customer {
   expect add_plate(tech, name, rows: 2, columns: 4).status() == 201
   ids = List.filled_by(6, i => {
     (sample, calls) = ("{name}-{i % 2}", "ACCACA"[i..i + 1].repeat(8))
-    upload(tech, name, "{"AB"[i / 4..i / 4 + 1]}{i % 4 + 1}", sample, calls).text_at("id")
+    try_upload_calls(tech, name, "{"AB"[i / 4..i / 4 + 1]}{i % 4 + 1}", sample, calls).text_at("id")
   })
 
   suggestion = curator.get("/files/{ids[2]}/suggestions").text_at("suggestions.0.id")
@@ -53,7 +55,7 @@ test "no sequence of requests breaks a rule" (seed: request_search.Seed) with sc
 }
 
 fn upload_once(client: TestClient, well: Str) -> Reply {
-  upload(client.with_header("idempotency-key", well), "P1", well, "S1", "AAAAAAAA")
+  try_upload_calls(client.with_header("idempotency-key", well), "P1", well, "S1", "AAAAAAAA")
 }
 
 test "whatever fails, an acknowledged upload is kept and a retry doesn't save it twice"

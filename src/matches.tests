@@ -1,28 +1,21 @@
 import server/scenarios { anonymous }
-import ./lab { Lab, add_at, add_plate, matches_of, relabel, set_tolerance, with_lab }
+import ./lab { matches_of, relabel, set_tolerance, upload_to_new_plate, with_lab }
 import ./plants { x, y }
 
 with scenarios
 
 const no_matches = `{"total":0,"matches":[]}`
 
-// Uploads a file to A1 of the next plate, and returns its id. A lab starts with P1 and P2.
-fn add(lab: Lab, sample: Str, markers: Str) -> Text {
-  number = lab.tech.get("/files").int_at("items.size") + 1
-  if number > 2 { expect add_plate(lab.tech, "P{number}").status() == 201 }
-  add_at(lab, "P{number}", "A1", sample, markers)
-}
-
 test "matches name a swap between plates, which has no suggestion" {
   with_lab(lab => {
-    a = add(lab, "Col", x())
-    b = add(lab, "Ler", y())
-    c = add(lab, "Col", y())
-    d = add(lab, "Ler", x())
+    a = upload_to_new_plate(lab, "Col", x())
+    b = upload_to_new_plate(lab, "Ler", y())
+    c = upload_to_new_plate(lab, "Col", y())
+    d = upload_to_new_plate(lab, "Ler", x())
     expect lab.tech.get("/files/{c}/suggestions").json_at("suggestions") == "[]"
     expect lab.tech.get("/files/{c}/matches").body.replace(b, "b")
       == `{"total":1,"matches":[{"file":"b","sample":"Ler","status":"unverified",`
-        + `"plate":"P2","well":"A1","shared":20,"differing":0}]}`
+        + `"plate":"P4","well":"A1","shared":20,"differing":0}]}`
     expect matches_of(lab.tech, a, ["file", "sample", "status"]) == ["{d} Ler quarantined"]
 
     expect relabel(lab.curator, [(c, "Col", "Ler"), (d, "Ler", "Col")]).status() == 201
@@ -34,8 +27,8 @@ test "matches name a swap between plates, which has no suggestion" {
 
 test "a researcher finds a mistyped name by its matches, and asking isn't a download" {
   with_lab(lab => {
-    [a, b, c] =
-      ["Col", "Col", "Col0"].map(name => add(lab, name, x())) else panic("there are three")
+    [a, b, c] = ["Col", "Col", "Col0"].map(name => upload_to_new_plate(lab, name, x()))
+      else panic("there are three")
     expect matches_of(lab.researcher, c, ["file", "status"]) == ["{a} verified", "{b} verified"]
     expect matches_of(lab.researcher, a, ["file", "status"]) == ["{c} unverified"]
     expect lab.researcher.get("/files/{"0".repeat(32)}/matches").status() == 404
@@ -49,8 +42,8 @@ test "a researcher finds a mistyped name by its matches, and asking isn't a down
 
 test "a match agrees at the tolerance of its own name" {
   with_lab(lab => {
-    a = add(lab, "Col", x())
-    b = add(lab, "NIL", x([1]))
+    a = upload_to_new_plate(lab, "Col", x())
+    b = upload_to_new_plate(lab, "NIL", x([1]))
     expect matches_of(lab.tech, a).is_empty() and matches_of(lab.tech, b).is_empty()
 
     expect set_tolerance(lab.curator, "Col", none, 5).status() == 201
@@ -62,15 +55,15 @@ test "a match agrees at the tolerance of its own name" {
 test "matches are ordered by ratio, then by the most shared, then by the oldest" {
   with_lab(lab => {
     expect set_tolerance(lab.curator, "", 0, 25).status() == 201
-    a = add(lab, "a", x())
-    b = add(lab, "b", x([1], last: 9))
-    c = add(lab, "c", x([1], last: 10))
-    d = add(lab, "d", x([1, 2]))
-    e = add(lab, "e", x([3, 4]))
-    f = add(lab, "f", x([1]))
-    g = add(lab, "g", x(last: 8))
-    h = add(lab, "h", x(last: 7) + List.filled_by(13, i => ",m{i + 8}:-").join(""))
-    _ = add(lab, "i", x([1, 2, 3, 4, 5, 6]))
+    a = upload_to_new_plate(lab, "a", x())
+    b = upload_to_new_plate(lab, "b", x([1], last: 9))
+    c = upload_to_new_plate(lab, "c", x([1], last: 10))
+    d = upload_to_new_plate(lab, "d", x([1, 2]))
+    e = upload_to_new_plate(lab, "e", x([3, 4]))
+    f = upload_to_new_plate(lab, "f", x([1]))
+    g = upload_to_new_plate(lab, "g", x(last: 8))
+    h = upload_to_new_plate(lab, "h", x(last: 7) + List.filled_by(13, i => ",m{i + 8}:-").join(""))
+    _ = upload_to_new_plate(lab, "i", x([1, 2, 3, 4, 5, 6]))
     expect matches_of(lab.tech, a) == [g, f, d, e, c, b]
     expect matches_of(lab.tech, h).is_empty()
   })
@@ -85,7 +78,8 @@ expect Match { file: "b", shared: 121, differing: 30 }.outranks(Match {
 
 test "a file with no label matches every name, and is nobody's match" {
   with_lab(lab => {
-    [a, b, c] = ["Col", "Col", "Ler"].map(name => add(lab, name, x())) else panic("there are three")
+    [a, b, c] = ["Col", "Col", "Ler"].map(name => upload_to_new_plate(lab, name, x()))
+      else panic("there are three")
     expect relabel(lab.curator, [(b, "Col", "")]).status() == 201
     expect matches_of(lab.tech, b) == [a, c]
     expect matches_of(lab.tech, a) == [c]
@@ -94,14 +88,14 @@ test "a file with no label matches every name, and is nobody's match" {
 
 test "a researcher's matches leave out hidden files, and they can't ask about one" {
   with_lab(lab => {
-    asked = add(lab, "Col", x())
-    _ = add(lab, "Ler", y())
-    unlabeled = add(lab, "Col", x())
+    asked = upload_to_new_plate(lab, "Col", x())
+    _ = upload_to_new_plate(lab, "Ler", y())
+    unlabeled = upload_to_new_plate(lab, "Col", x())
     expect relabel(lab.curator, [(unlabeled, "Col", "")]).status() == 201
 
     // These fill a technician's list, and mustn't push the last file off a researcher's.
-    quarantined = List.filled_by(20, _ => add(lab, "Ler", x()))
-    released = add(lab, "Col0", x())
+    quarantined = List.filled_by(20, _ => upload_to_new_plate(lab, "Ler", x()))
+    released = upload_to_new_plate(lab, "Col0", x())
     seen_by_staff = lab.tech.get("/files/{asked}/matches")
     expect seen_by_staff.int_at("total") == 21 and not seen_by_staff.contains(released)
     expect matches_of(lab.researcher, asked) == [released]

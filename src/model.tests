@@ -5,8 +5,8 @@ import server/attachments
 import server/scenarios { TestClient, kill, start }
 import ./grid { Well }
 import ./lab {
-  Lab, add_file, add_plate, changes_in, matches_of, preview_tolerance, read_all, relabel,
-  set_tolerance, with_lab,
+  Lab, add_plate, changes_in, matches_of, preview_tolerance, read_all, relabel, set_tolerance,
+  upload_calls, with_lab,
 }
 import ./markers { Tolerance }
 import ./names { Name }
@@ -230,7 +230,7 @@ fn well_of(at: Size) -> Text { "{"ABCDEFGH"[at % 8..][..1]}{at / 8 + 1}" }
 
 fn Model.upload(edit self, lab: Lab, sample: Sample, plant: Plant, plate: Str = "P1") {
   at = @files.size
-  id = add_file(lab, plate, well_of(at), sample.text, plant.calls)
+  id = upload_calls(lab, plate, well_of(at), sample.text, plant.calls)
   @files.push(File { id, calls: plant.calls, sample: "", is_released: false, plate })
   @name(at, sample.text)
 }

@@ -3,13 +3,13 @@ import json
 import tasks
 import server/scenarios { kill, start }
 import ./lab {
-  Lab, add_file, add_plate, changes_in, label_of, read_all, relabel, statuses, with_lab,
+  Lab, add_plate, changes_in, label_of, read_all, relabel, statuses, upload_calls, with_lab,
 }
 
 with scenarios
 
-const x = "AAAAAAAA"
-const y = "CCCCCCCC"
+const all_a = "AAAAAAAA"
+const all_c = "CCCCCCCC"
 
 fn with_four_plates(scene: fn(Lab)) {
   with_lab(lab => {
@@ -20,11 +20,11 @@ fn with_four_plates(scene: fn(Lab)) {
 
 test "an approved swap releases the right files that it had put in quarantine" {
   with_four_plates(lab => {
-    _ = add_file(lab, "P1", "A1", "Col", x)
-    b = add_file(lab, "P2", "A1", "Col", y)
-    c = add_file(lab, "P2", "A2", "Ler", x)
-    d = add_file(lab, "P3", "A1", "Ler", y)
-    e = add_file(lab, "P4", "A1", "Ler", y)
+    _ = upload_calls(lab, "P1", "A1", "Col", all_a)
+    b = upload_calls(lab, "P2", "A1", "Col", all_c)
+    c = upload_calls(lab, "P2", "A2", "Ler", all_a)
+    d = upload_calls(lab, "P3", "A1", "Ler", all_c)
+    e = upload_calls(lab, "P4", "A1", "Ler", all_c)
     expect read_all(lab.tech, "/files?status=quarantined", ["id"]) == [b, d, e]
     expect lab.tech.get("/files/{d}/content").status() == 200
 
@@ -45,9 +45,9 @@ test "an approved swap releases the right files that it had put in quarantine" {
 
 test "losing a rival releases nothing, and gaining a file that agrees does" {
   with_four_plates(lab => {
-    a = add_file(lab, "P1", "A1", "Col", y)
-    b = add_file(lab, "P2", "A1", "Col", x)
-    c = add_file(lab, "P3", "A1", "Col", x)
+    a = upload_calls(lab, "P1", "A1", "Col", all_c)
+    b = upload_calls(lab, "P2", "A1", "Col", all_a)
+    c = upload_calls(lab, "P3", "A1", "Col", all_a)
     expect changes_in(relabel(lab.curator, [(a, "Col", "Ler")])) == ["{a} Col Ler true"]
     expect statuses(lab) == "unverified quarantined quarantined"
 
@@ -59,10 +59,10 @@ test "losing a rival releases nothing, and gaining a file that agrees does" {
 
 test "a released file counts against a later one, and a correction that fails releases nothing" {
   with_four_plates(lab => {
-    a = add_file(lab, "P1", "A1", "Col", y)
-    b = add_file(lab, "P2", "A1", "Col", "{x}A")
-    c = add_file(lab, "P3", "A1", "Col", "{x}G")
-    d = add_file(lab, "P4", "A1", "Ws", x)
+    a = upload_calls(lab, "P1", "A1", "Col", all_c)
+    b = upload_calls(lab, "P2", "A1", "Col", "{all_a}A")
+    c = upload_calls(lab, "P3", "A1", "Col", "{all_a}G")
+    d = upload_calls(lab, "P4", "A1", "Ws", all_a)
     expect relabel(lab.curator, [(a, "Col", "Ler"), (d, "Bur", "Col")]).status() == 409
     expect statuses(lab) == "unverified quarantined quarantined unverified"
 
@@ -82,11 +82,11 @@ test "a released file counts against a later one, and a correction that fails re
 // Only `bridge` shares markers with `known`, and the other two agree with it.
 test "a released file clears those after it, and not those before it" {
   with_lab(lab => {
-    wrong = add_file(lab, "P1", "A1", "Col", "{y}{y}")
-    earlier = add_file(lab, "P1", "A2", "Col", "--------{x}")
-    bridge = add_file(lab, "P1", "A3", "Col", "{x}{x}")
-    later = add_file(lab, "P1", "A4", "Col", "--------{x}")
-    known = add_file(lab, "P1", "A5", "Ws", x)
+    wrong = upload_calls(lab, "P1", "A1", "Col", "{all_c}{all_c}")
+    earlier = upload_calls(lab, "P1", "A2", "Col", "--------{all_a}")
+    bridge = upload_calls(lab, "P1", "A3", "Col", "{all_a}{all_a}")
+    later = upload_calls(lab, "P1", "A4", "Col", "--------{all_a}")
+    known = upload_calls(lab, "P1", "A5", "Ws", all_a)
     expect changes_in(relabel(lab.curator, [(wrong, "Col", ""), (known, "Ws", "Col")]))[2..]
       == ["{bridge} Col Col true", "{later} Col Col true"]
     expect label_of(lab, earlier) == "Col quarantined"
@@ -95,10 +95,10 @@ test "a released file clears those after it, and not those before it" {
 
 test "an upload, a restart and a correction of other samples release nothing" {
   with_lab(lab => {
-    wrong = add_file(lab, "P1", "A1", "Col", y)
-    quarantined = add_file(lab, "P1", "A2", "Col", x)
+    wrong = upload_calls(lab, "P1", "A1", "Col", all_c)
+    quarantined = upload_calls(lab, "P1", "A2", "Col", all_a)
     expect relabel(lab.curator, [(wrong, "Col", "Ler")]).status() == 201
-    agreeing = add_file(lab, "P1", "A3", "Col", x)
+    agreeing = upload_calls(lab, "P1", "A3", "Col", all_a)
     kill()
     start([])
     expect relabel(lab.curator, [(wrong, "Ler", "Ws")]).status() == 201
@@ -111,9 +111,9 @@ test "an upload, a restart and a correction of other samples release nothing" {
 
 // Returns the first two files, which are swapped. That puts the third in quarantine.
 fn upload_swap_and_victim(lab: Lab) -> (Text, Text) {
-  a = add_file(lab, "P1", "A1", "Col", y)
-  b = add_file(lab, "P1", "A2", "Ler", x)
-  _ = add_file(lab, "P2", "A1", "Col", "{x}A")
+  a = upload_calls(lab, "P1", "A1", "Col", all_c)
+  b = upload_calls(lab, "P1", "A2", "Ler", all_a)
+  _ = upload_calls(lab, "P2", "A1", "Col", "{all_a}A")
   (a, b)
 }
 
@@ -142,7 +142,7 @@ test "an upload that races a correction isn't released beside a file that it dis
       only: [],
       () => tasks.all(
         () => relabel(lab.curator, [(a, "Col", "Ler"), (b, "Ler", "Col")]),
-        () => add_file(lab, "P2", "A2", "Col", "{x}G"),
+        () => upload_calls(lab, "P2", "A2", "Col", "{all_a}G"),
       ),
     )
 

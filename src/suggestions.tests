@@ -2,8 +2,8 @@ import tasks
 import server/scenarios { Reply, TestClient }
 import ./grid { Well }
 import ./lab {
-  Lab, add_at, add_file, add_plate, changes_in, label_of, read_all, relabel, set_tolerance,
-  suggested, with_lab,
+  Lab, add_plate, changes_in, label_of, read_all, relabel, set_tolerance, suggested, upload_calls,
+  upload_markers, with_lab,
 }
 import ./plants { calls_of, x, y, z }
 
@@ -13,7 +13,7 @@ fn fill(lab: Lab, plate: Str, found: Str) -> List<Text> {
   expect add_plate(lab.tech, plate, rows: 2, columns: 3).status() == 201
   List.filled_by(found.size, i => {
     well = Well { row: i / 3, column: i % 3 }
-    add_file(lab, plate, well.name(), "abcdef"[i..i + 1], calls_of(found[i]))
+    upload_calls(lab, plate, well.name(), "abcdef"[i..i + 1], calls_of(found[i]))
   })
 }
 
@@ -72,10 +72,10 @@ test "a quarter turn of a square plate is suggested, and approving it verifies e
     }
 
     for i, well in wells {
-      _ = add_file(lab, "first", well, "S{i}", calls_of("0123"[i]))
+      _ = upload_calls(lab, "first", well, "S{i}", calls_of("0123"[i]))
     }
 
-    ids = List.filled_by(4, i => add_file(lab, "second", wells[i], "S{i}", calls_of("2031"[i])))
+    ids = List.filled_by(4, i => upload_calls(lab, "second", wells[i], "S{i}", calls_of("2031"[i])))
     expect suggested(lab, ids[0], ["confirmed"])[0] == "turn-90 4"
     expect approve_best(lab, ids[0]) == "The plate was rotated 90 degrees clockwise."
     expect ids.map(id => label_of(lab, id))
@@ -111,9 +111,9 @@ test "of two swaps that tie, the one whose other file was uploaded first comes f
     with scenarios {
   with_lab(lab => {
     _ = fill(lab, "first", "ab")
-    id = add_file(lab, "P1", "A1", "a", calls_of('b'))
+    id = upload_calls(lab, "P1", "A1", "a", calls_of('b'))
     wells = each(["B2", "C3"], ["C3", "B2"])
-    for well in wells { _ = add_file(lab, "P1", well, "b", calls_of('a')) }
+    for well in wells { _ = upload_calls(lab, "P1", well, "b", calls_of('a')) }
 
     listed = lab.tech.get("/files/{id}/suggestions")
     for i, well in wells {
@@ -125,11 +125,11 @@ test "of two swaps that tie, the one whose other file was uploaded first comes f
 // Sample "a" is known by its first 8 markers. A turn of this plate gives that name to the files in
 // A3 and A4, which are uploaded in the order given. Returns their ids, and the approval's reply.
 fn approve_turn(lab: Lab, uploads: [(Str, Str)]) -> (List<Text>, Reply) {
-  _ = add_file(lab, "P1", "A1", "a", "AAAAAAAA")
+  _ = upload_calls(lab, "P1", "A1", "a", "AAAAAAAA")
   expect add_plate(lab.tech, "strip", rows: 1, columns: 4).status() == 201
-  asked = add_file(lab, "strip", "A1", "a", "CCCCCCCC")
-  _ = add_file(lab, "strip", "A2", "a", "CCCCCCCC")
-  ids = uploads.map(((well, calls)) => add_file(lab, "strip", well, "new-{well}", calls))
+  asked = upload_calls(lab, "strip", "A1", "a", "CCCCCCCC")
+  _ = upload_calls(lab, "strip", "A2", "a", "CCCCCCCC")
+  ids = uploads.map(((well, calls)) => upload_calls(lab, "strip", well, "new-{well}", calls))
 
   listed = suggestions_for(lab, asked)
   turn = listed.first_where(it => it.kind == "rotated_plate") else panic("no turn was suggested")
@@ -161,7 +161,7 @@ test "an approval is refused once an upload or a correction has changed the sugg
     ids = fill_second(lab, "fedcb")
     incomplete = best(lab, ids[1], "id")
     expect incomplete.starts_with("turn-180.")
-    last = add_file(lab, "second", "B3", "f", calls_of('a'))
+    last = upload_calls(lab, "second", "B3", "f", calls_of('a'))
     expect send_approval(lab.curator, ids[1], incomplete).text_at("error") == "stale"
 
     whole = best(lab, ids[1], "id")
@@ -189,7 +189,7 @@ test "a swap that's approved twice at the same time isn't swapped back" with sce
 fn fill_row(lab: Lab, plate: Str, planned: Str, found: Str) -> List<Text> {
   expect add_plate(lab.tech, plate, rows: 1, columns: planned.size).status() == 201
   List.filled_by(found.size, i => {
-    add_file(lab, plate, "A{i + 1}", planned[i..i + 1], calls_of(found[i]))
+    upload_calls(lab, plate, "A{i + 1}", planned[i..i + 1], calls_of(found[i]))
   })
 }
 
@@ -214,7 +214,7 @@ test "a shift on an earlier plate is suggested for a later file that it put in q
   with_lab(lab => {
     _ = fill_row(lab, "first", "a", "a")
     _ = fill_row(lab, "second", "abcd", "-abc")
-    id = add_file(lab, "P1", "A1", "c", calls_of('c'))
+    id = upload_calls(lab, "P1", "A1", "c", calls_of('c'))
     expect label_of(lab, id) == "c quarantined" and best(lab, id, "plate") == "second"
     expect approve_best(lab, id) == "The samples in row A were shifted 1 well to the right."
     expect seen(lab) == "abc"
@@ -270,7 +270,7 @@ test "a mistake that moved a known sample is suggested for every file that it pu
     expect add_plate(lab.tech, "slipped", rows: 2, columns: 4).status() == 201
     ids = List.filled_by(8, i => {
       well = Well { row: i / 4, column: i % 4 }
-      add_file(lab, "slipped", well.name(), layout[i].name, calls_of(found[i]))
+      upload_calls(lab, "slipped", well.name(), layout[i].name, calls_of(found[i]))
     })
 
     _ = fill_row(lab, "later", "abcd", "abcd")
@@ -297,11 +297,11 @@ test "of two swaps that tie, the one that renames the quarantined file comes fir
 
 // P2 is turned, and has the control Col in A1. Returns the id of that well's file.
 fn turn_with_controls(lab: Lab, sample_in_a2: Str, markers_in_h11: Str) -> Text {
-  _ = add_at(lab, "P1", "A1", "Col", x())
-  id = add_at(lab, "P2", "A1", "Col", y())
-  _ = add_at(lab, "P2", "A2", sample_in_a2, z())
-  _ = add_at(lab, "P2", "H11", "Bur", markers_in_h11)
-  _ = add_at(lab, "P2", "H12", "Cvi", x())
+  _ = upload_markers(lab, "P1", "A1", "Col", x())
+  id = upload_markers(lab, "P2", "A1", "Col", y())
+  _ = upload_markers(lab, "P2", "A2", sample_in_a2, z())
+  _ = upload_markers(lab, "P2", "H11", "Bur", markers_in_h11)
+  _ = upload_markers(lab, "P2", "H12", "Cvi", x())
   id
 }
 
@@ -338,7 +338,7 @@ test "controls in columns 3 and 4 of each row make a turn or a short shift stand
     expect add_plate(lab.tech, "second", rows: 2, columns: 12).status() == 201
     ids = List.filled_by(24, i => {
       well = Well { row: i / 12, column: i % 12 }
-      add_file(lab, "second", well.name(), planned[i..i + 1], calls_of(found[i]))
+      upload_calls(lab, "second", well.name(), planned[i..i + 1], calls_of(found[i]))
     })
 
     for id in ids[2..4] { expect suggested(lab, id, ["tied"])[0] == "{mistake} false" }
@@ -371,18 +371,18 @@ test "a suggestion is tied exactly when another in its reply has the same margin
 test "right files on other plates oppose a swap, which can still be approved" with scenarios {
   with_lab(lab => {
     for plate in ["P3", "P4"] { expect add_plate(lab.tech, plate).status() == 201 }
-    _ = add_at(lab, "P1", "A1", "Col", y())
-    _ = add_at(lab, "P1", "A2", "Ler", x())
-    col = add_at(lab, "P2", "A1", "Col", x())
-    ler = add_at(lab, "P2", "A2", "Ler", y())
+    _ = upload_markers(lab, "P1", "A1", "Col", y())
+    _ = upload_markers(lab, "P1", "A2", "Ler", x())
+    col = upload_markers(lab, "P2", "A1", "Col", x())
+    ler = upload_markers(lab, "P2", "A2", "Ler", y())
     expect suggested(lab, col, ["confirmed", "contradicted", "tied", "opposed"])
       == ["swap-A1-A2 2 0 false 0"]
     swap = best(lab, col, "id")
 
-    _ = add_at(lab, "P3", "A1", "Col", x())
-    _ = add_at(lab, "P3", "A2", "Ler", y())
+    _ = upload_markers(lab, "P3", "A1", "Col", x())
+    _ = upload_markers(lab, "P3", "A2", "Ler", y())
     expect best(lab, col, "id") == swap and suggested(lab, col, ["opposed"]) == ["swap-A1-A2 2"]
-    _ = add_at(lab, "P4", "A1", "Col", x([1]))
+    _ = upload_markers(lab, "P4", "A1", "Col", x([1]))
     expect suggested(lab, col, ["opposed"]) == ["swap-A1-A2 2"]
     expect set_tolerance(lab.curator, "Col", none, 5).status() == 201
     expect suggested(lab, col, ["opposed"]) == ["swap-A1-A2 3"]
@@ -394,11 +394,11 @@ test "right files on other plates oppose a swap, which can still be approved" wi
 
 // P2's A2 has no file, and A4 holds Col under the name Ler. Returns the ids of A3 and A4.
 fn row_with_gap(lab: Lab, known_col: Str, in_a1: Str, in_a3: Str) -> (Text, Text) {
-  _ = add_at(lab, "P1", "A1", "Col", known_col)
-  _ = add_at(lab, "P1", "A2", "Ler", y())
-  _ = add_at(lab, "P2", "A1", "Col", in_a1)
-  a3 = add_at(lab, "P2", "A3", "Col", in_a3)
-  (a3, add_at(lab, "P2", "A4", "Ler", x()))
+  _ = upload_markers(lab, "P1", "A1", "Col", known_col)
+  _ = upload_markers(lab, "P1", "A2", "Ler", y())
+  _ = upload_markers(lab, "P2", "A1", "Col", in_a1)
+  a3 = upload_markers(lab, "P2", "A3", "Col", in_a3)
+  (a3, upload_markers(lab, "P2", "A4", "Ler", x()))
 }
 
 // The first suggestion's changes, as in "A4 Ler Col confirmed".
@@ -437,7 +437,7 @@ test "approving a shift doesn't quarantine a verified file that keeps its name" 
 // Uploads a file of sample S`number` that holds the plant of S`plant`. `at` counts along the rows.
 fn add_numbered(lab: Lab, plate: Str, at: Int, number: Int, plant: Int) -> Text {
   well = Well { row: at / 12, column: at % 12 }
-  add_file(lab, plate, well.name(), "S{number}", calls_of(u8(128 + plant)))
+  upload_calls(lab, plate, well.name(), "S{number}", calls_of(u8(128 + plant)))
 }
 
 test "a shift is suggested when its first well has its own sample, and isn't at the row's edge"
@@ -456,11 +456,11 @@ test "a shift is suggested when its first well has its own sample, and isn't at 
 // P1 has the control Col in A1 and H12. P2 is turned, and has no file for H12. Returns the ids of
 // its A1 and A2.
 fn turn_without_h12(lab: Lab) -> (Text, Text) {
-  _ = add_at(lab, "P1", "A1", "Col", x())
+  _ = upload_markers(lab, "P1", "A1", "Col", x())
   for i in 1..=94 { _ = add_numbered(lab, "P1", i, i, i) }
-  _ = add_at(lab, "P1", "H12", "Col", x())
+  _ = upload_markers(lab, "P1", "H12", "Col", x())
 
-  a1 = add_at(lab, "P2", "A1", "Col", x())
+  a1 = upload_markers(lab, "P2", "A1", "Col", x())
   ids = List.filled_by(94, i => add_numbered(lab, "P2", i + 1, i + 1, 94 - i))
   (a1, ids[0])
 }
@@ -481,7 +481,7 @@ test "a turn is dropped if it would give a control a name that the markers don't
     with scenarios {
   with_lab(lab => {
     (_, a2) = turn_without_h12(lab)
-    _ = add_at(lab, "P2", "H12", "NIL", x())
+    _ = upload_markers(lab, "P2", "H12", "NIL", x())
     expect suggested(lab, a2) == ["swap-A2-H11"]
   })
 }

@@ -1,19 +1,12 @@
 import tasks
 import server/scenarios { kill, set_disk_fault, start }
 import ./lab {
-  Lab, add_at, add_plate, changes_in, preview_tolerance, read_all, relabel, set_tolerance, statuses,
-  with_lab,
+  Lab, changes_in, preview_tolerance, read_all, relabel, set_tolerance, statuses, upload_markers,
+  upload_to_new_plate, with_lab,
 }
 import ./plants { x, y }
 
 with scenarios
-
-// Uploads a file to a plate of its own, and returns its id.
-fn add(lab: Lab, sample: Str, markers: Str) -> Text {
-  plate = "own{lab.tech.get("/plates").int_at("items.size")}"
-  expect add_plate(lab.tech, plate).status() == 201
-  add_at(lab, plate, "A1", sample, markers)
-}
 
 // Previews a tolerance and sets it, and returns the changes. The sample "" is the lab.
 fn changed(lab: Lab, sample: Str, from: Int?, to: Int?) -> List<Text> {
@@ -88,11 +81,11 @@ test "a request needs a curator, every field, good values and a from that's up t
 test "an upload has to be within the tolerance of every released file" {
   with_lab(lab => {
     _ = changed(lab, "", 0, 10)
-    a = add(lab, "Col", x())
-    b = add(lab, "Col", x([2, 10]))
-    c = add(lab, "Col", x([3]))
-    _ = add(lab, "Col", x([1], last: 9))
-    _ = add(lab, "Col", y(last: 7))
+    a = upload_to_new_plate(lab, "Col", x())
+    b = upload_to_new_plate(lab, "Col", x([2, 10]))
+    c = upload_to_new_plate(lab, "Col", x([3]))
+    _ = upload_to_new_plate(lab, "Col", x([1], last: 9))
+    _ = upload_to_new_plate(lab, "Col", y(last: 7))
     expect statuses(lab) == "verified verified quarantined quarantined unverified"
     expect file_field(lab, b, "compared_with")
       == "\{file:{a},shared:20,differing:2,differs_at:[m10,m2]}"
@@ -103,8 +96,9 @@ test "an upload has to be within the tolerance of every released file" {
 
 test "a higher tolerance releases the files that it clears, and their downloads are right" {
   with_lab(lab => {
-    [_, b, c, _] = [x(), x([1]), x([2]), y()].map(markers => add(lab, "Col", markers))
-      else panic("there are four")
+    [_, b, c, _] = [x(), x([1]), x([2]), y()].map(
+      markers => upload_to_new_plate(lab, "Col", markers)
+    ) else panic("there are four")
     expect statuses(lab) == "unverified quarantined quarantined quarantined"
     expect lab.tech.get("/files/{b}/content").status() == 200
     expect read_all(lab.curator, "/wrong-downloads?", ["file"]) == [b]
@@ -127,10 +121,10 @@ test "a higher tolerance releases the files that it clears, and their downloads 
 test "a lower tolerance quarantines the newer file, which can clear another" {
   with_lab(lab => {
     _ = changed(lab, "", 0, 10)
-    _ = add(lab, "Col", x())
-    b = add(lab, "Col", x([1, 2]))
-    c = add(lab, "Col", x([1]))
-    d = add(lab, "Col", x(first: 2, last: 10))
+    _ = upload_to_new_plate(lab, "Col", x())
+    b = upload_to_new_plate(lab, "Col", x([1, 2]))
+    c = upload_to_new_plate(lab, "Col", x([1]))
+    d = upload_to_new_plate(lab, "Col", x(first: 2, last: 10))
     expect statuses(lab) == "verified verified verified quarantined"
     for id in [b, c] {
       expect lab.researcher.get("/files/{id}/content").status() == 200
@@ -152,9 +146,9 @@ test "a sample's own tolerance wins, until it's removed" {
   with_lab(lab => {
     _ = changed(lab, "", 0, 10)
     _ = changed(lab, "NIL", none, 0)
-    _ = add(lab, "NIL", x())
-    b = add(lab, "NIL", x([1]))
-    c = add(lab, "Col", x([2]))
+    _ = upload_to_new_plate(lab, "NIL", x())
+    b = upload_to_new_plate(lab, "NIL", x([1]))
+    c = upload_to_new_plate(lab, "Col", x([2]))
     expect statuses(lab) == "unverified quarantined unverified"
 
     by_hand = relabel(lab.curator, [(c, "Col", "NIL")])
@@ -167,10 +161,10 @@ test "a sample's own tolerance wins, until it's removed" {
 
 test "a suggestion goes by the tolerance of each name that it tries" {
   with_lab(lab => {
-    _ = add_at(lab, "P1", "A1", "Col", x())
-    _ = add_at(lab, "P1", "A2", "Ler", y())
-    c = add_at(lab, "P2", "A1", "Col", y([1]))
-    _ = add_at(lab, "P2", "A2", "Ler", x([1]))
+    _ = upload_markers(lab, "P1", "A1", "Col", x())
+    _ = upload_markers(lab, "P1", "A2", "Ler", y())
+    c = upload_markers(lab, "P2", "A1", "Col", y([1]))
+    _ = upload_markers(lab, "P2", "A2", "Ler", x([1]))
     path = "/files/{c}/suggestions"
     expect lab.tech.get(path).json_at("suggestions") == "[]"
 
@@ -194,10 +188,10 @@ test "a suggestion goes by the tolerance of each name that it tries" {
 
 test "setting the same tolerance again rechecks the files that it covers" {
   with_lab(lab => {
-    a = add(lab, "Col", y())
-    b = add(lab, "Col", x())
+    a = upload_to_new_plate(lab, "Col", y())
+    b = upload_to_new_plate(lab, "Col", x())
     expect relabel(lab.curator, [(a, "Col", "Ler")]).status() == 201
-    _ = add(lab, "Col", x())
+    _ = upload_to_new_plate(lab, "Col", x())
     expect statuses(lab) == "unverified quarantined unverified"
 
     expect changed(lab, "Ler", none, none).is_empty()
@@ -222,7 +216,9 @@ test "a preview doesn't use up an idempotency key, and works on a full disk" {
 // Going down to 5 quarantines the second file and releases the third.
 fn upload_three_at_ten(lab: Lab) {
   _ = changed(lab, "", 0, 10)
-  for markers in [x(), x([1, 2]), x(first: 2, last: 10)] { _ = add(lab, "Col", markers) }
+  for markers in [x(), x([1, 2]), x(first: 2, last: 10)] {
+    _ = upload_to_new_plate(lab, "Col", markers)
+  }
 }
 
 test "whatever fails, a tolerance is saved with all of its changes or not at all" {
@@ -249,7 +245,7 @@ test "an upload that races a lower tolerance ends up in quarantine either way" {
       only: [],
       () => tasks.all(
         () => set_tolerance(lab.curator, "", 10, 5),
-        () => add_at(lab, "P1", "A1", "Col", x([1, 20])),
+        () => upload_markers(lab, "P1", "A1", "Col", x([1, 20])),
       ),
     )
 

@@ -1,6 +1,6 @@
 import tasks
 import server/scenarios { TestClient, wait }
-import ./lab { add_file, read_all, relabel, try_login, with_lab }
+import ./lab { read_all, relabel, try_login, upload_calls, with_lab }
 
 // As in ["rita S1"], sorted.
 fn listed(client: TestClient, path: Str = "/wrong-downloads") -> List<Text> {
@@ -14,7 +14,8 @@ fn download(client: TestClient, id: Str) {
 
 test "everyone who had the old label is listed once, and nobody else" with scenarios {
   with_lab(lab => {
-    (wrong, right) = (add_file(lab, "P1", "A1", "S1", ""), add_file(lab, "P1", "A2", "S3", ""))
+    (wrong, right) =
+      (upload_calls(lab, "P1", "A1", "S1", ""), upload_calls(lab, "P1", "A2", "S3", ""))
     for client in [lab.researcher, lab.researcher, lab.tech] { download(client, wrong) }
     download(lab.curator, right)
     expect listed(lab.curator).is_empty()
@@ -35,7 +36,7 @@ test "everyone who had the old label is listed once, and nobody else" with scena
 
 test "an item says when the first and the last download were" with scenarios {
   with_lab(lab => {
-    id = add_file(lab, "P1", "A1", "S1", "")
+    id = upload_calls(lab, "P1", "A1", "S1", "")
     for _ in 0..3 {
       download(lab.researcher, id)
       wait(1h)
@@ -50,7 +51,7 @@ test "an item says when the first and the last download were" with scenarios {
 
 test "undoing a correction lists those who downloaded in between" with scenarios {
   with_lab(lab => {
-    id = add_file(lab, "P1", "A1", "S1", "")
+    id = upload_calls(lab, "P1", "A1", "S1", "")
     download(lab.researcher, id)
     _ = relabel(lab.curator, [(id, "S1", "S2")])
     download(lab.tech, id)
@@ -61,9 +62,9 @@ test "undoing a correction lists those who downloaded in between" with scenarios
 
 test "a file that loses its label, or its release, lists those who had it" with scenarios {
   with_lab(lab => {
-    first = add_file(lab, "P1", "A1", "S1", "AAAAAAAA")
-    second = add_file(lab, "P2", "A1", "S1", "CCCCCCCC")
-    other = add_file(lab, "P1", "A2", "S2", "")
+    first = upload_calls(lab, "P1", "A1", "S1", "AAAAAAAA")
+    second = upload_calls(lab, "P2", "A1", "S1", "CCCCCCCC")
+    other = upload_calls(lab, "P1", "A2", "S2", "")
     for id in [first, other] { download(lab.researcher, id) }
 
     recheck = relabel(lab.curator, [(second, "S1", "S1"), (first, "S1", "S1")]).text_at("id")
@@ -81,7 +82,7 @@ test "a list of several pages has each wrong download once" with scenarios {
     people = [("rita", lab.researcher), ("tom", lab.tech), ("cora", lab.curator)]
     ids = List.filled_by(
       60,
-      i => add_file(lab, "P1", "{"ABCDE"[i / 12..][..1]}{i % 12 + 1}", "S1", ""),
+      i => upload_calls(lab, "P1", "{"ABCDE"[i / 12..][..1]}{i % 12 + 1}", "S1", ""),
     )
     for id in ids {
       for (_, client) in people { download(client, id) }
@@ -107,7 +108,7 @@ test "a list of several pages has each wrong download once" with scenarios {
 
 test "nobody is skipped when the item that ended a page leaves the list" with scenarios {
   with_lab(lab => {
-    ids = ["A1", "A2", "A3"].map(well => add_file(lab, "P1", well, "S1", ""))
+    ids = ["A1", "A2", "A3"].map(well => upload_calls(lab, "P1", well, "S1", ""))
     for id in ids {
       download(lab.researcher, id)
       _ = relabel(lab.curator, [(id, "S1", "S2")])
@@ -125,7 +126,7 @@ test "nobody is skipped when the item that ended a page leaves the list" with sc
 test "whatever fails, a download that races a correction is listed if it had the old name"
     with scenarios {
   with_lab(lab => {
-    id = add_file(lab, "P1", "A1", "S1", "")
+    id = upload_calls(lab, "P1", "A1", "S1", "")
     (got, _) = simulate(except: [:disk_full], () => {
       tasks.all(
         () => lab.researcher.get("/files/{id}/content"),
