@@ -3,8 +3,8 @@
 import server/scenarios { anonymous }
 import server/two_worlds { Worlds }
 import ./lab {
-  Lab, preview_tolerance, relabel, set_tolerance, set_up_lab, try_upload_calls, upload_calls,
-  with_server,
+  Lab, preview_tolerance, relabel, send_approval, set_tolerance, set_up_lab, try_upload_calls,
+  upload_calls, with_server,
 }
 
 with scenarios
@@ -65,7 +65,7 @@ test "a researcher can't tell that a file in quarantine was corrected" {
       relabel(lab.curator, [(first, "S1", to)])
     })
 
-    _ = lab.researcher.post("/files/{first}/suggestions/turn-180.0/approve", "")
+    _ = send_approval(lab.researcher, first, "turn-180.0")
     _ = preview_tolerance(lab.researcher, "S1", none, 25)
     _ = set_tolerance(lab.researcher, "S1", none, 25)
     _ = lab.researcher.get("/me/wrong-downloads?correction={correction.text_at("id")}")

@@ -93,11 +93,22 @@ pub fn upload_to_new_plate(lab: Lab, sample: Str, markers: Str) -> Text {
   upload_markers(lab, plate, "A1", sample, markers)
 }
 
-// As in "S1 verified", or "null unlabeled".
-pub fn label_of(lab: Lab, id: Str) -> Text {
-  file = lab.curator.get("/files/{id}")
-  "{file.json_at("sample").replace("\"", "")} {file.text_at("status")}"
+// Those fields of the object at `prefix`, as JSON with no quotes, as in "S1 null [m1,m2]".
+fn fields_in(reply: Reply, prefix: Str, fields: [Str]) -> Text {
+  fields.map(field => reply.json_at("{prefix}{field}").replace("\"", "")).join(" ")
 }
+
+// The same for each item of a list in the reply.
+fn items_in(reply: Reply, list: Str, fields: [Str]) -> List<Text> {
+  List.filled_by(reply.int_at("{list}.size"), i => fields_in(reply, "{list}.{i}.", fields))
+}
+
+pub fn file_fields(client: TestClient, id: Str, fields: [Str]) -> Text {
+  fields_in(client.get("/files/{id}"), "", fields)
+}
+
+// As in "S1 verified", or "null unlabeled".
+pub fn label_of(lab: Lab, id: Str) -> Text { file_fields(lab.curator, id, ["sample", "status"]) }
 
 // Follows `next` to the end of a list, and returns each item's fields, as in ["rita S1"]. `query`
 // needs a `?`.
@@ -105,10 +116,7 @@ pub fn read_all(client: TestClient, query: Str, fields: [Str]) -> List<Text> {
   var items = List<Text>(), from = ""
   loop {
     page = client.get("{query}&from={from}")
-    for i in 0..page.int_at("items.size") {
-      items.push(fields.map(field => page.json_at("items.{i}.{field}").replace("\"", "")).join(" "))
-    }
-
+    items.append(items_in(page, "items", fields))
     if page.json_at("next") == "null" { return items }
     from = page.text_at("next")
   }
@@ -118,9 +126,7 @@ pub fn read_all(client: TestClient, query: Str, fields: [Str]) -> List<Text> {
 pub fn matches_of(client: TestClient, id: Str, fields: [Str] = ["file"]) -> List<Text> {
   reply = client.get("/files/{id}/matches")
   expect reply.status() == 200 and reply.int_at("total") == reply.int_at("matches.size")
-  List.filled_by(reply.int_at("total"), i => {
-    fields.map(field => reply.json_at("matches.{i}.{field}").replace("\"", "")).join(" ")
-  })
+  items_in(reply, "matches", fields)
 }
 
 // Each suggestion's id up to the dot, and then those fields, as in "turn-180 2 0".
@@ -131,6 +137,10 @@ pub fn suggested(lab: Lab, id: Str, fields: [Str] = []) -> List<Text> {
     for field in fields { words.push(reply.json_at("suggestions.{i}.{field}")) }
     words.join(" ")
   })
+}
+
+pub fn send_approval(client: TestClient, id: Str, suggestion: Str) -> Reply {
+  client.post("/files/{id}/suggestions/{suggestion}/approve", "")
 }
 
 data Change { file: Text, from: Text?, to: Text? }
@@ -169,11 +179,7 @@ pub fn preview_tolerance(client: TestClient, sample: Str, from: Int?, to: Int?) 
 
 // A correction's changes, as in "ID Col Ler true".
 pub fn changes_in(reply: Reply) -> List<Text> {
-  List.filled_by(reply.int_at("changes.size"), i => {
-    ["file", "from", "to", "released"]
-      .map(field => reply.json_at("changes.{i}.{field}").replace("\"", ""))
-      .join(" ")
-  })
+  items_in(reply, "changes", ["file", "from", "to", "released"])
 }
 
 pub fn statuses(lab: Lab) -> Text { read_all(lab.tech, "/files?", ["status"]).join(" ") }

@@ -1,8 +1,6 @@
 import json
 import tasks
-import server/attachments
 import server/scenarios
-import ./grid { Well }
 import ./lab {
   Lab, read_all, statuses, try_upload_calls, try_upload_markers, upload_calls, upload_markers,
   with_lab,
@@ -120,17 +118,7 @@ test "a well that failed in another tool's notation isn't taken for a genotype" 
 
 // A list that's filtered by status does this. Comparing every pair would take minutes.
 test "the status of years of blank wells is found without comparing each with all the others" {
-  upload_of_blank = Upload {
-    contents: attachments.fake_file("reads"),
-    plate: "P1",
-    well: Well { row: 0, column: 0 },
-    sample: "blank",
-    readings: Frozen.of(Map()),
-    profile: Frozen.of(plants.profile("-".repeat(121) + "ACGTACG")),
-    by: "tom",
-    at: Moment.epoch(),
-  }
-
+  upload_of_blank = plants.stored_upload("P1", "blank", "-".repeat(121) + "ACGTACG")
   var state = State {}
   for i in 0..20_000 {
     plate = Name.of("P{i}") else panic("that's a name")

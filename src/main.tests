@@ -4,7 +4,8 @@ import server/access_test { Customer }
 import server/request_search
 import server/scenarios { Reply, TestClient }
 import ./lab {
-  add_plate, add_user, log_in, relabel, set_tolerance, try_upload_calls, with_lab, with_server,
+  add_plate, add_user, log_in, relabel, send_approval, set_tolerance, try_upload_calls, with_lab,
+  with_server,
 }
 
 // The lab is shared, so a "customer" here is a team with a person in each role. Its plate goes
@@ -24,7 +25,7 @@ fn set_up_team(name: Str) -> Customer {
   })
 
   suggestion = curator.get("/files/{ids[2]}/suggestions").text_at("suggestions.0.id")
-  expect curator.post("/files/{ids[2]}/suggestions/{suggestion}/approve", "").status() == 201
+  expect send_approval(curator, ids[2], suggestion).status() == 201
   expect researcher.get("/files/{ids[0]}/content").status() == 200
   expect relabel(curator, [(ids[0], "{name}-0", "{name}-2")]).status() == 201
   expect set_tolerance(curator, "{name}-2", none, 10).status() == 201

@@ -1,9 +1,7 @@
 // Runs generated uploads, downloads, corrections and changes of tolerance on the server and on a
 // plain model of NOTES.md, which shares no code with it. This covers what the proofs leave out: the
 // way from a request to a stored row, and from the rows to the pages of a list.
-import server/attachments
 import server/scenarios { TestClient, kill, start }
-import ./grid { Well }
 import ./lab {
   Lab, add_plate, changes_in, matches_of, preview_tolerance, read_all, relabel, set_tolerance,
   upload_calls, with_lab,
@@ -13,7 +11,7 @@ import ./names { Name }
 import ./plants
 import ./rechecking
 import ./relabeling { Relabel }
-import ./state { Label, SampleFile, State, ToleranceChange, Upload }
+import ./state { Label, SampleFile, State, ToleranceChange }
 
 // Between them these share 0, 7, 8 or 16 markers, and differ in none, in most, or in a few that
 // only some tolerances allow.
@@ -382,18 +380,7 @@ fn File.label(self) -> Label {
 
 // The row that the server would have for this file, on a plate of its own.
 fn File.row(self) -> SampleFile {
-  upload = Upload {
-    contents: attachments.fake_file("reads"),
-    plate: Name.of(@id) else panic("an id is a name"),
-    well: Well { row: 0, column: 0 },
-    sample: "S1",
-    readings: Frozen.of(Map()),
-    profile: Frozen.of(plants.profile(@calls)),
-    by: "tom",
-    at: Moment.epoch(),
-  }
-
-  SampleFile { upload, label: @label() }
+  SampleFile { upload: plants.stored_upload(@id, "S1", @calls), label: @label() }
 }
 
 // The model and a State, which are given the same changes with no server.

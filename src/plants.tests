@@ -1,6 +1,10 @@
 // Made-up plants for the tests.
+import server/attachments
+import ./grid { Column, Well }
 import ./marker_text
 import ./markers { Profile }
+import ./names { Name }
+import ./state { Upload }
 
 // Writes a marker for each character, so "AG-" is "m0:A,m1:G,m2:-".
 pub fn spelled(calls: Str) -> Text {
@@ -8,6 +12,21 @@ pub fn spelled(calls: Str) -> Text {
 }
 
 pub fn profile(calls: Str) -> Profile { markers.profile_of(marker_text.parse(spelled(calls))) }
+
+// What the server would store for a file in row A, for the tests that don't run it.
+pub fn stored_upload(plate: Str, sample: Name, calls: Str, column: Column = 0) -> Upload {
+  readings = marker_text.parse(spelled(calls))
+  Upload {
+    contents: attachments.fake_file("reads"),
+    plate: Name.of(plate) else panic("a plate needs a name"),
+    well: Well { row: 0, column },
+    sample,
+    readings: Frozen.of(readings),
+    profile: Frozen.of(markers.profile_of(readings)),
+    by: "tom",
+    at: Moment.epoch(),
+  }
+}
 
 // The calls of the plant that a character stands for, which differ from every other plant's. "-" is
 // a well that failed.

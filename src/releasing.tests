@@ -3,7 +3,8 @@ import json
 import tasks
 import server/scenarios { kill, start }
 import ./lab {
-  Lab, add_plate, changes_in, label_of, read_all, relabel, statuses, upload_calls, with_lab,
+  Lab, add_plate, changes_in, label_of, read_all, relabel, send_approval, statuses, upload_calls,
+  with_lab,
 }
 
 with scenarios
@@ -33,8 +34,7 @@ test "an approved swap releases the right files that it had put in quarantine" {
     expect swap.text_at("suggestions.0.plate") == "P2"
     expect swap.int_at("suggestions.0.changes.size") == 2
 
-    reply =
-      lab.curator.post("/files/{d}/suggestions/{swap.text_at("suggestions.0.id")}/approve", "")
+    reply = send_approval(lab.curator, d, swap.text_at("suggestions.0.id"))
     expect changes_in(reply)
       == ["{c} Ler Col true", "{b} Col Ler true", "{d} Ler Ler true", "{e} Ler Ler true"]
     expect statuses(lab) == "verified verified verified verified verified"

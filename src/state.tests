@@ -1,22 +1,10 @@
 // These tests break each rule in `State.rules` on purpose. The routes never do, so nothing else
 // would notice if a rule were weakened or removed.
 
-import ./marker_text
 import ./plants
 
 fn example_file(column: grid.Column, calls: Str) -> SampleFile {
-  upload = Upload {
-    contents: attachments.fake_file("reads"),
-    plate: "P1",
-    well: Well { row: 0, column },
-    sample: "S1",
-    readings: Frozen.of(marker_text.parse(plants.spelled(calls))),
-    profile: Frozen.of(plants.profile(calls)),
-    by: "tom",
-    at: Moment.epoch(),
-  }
-
-  SampleFile { upload, label: :released("S1") }
+  SampleFile { upload: plants.stored_upload("P1", "S1", calls, column), label: :released("S1") }
 }
 
 const example_download = Download { first_at: Moment.epoch(), last_at: Moment.epoch() }

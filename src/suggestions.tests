@@ -2,8 +2,8 @@ import tasks
 import server/scenarios { Reply, TestClient }
 import ./grid { Well }
 import ./lab {
-  Lab, add_plate, changes_in, label_of, read_all, relabel, set_tolerance, suggested, upload_calls,
-  upload_markers, with_lab,
+  Lab, add_plate, changes_in, label_of, read_all, relabel, send_approval, set_tolerance, suggested,
+  upload_calls, upload_markers, with_lab,
 }
 import ./plants { calls_of, x, y, z }
 
@@ -25,10 +25,6 @@ fn fill_second(lab: Lab, found: Str) -> List<Text> {
 
 fn best(lab: Lab, id: Str, field: Str) -> Text {
   lab.tech.get("/files/{id}/suggestions").text_at("suggestions.0.{field}")
-}
-
-fn send_approval(client: TestClient, id: Str, suggestion: Str) -> Reply {
-  client.post("/files/{id}/suggestions/{suggestion}/approve", "")
 }
 
 fn approve_best(lab: Lab, id: Str) -> Text {

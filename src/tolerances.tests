@@ -1,8 +1,8 @@
 import tasks
 import server/scenarios { kill, set_disk_fault, start }
 import ./lab {
-  Lab, changes_in, preview_tolerance, read_all, relabel, set_tolerance, statuses, upload_markers,
-  upload_to_new_plate, with_lab,
+  Lab, changes_in, file_fields, preview_tolerance, read_all, relabel, send_approval, set_tolerance,
+  statuses, upload_markers, upload_to_new_plate, with_lab,
 }
 import ./plants { x, y }
 
@@ -15,10 +15,6 @@ fn changed(lab: Lab, sample: Str, from: Int?, to: Int?) -> List<Text> {
   expect previewed.status() == 200 and reply.status() == 201
   expect previewed.json_at("changes") == reply.json_at("changes")
   changes_in(reply)
-}
-
-fn file_field(lab: Lab, id: Str, path: Str) -> Text {
-  lab.tech.get("/files/{id}").json_at(path).replace("\"", "")
 }
 
 test "a tolerance starts at 0, and a change is kept as a correction" {
@@ -87,10 +83,10 @@ test "an upload has to be within the tolerance of every released file" {
     _ = upload_to_new_plate(lab, "Col", x([1], last: 9))
     _ = upload_to_new_plate(lab, "Col", y(last: 7))
     expect statuses(lab) == "verified verified quarantined quarantined unverified"
-    expect file_field(lab, b, "compared_with")
+    expect file_fields(lab.tech, b, ["compared_with"])
       == "\{file:{a},shared:20,differing:2,differs_at:[m10,m2]}"
-    expect file_field(lab, c, "compared_with.file") == b
-    expect file_field(lab, c, "compared_with.differing") == "3"
+    expect file_fields(lab.tech, c, ["compared_with.file"]) == b
+    expect file_fields(lab.tech, c, ["compared_with.differing"]) == "3"
   })
 }
 
@@ -106,14 +102,14 @@ test "a higher tolerance releases the files that it clears, and their downloads 
     expect preview_tolerance(lab.curator, "", 0, 4).body == `{"changes":[]}`
     expect changes_in(preview_tolerance(lab.curator, "", 0, 5)) == ["{b} Col Col true"]
     expect statuses(lab) == "unverified quarantined quarantined quarantined"
-    expect file_field(lab, b, "corrections") == "[]"
+    expect file_fields(lab.tech, b, ["corrections"]) == "[]"
     expect lab.tech.get("/tolerances").int_at("lab") == 0
     expect lab.tech.get("/corrections").json_at("items") == "[]"
 
     expect changed(lab, "", 0, 5) == ["{b} Col Col true"]
     expect lab.curator.get("/wrong-downloads").json_at("items") == "[]"
     expect statuses(lab) == "verified verified quarantined quarantined"
-    expect file_field(lab, c, "compared_with.file") == b
+    expect file_fields(lab.tech, c, ["compared_with.file"]) == b
     expect changed(lab, "", 5, 10) == ["{c} Col Col true"]
   })
 }
@@ -177,11 +173,11 @@ test "a suggestion goes by the tolerance of each name that it tries" {
 
     _ = changed(lab, "Ler", none, 0)
     expect not lab.tech.get(path).contains("swap-A1-A2.")
-    expect lab.curator.post("{path}/{swap}/approve", "").status() == 409
+    expect send_approval(lab.curator, c, swap).status() == 409
 
     _ = changed(lab, "Ler", 0, none)
     expect lab.tech.get(path).body == offered.body
-    expect lab.curator.post("{path}/{swap}/approve", "").json_at("tolerance") == "null"
+    expect send_approval(lab.curator, c, swap).json_at("tolerance") == "null"
     expect statuses(lab) == "verified verified verified verified"
   })
 }
