@@ -129,16 +129,6 @@ pub fn matches_of(client: TestClient, id: Str, fields: [Str] = ["file"]) -> List
   items_in(reply, "matches", fields)
 }
 
-// Each suggestion's id up to the dot, and then those fields, as in "turn-180 2 0".
-pub fn suggested(lab: Lab, id: Str, fields: [Str] = []) -> List<Text> {
-  reply = lab.tech.get("/files/{id}/suggestions")
-  List.filled_by(reply.int_at("suggestions.size"), i => {
-    var words: List<Text> = [reply.text_at("suggestions.{i}.id").cut('.').0]
-    for field in fields { words.push(reply.json_at("suggestions.{i}.{field}")) }
-    words.join(" ")
-  })
-}
-
 pub fn send_approval(client: TestClient, id: Str, suggestion: Str) -> Reply {
   client.post("/files/{id}/suggestions/{suggestion}/approve", "")
 }

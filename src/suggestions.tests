@@ -2,7 +2,7 @@ import tasks
 import server/scenarios { Reply, TestClient }
 import ./grid { Well }
 import ./lab {
-  Lab, add_plate, changes_in, label_of, read_all, relabel, send_approval, set_tolerance, suggested,
+  Lab, add_plate, changes_in, label_of, read_all, relabel, send_approval, set_tolerance,
   upload_calls, upload_markers, with_lab,
 }
 import ./plants { calls_of, x, y, z }
@@ -23,12 +23,37 @@ fn fill_second(lab: Lab, found: Str) -> List<Text> {
   fill(lab, "second", found)
 }
 
-fn best(lab: Lab, id: Str, field: Str) -> Text {
-  lab.tech.get("/files/{id}/suggestions").text_at("suggestions.0.{field}")
+// The reply as a client reads it. These aren't the route's own types, so that a field that's
+// renamed there fails here.
+data OfferedChange { file: Text, well: Text, from: Text, to: Text?, finding: Text }
+
+data Offer {
+  id: Text,
+  kind: Text,
+  plate: Text,
+  confirmed: Int,
+  contradicted: Int,
+  tied: Bool,
+  opposed: Int,
+  changes: List<OfferedChange>,
 }
 
-fn approve_best(lab: Lab, id: Str) -> Text {
-  send_approval(lab.curator, id, best(lab, id, "id")).text_at("reason")
+data Offers is Json { suggestions: List<Offer> }
+
+// The id up to its dot, as in "turn-180".
+fn Offer.code(self) -> Text { @id.cut('.').0 }
+
+// As in ["A4 Ler Col confirmed"].
+fn Offer.renames(self) -> List<Text> {
+  @changes.map(it => "{it.well} {it.from} {it.to else "-"} {it.finding}")
+}
+
+fn suggestions_for(lab: Lab, id: Str) -> List<Offer> {
+  json.decode<Offers>(lab.tech.get("/files/{id}/suggestions").body).suggestions
+}
+
+fn approve_first(lab: Lab, id: Str) -> Text {
+  send_approval(lab.curator, id, suggestions_for(lab, id)[0].id).text_at("reason")
 }
 
 // The names that a researcher sees on the second plate.
@@ -40,13 +65,14 @@ fn seen(lab: Lab) -> Text {
 test "a swap is suggested, and researchers see it once a curator approves" with scenarios {
   with_lab(lab => {
     ids = fill_second(lab, "ebcdaf")
-    expect best(lab, ids[0], "kind") == "pair_swap" and best(lab, ids[0], "changes.0.to") == "e"
+    swap = suggestions_for(lab, ids[0])[0]
+    expect swap.kind == "pair_swap" and swap.changes[0].to == "e"
     expect lab.tech.get("/files/{ids[1]}/suggestions").body == `{"suggestions":[]}`
     expect lab.researcher.get("/files/{ids[0]}/suggestions").status() == 403
-    expect send_approval(lab.tech, ids[0], best(lab, ids[0], "id")).status() == 403
+    expect send_approval(lab.tech, ids[0], swap.id).status() == 403
     expect seen(lab) == "bcdf"
 
-    expect approve_best(lab, ids[4]) == "The samples in A1 and B2 were swapped."
+    expect approve_first(lab, ids[4]) == "The samples in A1 and B2 were swapped."
     expect seen(lab) == "ebcdaf"
   })
 }
@@ -54,7 +80,7 @@ test "a swap is suggested, and researchers see it once a curator approves" with 
 test "an approved shift leaves a stranger in the first well with no label" with scenarios {
   with_lab(lab => {
     ids = fill_second(lab, "abczde")
-    expect approve_best(lab, ids[3]) == "The samples in row B were shifted 1 well to the right."
+    expect approve_first(lab, ids[3]) == "The samples in row B were shifted 1 well to the right."
     expect seen(lab) == "abcde" and label_of(lab, ids[3]) == "null unlabeled"
   })
 }
@@ -72,8 +98,9 @@ test "a quarter turn of a square plate is suggested, and approving it verifies e
     }
 
     ids = List.filled_by(4, i => upload_calls(lab, "second", wells[i], "S{i}", calls_of("2031"[i])))
-    expect suggested(lab, ids[0], ["confirmed"])[0] == "turn-90 4"
-    expect approve_best(lab, ids[0]) == "The plate was rotated 90 degrees clockwise."
+    first = suggestions_for(lab, ids[0])[0]
+    expect first.code() == "turn-90" and first.confirmed == 4
+    expect approve_first(lab, ids[0]) == "The plate was rotated 90 degrees clockwise."
     expect ids.map(id => label_of(lab, id))
       == ["S2 verified", "S0 verified", "S3 verified", "S1 verified"]
   })
@@ -82,9 +109,9 @@ test "a quarter turn of a square plate is suggested, and approving it verifies e
 test "a swap on a rotated plate is found after the rotation is approved" with scenarios {
   with_lab(lab => {
     ids = fill_second(lab, "efdcba")
-    expect approve_best(lab, ids[5]) == "The plate was rotated 180 degrees clockwise."
+    expect approve_first(lab, ids[5]) == "The plate was rotated 180 degrees clockwise."
     expect seen(lab) == "dcba"
-    expect approve_best(lab, ids[0]) == "The samples in A1 and A2 were swapped."
+    expect approve_first(lab, ids[0]) == "The samples in A1 and A2 were swapped."
     expect seen(lab) == "efdcba"
   })
 }
@@ -94,7 +121,7 @@ test "a swap with a new sample lists whoever downloaded its unverified half" wit
     _ = fill(lab, "first", "a")
     ids = fill(lab, "second", "ba")
     expect lab.researcher.get("/files/{ids[1]}/content").status() == 200
-    _ = approve_best(lab, ids[0])
+    _ = approve_first(lab, ids[0])
     expect label_of(lab, ids[0]) == "b unverified" and label_of(lab, ids[1]) == "a verified"
 
     wrong = lab.curator.get("/wrong-downloads")
@@ -111,10 +138,8 @@ test "of two swaps that tie, the one whose other file was uploaded first comes f
     wells = each(["B2", "C3"], ["C3", "B2"])
     for well in wells { _ = upload_calls(lab, "P1", well, "b", calls_of('a')) }
 
-    listed = lab.tech.get("/files/{id}/suggestions")
-    for i, well in wells {
-      expect listed.text_at("suggestions.{i}.id").starts_with("swap-A1-{well}.")
-    }
+    offered = suggestions_for(lab, id)
+    for i, well in wells { expect offered[i].code() == "swap-A1-{well}" }
   })
 }
 
@@ -155,12 +180,12 @@ test "an approval is refused once an upload or a correction has changed the sugg
     with scenarios {
   with_lab(lab => {
     ids = fill_second(lab, "fedcb")
-    incomplete = best(lab, ids[1], "id")
+    incomplete = suggestions_for(lab, ids[1])[0].id
     expect incomplete.starts_with("turn-180.")
     last = upload_calls(lab, "second", "B3", "f", calls_of('a'))
     expect send_approval(lab.curator, ids[1], incomplete).text_at("error") == "stale"
 
-    whole = best(lab, ids[1], "id")
+    whole = suggestions_for(lab, ids[1])[0].id
     _ = relabel(lab.curator, [(last, "f", "g")])
     expect send_approval(lab.curator, ids[1], whole).text_at("error") == "stale"
     expect send_approval(lab.curator, ids[1], "nonsense").status() == 409
@@ -171,7 +196,7 @@ test "an approval is refused once an upload or a correction has changed the sugg
 test "a swap that's approved twice at the same time isn't swapped back" with scenarios {
   with_lab(lab => {
     ids = fill_second(lab, "ba")
-    suggestion = best(lab, ids[0], "id")
+    suggestion = suggestions_for(lab, ids[0])[0].id
     statuses = simulate(only: [], () => {
       tasks.map_index(2, i => send_approval(lab.curator, ids[i], suggestion).status())
     })
@@ -211,8 +236,8 @@ test "a shift on an earlier plate is suggested for a later file that it put in q
     _ = fill_row(lab, "first", "a", "a")
     _ = fill_row(lab, "second", "abcd", "-abc")
     id = upload_calls(lab, "P1", "A1", "c", calls_of('c'))
-    expect label_of(lab, id) == "c quarantined" and best(lab, id, "plate") == "second"
-    expect approve_best(lab, id) == "The samples in row A were shifted 1 well to the right."
+    expect label_of(lab, id) == "c quarantined" and suggestions_for(lab, id)[0].plate == "second"
+    expect approve_first(lab, id) == "The samples in row A were shifted 1 well to the right."
     expect seen(lab) == "abc"
   })
 }
@@ -241,10 +266,6 @@ fn after_slip(planned: [u8], slip: Slip) -> List<u8> {
   }
 
   found
-}
-
-fn suggestions_for(lab: Lab, id: Str) -> List<Suggestion> {
-  json.decode<Suggestions>(lab.tech.get("/files/{id}/suggestions").body).suggestions
 }
 
 // Samples may be new or known, and have replicates, so either side of a disagreement may be the
@@ -304,15 +325,17 @@ fn turn_with_controls(lab: Lab, sample_in_a2: Str, markers_in_h11: Str) -> Text 
 test "with one control, a swap and a turn say that they're tied" with scenarios {
   with_lab(lab => {
     id = turn_with_controls(lab, "Ws", x([1]))
-    expect suggested(lab, id, ["changes.size", "confirmed", "contradicted", "tied", "opposed"])
-      == ["swap-A1-H12 2 1 0 true 0", "turn-180 4 1 0 true 0"]
+    offered = suggestions_for(lab, id)
+    expect offered.map(it => "{it.code()} {it.changes.size}") == ["swap-A1-H12 2", "turn-180 4"]
+    expect offered.all(it => it.tied and (it.confirmed, it.contradicted, it.opposed) == (1, 0, 0))
   })
 }
 
 test "a second control makes the turn stand out, and only the swaps are tied" with scenarios {
   with_lab(lab => {
     id = turn_with_controls(lab, "Col", x())
-    expect suggested(lab, id, ["confirmed", "contradicted", "tied"])
+    offered = suggestions_for(lab, id)
+    expect offered.map(it => "{it.code()} {it.confirmed} {it.contradicted} {it.tied}")
       == ["turn-180 2 0 false", "swap-A1-H11 1 0 true", "swap-A1-H12 1 0 true"]
   })
 }
@@ -337,7 +360,10 @@ test "controls in columns 3 and 4 of each row make a turn or a short shift stand
       upload_calls(lab, "second", well.name(), planned[i..i + 1], calls_of(found[i]))
     })
 
-    for id in ids[2..4] { expect suggested(lab, id, ["tied"])[0] == "{mistake} false" }
+    for id in ids[2..4] {
+      first = suggestions_for(lab, id)[0]
+      expect first.code() == mistake and not first.tied
+    }
   })
 }
 
@@ -356,8 +382,9 @@ test "a suggestion is tied exactly when another in its reply has the same margin
       wells.map(it => it.1.name).join(""),
     )
     for id in read_all(lab.tech, "/files?status=quarantined", ["id"]) {
-      margins = suggestions_for(lab, id).map(it => it.confirmed - it.contradicted)
-      expect suggested(lab, id, ["tied"]).map(line => line.ends_with(" true"))
+      offered = suggestions_for(lab, id)
+      margins = offered.map(it => it.confirmed - it.contradicted)
+      expect offered.map(it => it.tied)
         == margins.map(margin => margins.count(other => other == margin) > 1)
     }
   })
@@ -371,19 +398,19 @@ test "right files on other plates oppose a swap, which can still be approved" wi
     _ = upload_markers(lab, "P1", "A2", "Ler", x())
     col = upload_markers(lab, "P2", "A1", "Col", x())
     ler = upload_markers(lab, "P2", "A2", "Ler", y())
-    expect suggested(lab, col, ["confirmed", "contradicted", "tied", "opposed"])
-      == ["swap-A1-A2 2 0 false 0"]
-    swap = best(lab, col, "id")
+    [swap] = suggestions_for(lab, col) else panic("there isn't exactly one suggestion")
+    expect swap.code() == "swap-A1-A2" and swap.confirmed == 2 and swap.contradicted == 0
+    expect not swap.tied and swap.opposed == 0
 
     _ = upload_markers(lab, "P3", "A1", "Col", x())
     _ = upload_markers(lab, "P3", "A2", "Ler", y())
-    expect best(lab, col, "id") == swap and suggested(lab, col, ["opposed"]) == ["swap-A1-A2 2"]
+    expect suggestions_for(lab, col) == [Offer { ..swap, opposed: 2 }]
     _ = upload_markers(lab, "P4", "A1", "Col", x([1]))
-    expect suggested(lab, col, ["opposed"]) == ["swap-A1-A2 2"]
+    expect suggestions_for(lab, col) == [Offer { ..swap, opposed: 2 }]
     expect set_tolerance(lab.curator, "Col", none, 5).status() == 201
-    expect suggested(lab, col, ["opposed"]) == ["swap-A1-A2 3"]
+    expect suggestions_for(lab, col) == [Offer { ..swap, opposed: 3 }]
 
-    expect changes_in(send_approval(lab.curator, col, swap))
+    expect changes_in(send_approval(lab.curator, col, swap.id))
       == ["{col} Col Ler true", "{ler} Ler Col true"]
   })
 }
@@ -397,17 +424,12 @@ fn row_with_gap(lab: Lab, known_col: Str, in_a1: Str, in_a3: Str) -> (Text, Text
   (a3, upload_markers(lab, "P2", "A4", "Ler", x()))
 }
 
-// The first suggestion's changes, as in "A4 Ler Col confirmed".
-fn best_changes(lab: Lab, id: Str) -> List<Text> {
-  suggestions_for(lab, id)[0].changes
-    .map(it => "{it.well} {it.from} {it.to else "-"} {it.finding.name}")
-}
-
 test "a shift doesn't list a replicate that keeps its name" with scenarios {
   with_lab(lab => {
     (_, a4) = row_with_gap(lab, x(), x(), x())
-    expect suggested(lab, a4, ["tied"]) == ["shift-A-right-1 false"]
-    expect best_changes(lab, a4) == ["A4 Ler Col confirmed"]
+    offered = suggestions_for(lab, a4)
+    expect offered.map(it => "{it.code()} {it.tied}") == ["shift-A-right-1 false"]
+    expect suggestions_for(lab, a4)[0].renames() == ["A4 Ler Col confirmed"]
   })
 }
 
@@ -415,7 +437,7 @@ test "a shift isn't suggested for a quarantined file that it doesn't rename" wit
   with_lab(lab => {
     expect set_tolerance(lab.curator, "", 0, 5).status() == 201
     (a3, _) = row_with_gap(lab, x(), x([1]), x([2]))
-    expect label_of(lab, a3) == "Col quarantined" and suggested(lab, a3).is_empty()
+    expect label_of(lab, a3) == "Col quarantined" and suggestions_for(lab, a3).is_empty()
   })
 }
 
@@ -423,8 +445,9 @@ test "approving a shift doesn't quarantine a verified file that keeps its name" 
   with_lab(lab => {
     (a3, a4) = row_with_gap(lab, x(last: 10), x(last: 10), x([20]))
     expect lab.researcher.get("/files/{a3}/content").status() == 200
-    expect suggested(lab, a4) == ["shift-A-right-1"]
-    expect changes_in(send_approval(lab.curator, a4, best(lab, a4, "id"))) == ["{a4} Ler Col false"]
+    expect suggestions_for(lab, a4).map(it => it.code()) == ["shift-A-right-1"]
+    expect changes_in(send_approval(lab.curator, a4, suggestions_for(lab, a4)[0].id))
+      == ["{a4} Ler Col false"]
     expect label_of(lab, a3) == "Col verified"
     expect lab.curator.get("/wrong-downloads").json_at("items") == "[]"
   })
@@ -441,10 +464,12 @@ test "a shift is suggested when its first well has its own sample, and isn't at 
   with_lab(lab => {
     for i in 0..10 { _ = add_numbered(lab, "P1", i, i, i) }
     ids = List.filled_by(10, i => add_numbered(lab, "P2", i + 1, i, max(i - 1, 0)))
-    expect suggested(lab, ids[4], ["contradicted"]) == ["shift-A-right-1 0"]
-    expect best_changes(lab, ids[4]) == List.filled_by(9, i => "A{i + 3} S{i + 1} S{i} confirmed")
+    offered = suggestions_for(lab, ids[4])
+    expect offered.map(it => "{it.code()} {it.contradicted}") == ["shift-A-right-1 0"]
+    expect suggestions_for(lab, ids[4])[0].renames()
+      == List.filled_by(9, i => "A{i + 3} S{i + 1} S{i} confirmed")
 
-    _ = approve_best(lab, ids[4])
+    _ = approve_first(lab, ids[4])
     expect ids.map(id => label_of(lab, id)) == List.filled_by(10, i => "S{max(i - 1, 0)} verified")
   })
 }
@@ -464,10 +489,11 @@ fn turn_without_h12(lab: Lab) -> (Text, Text) {
 test "a turn is suggested though the well opposite a control has no file" with scenarios {
   with_lab(lab => {
     (a1, a2) = turn_without_h12(lab)
-    expect suggested(lab, a2, ["changes.size", "confirmed", "contradicted"])
+    offered = suggestions_for(lab, a2)
+    expect offered.map(it => "{it.code()} {it.changes.size} {it.confirmed} {it.contradicted}")
       == ["turn-180 94 94 0", "swap-A2-H11 2 2 0"]
 
-    _ = approve_best(lab, a2)
+    _ = approve_first(lab, a2)
     expect read_all(lab.tech, "/files?plate=P2", ["status"]) == List<Text>.filled(95, "verified")
     expect label_of(lab, a1) == "Col verified"
   })
@@ -478,6 +504,6 @@ test "a turn is dropped if it would give a control a name that the markers don't
   with_lab(lab => {
     (_, a2) = turn_without_h12(lab)
     _ = upload_markers(lab, "P2", "H12", "NIL", x())
-    expect suggested(lab, a2) == ["swap-A2-H11"]
+    expect suggestions_for(lab, a2).map(it => it.code()) == ["swap-A2-H11"]
   })
 }
