@@ -7,20 +7,39 @@ import ./lab {
 }
 import ./plants { calls_of, x, y, z }
 
-// Fills a new plate of 2 rows by 3 with files labeled a to f, which really hold these plants.
-// Returns their ids.
-fn fill(lab: Lab, plate: Str, found: Str) -> List<Text> {
-  expect add_plate(lab.tech, plate, rows: 2, columns: 3).status() == 201
-  List.filled_by(found.size, i => {
-    well = Well { row: i / 3, column: i % 3 }
-    upload_calls(lab, plate, well.name(), "abcdef"[i..i + 1], calls_of(found[i]))
-  })
+// Registers a plate with a well for each byte of `planned`, along its rows. That byte is the file's
+// label, and the same one of `found` is the plant that's really there. A well has no file if that's
+// "." or `found` has ended. Returns the files' ids.
+fn fill(lab: Lab, plate: Str, planned: [u8], found: [u8], rows: Int = 1) -> List<Text> {
+  columns = planned.size / rows
+  expect add_plate(lab.tech, plate, rows, columns).status() == 201
+  var ids = List<Text>()
+  for at, plant in found {
+    if plant == '.' { continue }
+    well = Well { row: at / columns, column: at % columns }
+    ids.push(upload_calls(lab, plate, well.name(), sample_name(planned[at]), calls_of(plant)))
+  }
+
+  ids
 }
 
-// The same, after a plate that was right.
-fn fill_second(lab: Lab, found: Str) -> List<Text> {
-  _ = fill(lab, "first", "abcdef")
-  fill(lab, "second", found)
+// There are too few letters for a full plate, so the bytes from this one on are S0, S1 and so on.
+const s0 = 128
+
+fn sample_name(plant: u8) -> Text {
+  if plant < s0 { "{Char(plant)}" } else { "S{plant - s0}" }
+}
+
+fn numbered(count: Int, number_at: fn(Int) -> Int) -> List<u8> {
+  List.filled_by(count, at => u8(s0 + number_at(at)))
+}
+
+// Runs the scene after a plate of the samples a to f that was right.
+fn with_known_samples(scene: fn(Lab)) {
+  with_lab(lab => {
+    _ = fill(lab, "first", "abcdef", "abcdef", rows: 2)
+    scene(lab)
+  })
 }
 
 // The reply as a client reads it. These aren't the route's own types, so that a field that's
@@ -63,8 +82,8 @@ fn seen(lab: Lab) -> Text {
 }
 
 test "a swap is suggested, and researchers see it once a curator approves" with scenarios {
-  with_lab(lab => {
-    ids = fill_second(lab, "ebcdaf")
+  with_known_samples(lab => {
+    ids = fill(lab, "second", "abcdef", "ebcdaf", rows: 2)
     swap = suggestions_for(lab, ids[0])[0]
     expect swap.kind == "pair_swap" and swap.changes[0].to == "e"
     expect lab.tech.get("/files/{ids[1]}/suggestions").body == `{"suggestions":[]}`
@@ -78,8 +97,8 @@ test "a swap is suggested, and researchers see it once a curator approves" with 
 }
 
 test "an approved shift leaves a stranger in the first well with no label" with scenarios {
-  with_lab(lab => {
-    ids = fill_second(lab, "abczde")
+  with_known_samples(lab => {
+    ids = fill(lab, "second", "abcdef", "abczde", rows: 2)
     expect approve_first(lab, ids[3]) == "The samples in row B were shifted 1 well to the right."
     expect seen(lab) == "abcde" and label_of(lab, ids[3]) == "null unlabeled"
   })
@@ -88,16 +107,9 @@ test "an approved shift leaves a stranger in the first well with no label" with 
 test "a quarter turn of a square plate is suggested, and approving it verifies every file"
     with scenarios {
   with_lab(lab => {
-    wells = ["A1", "A2", "B1", "B2"]
-    for plate in ["first", "second"] {
-      expect add_plate(lab.tech, plate, rows: 2, columns: 2).status() == 201
-    }
-
-    for i, well in wells {
-      _ = upload_calls(lab, "first", well, "S{i}", calls_of("0123"[i]))
-    }
-
-    ids = List.filled_by(4, i => upload_calls(lab, "second", wells[i], "S{i}", calls_of("2031"[i])))
+    planned = numbered(4, i => i)
+    _ = fill(lab, "first", planned, planned, rows: 2)
+    ids = fill(lab, "second", planned, numbered(4, i => [2, 0, 3, 1][i]), rows: 2)
     first = suggestions_for(lab, ids[0])[0]
     expect first.code() == "turn-90" and first.confirmed == 4
     expect approve_first(lab, ids[0]) == "The plate was rotated 90 degrees clockwise."
@@ -107,8 +119,8 @@ test "a quarter turn of a square plate is suggested, and approving it verifies e
 }
 
 test "a swap on a rotated plate is found after the rotation is approved" with scenarios {
-  with_lab(lab => {
-    ids = fill_second(lab, "efdcba")
+  with_known_samples(lab => {
+    ids = fill(lab, "second", "abcdef", "efdcba", rows: 2)
     expect approve_first(lab, ids[5]) == "The plate was rotated 180 degrees clockwise."
     expect seen(lab) == "dcba"
     expect approve_first(lab, ids[0]) == "The samples in A1 and A2 were swapped."
@@ -118,8 +130,8 @@ test "a swap on a rotated plate is found after the rotation is approved" with sc
 
 test "a swap with a new sample lists whoever downloaded its unverified half" with scenarios {
   with_lab(lab => {
-    _ = fill(lab, "first", "a")
-    ids = fill(lab, "second", "ba")
+    _ = fill(lab, "first", "abcdef", "a", rows: 2)
+    ids = fill(lab, "second", "abcdef", "ba", rows: 2)
     expect lab.researcher.get("/files/{ids[1]}/content").status() == 200
     _ = approve_first(lab, ids[0])
     expect label_of(lab, ids[0]) == "b unverified" and label_of(lab, ids[1]) == "a verified"
@@ -133,7 +145,7 @@ test "a swap with a new sample lists whoever downloaded its unverified half" wit
 test "of two swaps that tie, the one whose other file was uploaded first comes first"
     with scenarios {
   with_lab(lab => {
-    _ = fill(lab, "first", "ab")
+    _ = fill(lab, "first", "abcdef", "ab", rows: 2)
     id = upload_calls(lab, "P1", "A1", "a", calls_of('b'))
     wells = each(["B2", "C3"], ["C3", "B2"])
     for well in wells { _ = upload_calls(lab, "P1", well, "b", calls_of('a')) }
@@ -178,8 +190,8 @@ test "of two confirmed files that disagree, an approval releases the one uploade
 
 test "an approval is refused once an upload or a correction has changed the suggestion"
     with scenarios {
-  with_lab(lab => {
-    ids = fill_second(lab, "fedcb")
+  with_known_samples(lab => {
+    ids = fill(lab, "second", "abcdef", "fedcb", rows: 2)
     incomplete = suggestions_for(lab, ids[1])[0].id
     expect incomplete.starts_with("turn-180.")
     last = upload_calls(lab, "second", "B3", "f", calls_of('a'))
@@ -194,8 +206,8 @@ test "an approval is refused once an upload or a correction has changed the sugg
 }
 
 test "a swap that's approved twice at the same time isn't swapped back" with scenarios {
-  with_lab(lab => {
-    ids = fill_second(lab, "ba")
+  with_known_samples(lab => {
+    ids = fill(lab, "second", "abcdef", "ba", rows: 2)
     suggestion = suggestions_for(lab, ids[0])[0].id
     statuses = simulate(only: [], () => {
       tasks.map_index(2, i => send_approval(lab.curator, ids[i], suggestion).status())
@@ -205,21 +217,12 @@ test "a swap that's approved twice at the same time isn't swapped back" with sce
   })
 }
 
-// Fills a new plate of one row. Each file's label is a character of `planned`, and its plant is the
-// same character of `found`. Returns their ids.
-fn fill_row(lab: Lab, plate: Str, planned: Str, found: Str) -> List<Text> {
-  expect add_plate(lab.tech, plate, rows: 1, columns: planned.size).status() == 201
-  List.filled_by(found.size, i => {
-    upload_calls(lab, plate, "A{i + 1}", planned[i..i + 1], calls_of(found[i]))
-  })
-}
-
 // Only "a" is known, so the shifted files are released as the first of "b" and "c", and the
 // replicates that are right go into quarantine.
 test "a shift is suggested for the right files that it put in quarantine" with scenarios {
   with_lab(lab => {
-    _ = fill_row(lab, "first", "a", "a")
-    ids = fill_row(lab, "second", "aabbcc", "-aabbc")
+    _ = fill(lab, "first", "a", "a")
+    ids = fill(lab, "second", "aabbcc", "-aabbc")
     expect label_of(lab, ids[2]) == "b unverified" and label_of(lab, ids[3]) == "b quarantined"
     offered = suggestions_for(lab, ids[3])
     expect offered.map(suggestion => suggestion.kind) == ["pair_swap", "shifted_row"]
@@ -233,8 +236,8 @@ test "a shift is suggested for the right files that it put in quarantine" with s
 test "a shift on an earlier plate is suggested for a later file that it put in quarantine"
     with scenarios {
   with_lab(lab => {
-    _ = fill_row(lab, "first", "a", "a")
-    _ = fill_row(lab, "second", "abcd", "-abc")
+    _ = fill(lab, "first", "a", "a")
+    _ = fill(lab, "second", "abcd", "-abc")
     id = upload_calls(lab, "P1", "A1", "c", calls_of('c'))
     expect label_of(lab, id) == "c quarantined" and suggestions_for(lab, id)[0].plate == "second"
     expect approve_first(lab, id) == "The samples in row A were shifted 1 well to the right."
@@ -283,14 +286,9 @@ test "a mistake that moved a known sample is suggested for every file that it pu
   if not moved.any(i => earlier.has(found[i])) { return }
 
   with_lab(lab => {
-    _ = fill_row(lab, "earlier", earlier, earlier)
-    expect add_plate(lab.tech, "slipped", rows: 2, columns: 4).status() == 201
-    ids = List.filled_by(8, i => {
-      well = Well { row: i / 4, column: i % 4 }
-      upload_calls(lab, "slipped", well.name(), layout[i].name, calls_of(found[i]))
-    })
-
-    _ = fill_row(lab, "later", "abcd", "abcd")
+    _ = fill(lab, "earlier", earlier, earlier)
+    ids = fill(lab, "slipped", planned, found, rows: 2)
+    _ = fill(lab, "later", "abcd", "abcd")
     repair = moved.map(i => "{ids[i]} {Char(found[i])}")
     for id in read_all(lab.tech, "/files?status=quarantined", ["id"]) {
       offered = suggestions_for(lab, id).map(suggestion => {
@@ -305,7 +303,7 @@ test "a mistake that moved a known sample is suggested for every file that it pu
 // A2 and A3 were really swapped, but the markers fit a swap of A1 and A4 just as well.
 test "of two swaps that tie, the one that renames the quarantined file comes first" with scenarios {
   with_lab(lab => {
-    ids = fill_row(lab, "second", "aabb", "abab")
+    ids = fill(lab, "second", "aabb", "abab")
     swaps = suggestions_for(lab, ids[3]).filter(suggestion => suggestion.kind == "pair_swap")
     expect swaps.map(swap => swap.changes.map(change => change.well).join(" "))
       == ["A1 A4", "A2 A3"]
@@ -353,13 +351,8 @@ test "controls in columns 3 and 4 of each row make a turn or a short shift stand
   )
 
   with_lab(lab => {
-    _ = fill_row(lab, "first", "ab", "ab")
-    expect add_plate(lab.tech, "second", rows: 2, columns: 12).status() == 201
-    ids = List.filled_by(24, i => {
-      well = Well { row: i / 12, column: i % 12 }
-      upload_calls(lab, "second", well.name(), planned[i..i + 1], calls_of(found[i]))
-    })
-
+    _ = fill(lab, "first", "ab", "ab")
+    ids = fill(lab, "second", planned, found, rows: 2)
     for id in ids[2..4] {
       first = suggestions_for(lab, id)[0]
       expect first.code() == mistake and not first.tied
@@ -374,13 +367,8 @@ test "a suggestion is tied exactly when another in its reply has the same margin
 ) with scenarios {
   set_time_limit(2m)
   with_lab(lab => {
-    _ = fill_row(lab, "earlier", "abcd", "abcd")
-    _ = fill_row(
-      lab,
-      "drawn",
-      wells.map(it => it.0.name).join(""),
-      wells.map(it => it.1.name).join(""),
-    )
+    _ = fill(lab, "earlier", "abcd", "abcd")
+    _ = fill(lab, "drawn", wells.map(it => it.0.name).join(""), wells.map(it => it.1.name).join(""))
     for id in read_all(lab.tech, "/files?status=quarantined", ["id"]) {
       offered = suggestions_for(lab, id)
       margins = offered.map(it => it.confirmed - it.contradicted)
@@ -453,17 +441,13 @@ test "approving a shift doesn't quarantine a verified file that keeps its name" 
   })
 }
 
-// Uploads a file of sample S`number` that holds the plant of S`plant`. `at` counts along the rows.
-fn add_numbered(lab: Lab, plate: Str, at: Int, number: Int, plant: Int) -> Text {
-  well = Well { row: at / 12, column: at % 12 }
-  upload_calls(lab, plate, well.name(), "S{number}", calls_of(u8(128 + plant)))
-}
-
 test "a shift is suggested when its first well has its own sample, and isn't at the row's edge"
     with scenarios {
   with_lab(lab => {
-    for i in 0..10 { _ = add_numbered(lab, "P1", i, i, i) }
-    ids = List.filled_by(10, i => add_numbered(lab, "P2", i + 1, i, max(i - 1, 0)))
+    planned = numbered(96, i => i)
+    _ = fill(lab, "first", planned, planned[..10], rows: 8)
+    slid = numbered(10, i => max(i - 1, 0))
+    ids = fill(lab, "second", concat([".", planned[..95]]), concat([".", slid]), rows: 8)
     offered = suggestions_for(lab, ids[4])
     expect offered.map(it => "{it.code()} {it.contradicted}") == ["shift-A-right-1 0"]
     expect suggestions_for(lab, ids[4])[0].renames()
@@ -474,16 +458,15 @@ test "a shift is suggested when its first well has its own sample, and isn't at 
   })
 }
 
-// P1 has the control Col in A1 and H12. P2 is turned, and has no file for H12. Returns the ids of
-// its A1 and A2.
+// The first plate has the control Col in A1 and H12. The second is turned, and has no file for H12.
+// Returns the ids of its A1 and A2.
 fn turn_without_h12(lab: Lab) -> (Text, Text) {
-  _ = upload_markers(lab, "P1", "A1", "Col", x())
-  for i in 1..=94 { _ = add_numbered(lab, "P1", i, i, i) }
-  _ = upload_markers(lab, "P1", "H12", "Col", x())
+  planned = concat([".", numbered(94, i => i + 1), "."])
+  _ = fill(lab, "first", planned, planned, rows: 8)
+  for well in ["A1", "H12"] { _ = upload_markers(lab, "first", well, "Col", x()) }
 
-  a1 = upload_markers(lab, "P2", "A1", "Col", x())
-  ids = List.filled_by(94, i => add_numbered(lab, "P2", i + 1, i + 1, 94 - i))
-  (a1, ids[0])
+  ids = fill(lab, "second", planned, planned.reversed(), rows: 8)
+  (upload_markers(lab, "second", "A1", "Col", x()), ids[0])
 }
 
 test "a turn is suggested though the well opposite a control has no file" with scenarios {
@@ -494,7 +477,8 @@ test "a turn is suggested though the well opposite a control has no file" with s
       == ["turn-180 94 94 0", "swap-A2-H11 2 2 0"]
 
     _ = approve_first(lab, a2)
-    expect read_all(lab.tech, "/files?plate=P2", ["status"]) == List<Text>.filled(95, "verified")
+    expect read_all(lab.tech, "/files?plate=second", ["status"])
+      == List<Text>.filled(95, "verified")
     expect label_of(lab, a1) == "Col verified"
   })
 }
@@ -503,7 +487,7 @@ test "a turn is dropped if it would give a control a name that the markers don't
     with scenarios {
   with_lab(lab => {
     (_, a2) = turn_without_h12(lab)
-    _ = upload_markers(lab, "P2", "H12", "NIL", x())
+    _ = upload_markers(lab, "second", "H12", "NIL", x())
     expect suggestions_for(lab, a2).map(it => it.code()) == ["swap-A2-H11"]
   })
 }
