@@ -1,3 +1,4 @@
+// Tests of suggesting a mistake and approving it, through the server.
 import tasks
 import server/scenarios { Reply, TestClient }
 import ./grid { Well }
@@ -6,6 +7,8 @@ import ./lab {
   upload_calls, upload_markers, with_lab,
 }
 import ./plants { calls_of, x, y, z }
+
+with scenarios
 
 // Registers a plate with a well for each byte of `planned`, along its rows. That byte is the file's
 // label, and the same one of `found` is the plant that's really there. A well has no file if that's
@@ -81,7 +84,9 @@ fn seen(lab: Lab) -> Text {
   List.filled_by(page.int_at("items.size"), i => page.text_at("items.{i}.sample")).join("")
 }
 
-test "a swap is suggested, and researchers see it once a curator approves" with scenarios {
+// ---- Which mistakes are suggested ----
+
+test "a swap is suggested, and researchers see it once a curator approves" {
   with_known_samples(lab => {
     ids = fill(lab, "second", "abcdef", "ebcdaf", rows: 2)
     swap = suggestions_for(lab, ids[0])[0]
@@ -96,39 +101,7 @@ test "a swap is suggested, and researchers see it once a curator approves" with 
   })
 }
 
-test "an approved shift leaves a stranger in the first well with no label" with scenarios {
-  with_known_samples(lab => {
-    ids = fill(lab, "second", "abcdef", "abczde", rows: 2)
-    expect approve_first(lab, ids[3]) == "The samples in row B were shifted 1 well to the right."
-    expect seen(lab) == "abcde" and label_of(lab, ids[3]) == "null unlabeled"
-  })
-}
-
-test "a quarter turn of a square plate is suggested, and approving it verifies every file"
-    with scenarios {
-  with_lab(lab => {
-    planned = numbered(4, i => i)
-    _ = fill(lab, "first", planned, planned, rows: 2)
-    ids = fill(lab, "second", planned, numbered(4, i => [2, 0, 3, 1][i]), rows: 2)
-    first = suggestions_for(lab, ids[0])[0]
-    expect first.code() == "turn-90" and first.confirmed == 4
-    expect approve_first(lab, ids[0]) == "The plate was rotated 90 degrees clockwise."
-    expect ids.map(id => label_of(lab, id))
-      == ["S2 verified", "S0 verified", "S3 verified", "S1 verified"]
-  })
-}
-
-test "a swap on a rotated plate is found after the rotation is approved" with scenarios {
-  with_known_samples(lab => {
-    ids = fill(lab, "second", "abcdef", "efdcba", rows: 2)
-    expect approve_first(lab, ids[5]) == "The plate was rotated 180 degrees clockwise."
-    expect seen(lab) == "dcba"
-    expect approve_first(lab, ids[0]) == "The samples in A1 and A2 were swapped."
-    expect seen(lab) == "efdcba"
-  })
-}
-
-test "a swap with a new sample lists whoever downloaded its unverified half" with scenarios {
+test "a swap with a new sample lists whoever downloaded its unverified half" {
   with_lab(lab => {
     _ = fill(lab, "first", "abcdef", "a", rows: 2)
     ids = fill(lab, "second", "abcdef", "ba", rows: 2)
@@ -142,84 +115,17 @@ test "a swap with a new sample lists whoever downloaded its unverified half" wit
   })
 }
 
-test "of two swaps that tie, the one whose other file was uploaded first comes first"
-    with scenarios {
-  with_lab(lab => {
-    _ = fill(lab, "first", "abcdef", "ab", rows: 2)
-    id = upload_calls(lab, "P1", "A1", "a", calls_of('b'))
-    wells = each(["B2", "C3"], ["C3", "B2"])
-    for well in wells { _ = upload_calls(lab, "P1", well, "b", calls_of('a')) }
-
-    offered = suggestions_for(lab, id)
-    for i, well in wells { expect offered[i].code() == "swap-A1-{well}" }
-  })
-}
-
-// Sample "a" is known by its first 8 markers. A turn of this plate gives that name to the files in
-// A3 and A4, which are uploaded in the order given. Returns their ids, and the approval's reply.
-fn approve_turn(lab: Lab, uploads: [(Str, Str)]) -> (List<Text>, Reply) {
-  _ = upload_calls(lab, "P1", "A1", "a", "AAAAAAAA")
-  expect add_plate(lab.tech, "strip", rows: 1, columns: 4).status() == 201
-  asked = upload_calls(lab, "strip", "A1", "a", "CCCCCCCC")
-  _ = upload_calls(lab, "strip", "A2", "a", "CCCCCCCC")
-  ids = uploads.map(((well, calls)) => upload_calls(lab, "strip", well, "new-{well}", calls))
-
-  listed = suggestions_for(lab, asked)
-  turn = listed.first_where(it => it.kind == "rotated_plate") else panic("no turn was suggested")
-  expect turn.changes[2..].map(change => change.file) == ids
-  (ids, send_approval(lab.curator, asked, turn.id))
-}
-
-test "an approval checks a confirmed name before an undecided one that's listed ahead of it"
-    with scenarios {
-  with_lab(lab => {
-    (ids, reply) = approve_turn(lab, [("A3", "--------TTTTTTTT"), ("A4", "AAAAAAAAGGGGGGGG")])
-    expect label_of(lab, ids[1]) == "a verified" and label_of(lab, ids[0]) == "a quarantined"
-    expect reply.text_at("changes.0.file") == ids[1]
-  })
-}
-
-test "of two confirmed files that disagree, an approval releases the one uploaded first"
-    with scenarios {
-  with_lab(lab => {
-    [first, second] = each(["A3", "A4"], ["A4", "A3"])
-    (ids, _) = approve_turn(lab, [(first, "AAAAAAAATTTTTTTT"), (second, "AAAAAAAAGGGGGGGG")])
-    expect label_of(lab, ids[0]) == "a verified" and label_of(lab, ids[1]) == "a quarantined"
-  })
-}
-
-test "an approval is refused once an upload or a correction has changed the suggestion"
-    with scenarios {
+test "an approved shift leaves a stranger in the first well with no label" {
   with_known_samples(lab => {
-    ids = fill(lab, "second", "abcdef", "fedcb", rows: 2)
-    incomplete = suggestions_for(lab, ids[1])[0].id
-    expect incomplete.starts_with("turn-180.")
-    last = upload_calls(lab, "second", "B3", "f", calls_of('a'))
-    expect send_approval(lab.curator, ids[1], incomplete).text_at("error") == "stale"
-
-    whole = suggestions_for(lab, ids[1])[0].id
-    _ = relabel(lab.curator, [(last, "f", "g")])
-    expect send_approval(lab.curator, ids[1], whole).text_at("error") == "stale"
-    expect send_approval(lab.curator, ids[1], "nonsense").status() == 409
-    expect label_of(lab, ids[1]) == "b quarantined"
-  })
-}
-
-test "a swap that's approved twice at the same time isn't swapped back" with scenarios {
-  with_known_samples(lab => {
-    ids = fill(lab, "second", "abcdef", "ba", rows: 2)
-    suggestion = suggestions_for(lab, ids[0])[0].id
-    statuses = simulate(only: [], () => {
-      tasks.map_index(2, i => send_approval(lab.curator, ids[i], suggestion).status())
-    })
-
-    expect statuses.sorted() == [201, 409] and seen(lab) == "ba"
+    ids = fill(lab, "second", "abcdef", "abczde", rows: 2)
+    expect approve_first(lab, ids[3]) == "The samples in row B were shifted 1 well to the right."
+    expect seen(lab) == "abcde" and label_of(lab, ids[3]) == "null unlabeled"
   })
 }
 
 // Only "a" is known, so the shifted files are released as the first of "b" and "c", and the
 // replicates that are right go into quarantine.
-test "a shift is suggested for the right files that it put in quarantine" with scenarios {
+test "a shift is suggested for the right files that it put in quarantine" {
   with_lab(lab => {
     _ = fill(lab, "first", "a", "a")
     ids = fill(lab, "second", "aabbcc", "-aabbc")
@@ -233,8 +139,7 @@ test "a shift is suggested for the right files that it put in quarantine" with s
   })
 }
 
-test "a shift on an earlier plate is suggested for a later file that it put in quarantine"
-    with scenarios {
+test "a shift on an earlier plate is suggested for a later file that it put in quarantine" {
   with_lab(lab => {
     _ = fill(lab, "first", "a", "a")
     _ = fill(lab, "second", "abcd", "-abc")
@@ -242,6 +147,29 @@ test "a shift on an earlier plate is suggested for a later file that it put in q
     expect label_of(lab, id) == "c quarantined" and suggestions_for(lab, id)[0].plate == "second"
     expect approve_first(lab, id) == "The samples in row A were shifted 1 well to the right."
     expect seen(lab) == "abc"
+  })
+}
+
+test "a quarter turn of a square plate is suggested, and approving it verifies every file" {
+  with_lab(lab => {
+    planned = numbered(4, i => i)
+    _ = fill(lab, "first", planned, planned, rows: 2)
+    ids = fill(lab, "second", planned, numbered(4, i => [2, 0, 3, 1][i]), rows: 2)
+    first = suggestions_for(lab, ids[0])[0]
+    expect first.code() == "turn-90" and first.confirmed == 4
+    expect approve_first(lab, ids[0]) == "The plate was rotated 90 degrees clockwise."
+    expect ids.map(id => label_of(lab, id))
+      == ["S2 verified", "S0 verified", "S3 verified", "S1 verified"]
+  })
+}
+
+test "a swap on a rotated plate is found after the rotation is approved" {
+  with_known_samples(lab => {
+    ids = fill(lab, "second", "abcdef", "efdcba", rows: 2)
+    expect approve_first(lab, ids[5]) == "The plate was rotated 180 degrees clockwise."
+    expect seen(lab) == "dcba"
+    expect approve_first(lab, ids[0]) == "The samples in A1 and A2 were swapped."
+    expect seen(lab) == "efdcba"
   })
 }
 
@@ -277,7 +205,7 @@ test "a mistake that moved a known sample is suggested for every file that it pu
   layout: [Plant; 8],
   slip: Slip,
   known: (Plant, Plant),
-) with scenarios {
+) {
   set_time_limit(2m)
   planned = layout.map(plant => plant.name[0])
   found = after_slip(planned, slip)
@@ -300,108 +228,7 @@ test "a mistake that moved a known sample is suggested for every file that it pu
   })
 }
 
-// A2 and A3 were really swapped, but the markers fit a swap of A1 and A4 just as well.
-test "of two swaps that tie, the one that renames the quarantined file comes first" with scenarios {
-  with_lab(lab => {
-    ids = fill(lab, "second", "aabb", "abab")
-    swaps = suggestions_for(lab, ids[3]).filter(suggestion => suggestion.kind == "pair_swap")
-    expect swaps.map(swap => swap.changes.map(change => change.well).join(" "))
-      == ["A1 A4", "A2 A3"]
-  })
-}
-
-// P2 is turned, and has the control Col in A1. Returns the id of that well's file.
-fn turn_with_controls(lab: Lab, sample_in_a2: Str, markers_in_h11: Str) -> Text {
-  _ = upload_markers(lab, "P1", "A1", "Col", x())
-  id = upload_markers(lab, "P2", "A1", "Col", y())
-  _ = upload_markers(lab, "P2", "A2", sample_in_a2, z())
-  _ = upload_markers(lab, "P2", "H11", "Bur", markers_in_h11)
-  _ = upload_markers(lab, "P2", "H12", "Cvi", x())
-  id
-}
-
-test "with one control, a swap and a turn say that they're tied" with scenarios {
-  with_lab(lab => {
-    id = turn_with_controls(lab, "Ws", x([1]))
-    offered = suggestions_for(lab, id)
-    expect offered.map(it => "{it.code()} {it.changes.size}") == ["swap-A1-H12 2", "turn-180 4"]
-    expect offered.all(it => it.tied and (it.confirmed, it.contradicted, it.opposed) == (1, 0, 0))
-  })
-}
-
-test "a second control makes the turn stand out, and only the swaps are tied" with scenarios {
-  with_lab(lab => {
-    id = turn_with_controls(lab, "Col", x())
-    offered = suggestions_for(lab, id)
-    expect offered.map(it => "{it.code()} {it.confirmed} {it.contradicted} {it.tied}")
-      == ["turn-180 2 0 false", "swap-A1-H11 1 0 true", "swap-A1-H12 1 0 true"]
-  })
-}
-
-// README.md recommends this layout. The plate has two rows, and only "a" and "b" are known.
-test "controls in columns 3 and 4 of each row make a turn or a short shift stand out"
-    with scenarios {
-  planned = "CDabEFGHIJKLMNabOPQRSTUV"
-  (found, mistake) = each(
-    ("VUTSRQPObaNMLKJIHGFEbaDC", "turn-180"),
-    ("-CDabEFGHIJKMNabOPQRSTUV", "shift-A-right-1"),
-    ("--CDabEFGHIJMNabOPQRSTUV", "shift-A-right-2"),
-    ("DabEFGHIJKL-MNabOPQRSTUV", "shift-A-left-1"),
-    ("abEFGHIJKL--MNabOPQRSTUV", "shift-A-left-2"),
-  )
-
-  with_lab(lab => {
-    _ = fill(lab, "first", "ab", "ab")
-    ids = fill(lab, "second", planned, found, rows: 2)
-    for id in ids[2..4] {
-      first = suggestions_for(lab, id)[0]
-      expect first.code() == mistake and not first.tied
-    }
-  })
-}
-
-// Any well may hold any known plant, so some suggestions have contradicted names, and some are
-// found more than once.
-test "a suggestion is tied exactly when another in its reply has the same margin" (
-  wells: [(Plant, Plant); 8],
-) with scenarios {
-  set_time_limit(2m)
-  with_lab(lab => {
-    _ = fill(lab, "earlier", "abcd", "abcd")
-    _ = fill(lab, "drawn", wells.map(it => it.0.name).join(""), wells.map(it => it.1.name).join(""))
-    for id in read_all(lab.tech, "/files?status=quarantined", ["id"]) {
-      offered = suggestions_for(lab, id)
-      margins = offered.map(it => it.confirmed - it.contradicted)
-      expect offered.map(it => it.tied)
-        == margins.map(margin => margins.count(other => other == margin) > 1)
-    }
-  })
-}
-
-// Col and Ler were swapped on P1, and the later plates are right.
-test "right files on other plates oppose a swap, which can still be approved" with scenarios {
-  with_lab(lab => {
-    for plate in ["P3", "P4"] { expect add_plate(lab.tech, plate).status() == 201 }
-    _ = upload_markers(lab, "P1", "A1", "Col", y())
-    _ = upload_markers(lab, "P1", "A2", "Ler", x())
-    col = upload_markers(lab, "P2", "A1", "Col", x())
-    ler = upload_markers(lab, "P2", "A2", "Ler", y())
-    [swap] = suggestions_for(lab, col) else panic("there isn't exactly one suggestion")
-    expect swap.code() == "swap-A1-A2" and swap.confirmed == 2 and swap.contradicted == 0
-    expect not swap.tied and swap.opposed == 0
-
-    _ = upload_markers(lab, "P3", "A1", "Col", x())
-    _ = upload_markers(lab, "P3", "A2", "Ler", y())
-    expect suggestions_for(lab, col) == [Offer { ..swap, opposed: 2 }]
-    _ = upload_markers(lab, "P4", "A1", "Col", x([1]))
-    expect suggestions_for(lab, col) == [Offer { ..swap, opposed: 2 }]
-    expect set_tolerance(lab.curator, "Col", none, 5).status() == 201
-    expect suggestions_for(lab, col) == [Offer { ..swap, opposed: 3 }]
-
-    expect changes_in(send_approval(lab.curator, col, swap.id))
-      == ["{col} Col Ler true", "{ler} Ler Col true"]
-  })
-}
+// ---- Wells that have no file ----
 
 // P2's A2 has no file, and A4 holds Col under the name Ler. Returns the ids of A3 and A4.
 fn row_with_gap(lab: Lab, known_col: Str, in_a1: Str, in_a3: Str) -> (Text, Text) {
@@ -412,7 +239,7 @@ fn row_with_gap(lab: Lab, known_col: Str, in_a1: Str, in_a3: Str) -> (Text, Text
   (a3, upload_markers(lab, "P2", "A4", "Ler", x()))
 }
 
-test "a shift doesn't list a replicate that keeps its name" with scenarios {
+test "a shift doesn't list a replicate that keeps its name" {
   with_lab(lab => {
     (_, a4) = row_with_gap(lab, x(), x(), x())
     offered = suggestions_for(lab, a4)
@@ -421,7 +248,7 @@ test "a shift doesn't list a replicate that keeps its name" with scenarios {
   })
 }
 
-test "a shift isn't suggested for a quarantined file that it doesn't rename" with scenarios {
+test "a shift isn't suggested for a quarantined file that it doesn't rename" {
   with_lab(lab => {
     expect set_tolerance(lab.curator, "", 0, 5).status() == 201
     (a3, _) = row_with_gap(lab, x(), x([1]), x([2]))
@@ -429,7 +256,7 @@ test "a shift isn't suggested for a quarantined file that it doesn't rename" wit
   })
 }
 
-test "approving a shift doesn't quarantine a verified file that keeps its name" with scenarios {
+test "approving a shift doesn't quarantine a verified file that keeps its name" {
   with_lab(lab => {
     (a3, a4) = row_with_gap(lab, x(last: 10), x(last: 10), x([20]))
     expect lab.researcher.get("/files/{a3}/content").status() == 200
@@ -441,8 +268,7 @@ test "approving a shift doesn't quarantine a verified file that keeps its name" 
   })
 }
 
-test "a shift is suggested when its first well has its own sample, and isn't at the row's edge"
-    with scenarios {
+test "a shift is suggested when its first well has its own sample, and isn't at the row's edge" {
   with_lab(lab => {
     planned = numbered(96, i => i)
     _ = fill(lab, "first", planned, planned[..10], rows: 8)
@@ -469,7 +295,7 @@ fn turn_without_h12(lab: Lab) -> (Text, Text) {
   (upload_markers(lab, "second", "A1", "Col", x()), ids[0])
 }
 
-test "a turn is suggested though the well opposite a control has no file" with scenarios {
+test "a turn is suggested though the well opposite a control has no file" {
   with_lab(lab => {
     (a1, a2) = turn_without_h12(lab)
     offered = suggestions_for(lab, a2)
@@ -483,11 +309,189 @@ test "a turn is suggested though the well opposite a control has no file" with s
   })
 }
 
-test "a turn is dropped if it would give a control a name that the markers don't support"
-    with scenarios {
+test "a turn is dropped if it would give a control a name that the markers don't support" {
   with_lab(lab => {
     (_, a2) = turn_without_h12(lab)
     _ = upload_markers(lab, "second", "H12", "NIL", x())
     expect suggestions_for(lab, a2).map(it => it.code()) == ["swap-A2-H11"]
+  })
+}
+
+// ---- Ties ----
+
+test "of two swaps that tie, the one whose other file was uploaded first comes first" {
+  with_lab(lab => {
+    _ = fill(lab, "first", "abcdef", "ab", rows: 2)
+    id = upload_calls(lab, "P1", "A1", "a", calls_of('b'))
+    wells = each(["B2", "C3"], ["C3", "B2"])
+    for well in wells { _ = upload_calls(lab, "P1", well, "b", calls_of('a')) }
+
+    offered = suggestions_for(lab, id)
+    for i, well in wells { expect offered[i].code() == "swap-A1-{well}" }
+  })
+}
+
+// A2 and A3 were really swapped, but the markers fit a swap of A1 and A4 just as well.
+test "of two swaps that tie, the one that renames the quarantined file comes first" {
+  with_lab(lab => {
+    ids = fill(lab, "second", "aabb", "abab")
+    swaps = suggestions_for(lab, ids[3]).filter(suggestion => suggestion.kind == "pair_swap")
+    expect swaps.map(swap => swap.changes.map(change => change.well).join(" "))
+      == ["A1 A4", "A2 A3"]
+  })
+}
+
+// P2 is turned, and has the control Col in A1. Returns the id of that well's file.
+fn turn_with_controls(lab: Lab, sample_in_a2: Str, markers_in_h11: Str) -> Text {
+  _ = upload_markers(lab, "P1", "A1", "Col", x())
+  id = upload_markers(lab, "P2", "A1", "Col", y())
+  _ = upload_markers(lab, "P2", "A2", sample_in_a2, z())
+  _ = upload_markers(lab, "P2", "H11", "Bur", markers_in_h11)
+  _ = upload_markers(lab, "P2", "H12", "Cvi", x())
+  id
+}
+
+test "with one control, a swap and a turn say that they're tied" {
+  with_lab(lab => {
+    id = turn_with_controls(lab, "Ws", x([1]))
+    offered = suggestions_for(lab, id)
+    expect offered.map(it => "{it.code()} {it.changes.size}") == ["swap-A1-H12 2", "turn-180 4"]
+    expect offered.all(it => it.tied and (it.confirmed, it.contradicted, it.opposed) == (1, 0, 0))
+  })
+}
+
+test "a second control makes the turn stand out, and only the swaps are tied" {
+  with_lab(lab => {
+    id = turn_with_controls(lab, "Col", x())
+    offered = suggestions_for(lab, id)
+    expect offered.map(it => "{it.code()} {it.confirmed} {it.contradicted} {it.tied}")
+      == ["turn-180 2 0 false", "swap-A1-H11 1 0 true", "swap-A1-H12 1 0 true"]
+  })
+}
+
+// README.md recommends this layout. The plate has two rows, and only "a" and "b" are known.
+test "controls in columns 3 and 4 of each row make a turn or a short shift stand out" {
+  planned = "CDabEFGHIJKLMNabOPQRSTUV"
+  (found, mistake) = each(
+    ("VUTSRQPObaNMLKJIHGFEbaDC", "turn-180"),
+    ("-CDabEFGHIJKMNabOPQRSTUV", "shift-A-right-1"),
+    ("--CDabEFGHIJMNabOPQRSTUV", "shift-A-right-2"),
+    ("DabEFGHIJKL-MNabOPQRSTUV", "shift-A-left-1"),
+    ("abEFGHIJKL--MNabOPQRSTUV", "shift-A-left-2"),
+  )
+
+  with_lab(lab => {
+    _ = fill(lab, "first", "ab", "ab")
+    ids = fill(lab, "second", planned, found, rows: 2)
+    for id in ids[2..4] {
+      first = suggestions_for(lab, id)[0]
+      expect first.code() == mistake and not first.tied
+    }
+  })
+}
+
+// Any well may hold any known plant, so some suggestions have contradicted names, and some are
+// found more than once.
+test "a suggestion is tied exactly when another in its reply has the same margin" (
+  wells: [(Plant, Plant); 8],
+) {
+  set_time_limit(2m)
+  with_lab(lab => {
+    _ = fill(lab, "earlier", "abcd", "abcd")
+    _ = fill(lab, "drawn", wells.map(it => it.0.name).join(""), wells.map(it => it.1.name).join(""))
+    for id in read_all(lab.tech, "/files?status=quarantined", ["id"]) {
+      offered = suggestions_for(lab, id)
+      margins = offered.map(it => it.confirmed - it.contradicted)
+      expect offered.map(it => it.tied)
+        == margins.map(margin => margins.count(other => other == margin) > 1)
+    }
+  })
+}
+
+// ---- Files that oppose a suggestion ----
+
+// Col and Ler were swapped on P1, and the later plates are right.
+test "right files on other plates oppose a swap, which can still be approved" {
+  with_lab(lab => {
+    for plate in ["P3", "P4"] { expect add_plate(lab.tech, plate).status() == 201 }
+    _ = upload_markers(lab, "P1", "A1", "Col", y())
+    _ = upload_markers(lab, "P1", "A2", "Ler", x())
+    col = upload_markers(lab, "P2", "A1", "Col", x())
+    ler = upload_markers(lab, "P2", "A2", "Ler", y())
+    [swap] = suggestions_for(lab, col) else panic("there isn't exactly one suggestion")
+    expect swap.code() == "swap-A1-A2" and swap.confirmed == 2 and swap.contradicted == 0
+    expect not swap.tied and swap.opposed == 0
+
+    _ = upload_markers(lab, "P3", "A1", "Col", x())
+    _ = upload_markers(lab, "P3", "A2", "Ler", y())
+    expect suggestions_for(lab, col) == [Offer { ..swap, opposed: 2 }]
+    _ = upload_markers(lab, "P4", "A1", "Col", x([1]))
+    expect suggestions_for(lab, col) == [Offer { ..swap, opposed: 2 }]
+    expect set_tolerance(lab.curator, "Col", none, 5).status() == 201
+    expect suggestions_for(lab, col) == [Offer { ..swap, opposed: 3 }]
+
+    expect changes_in(send_approval(lab.curator, col, swap.id))
+      == ["{col} Col Ler true", "{ler} Ler Col true"]
+  })
+}
+
+// ---- Approvals ----
+
+// Sample "a" is known by its first 8 markers. A turn of this plate gives that name to the files in
+// A3 and A4, which are uploaded in the order given. Returns their ids, and the approval's reply.
+fn approve_turn(lab: Lab, uploads: [(Str, Str)]) -> (List<Text>, Reply) {
+  _ = upload_calls(lab, "P1", "A1", "a", "AAAAAAAA")
+  expect add_plate(lab.tech, "strip", rows: 1, columns: 4).status() == 201
+  asked = upload_calls(lab, "strip", "A1", "a", "CCCCCCCC")
+  _ = upload_calls(lab, "strip", "A2", "a", "CCCCCCCC")
+  ids = uploads.map(((well, calls)) => upload_calls(lab, "strip", well, "new-{well}", calls))
+
+  listed = suggestions_for(lab, asked)
+  turn = listed.first_where(it => it.kind == "rotated_plate") else panic("no turn was suggested")
+  expect turn.changes[2..].map(change => change.file) == ids
+  (ids, send_approval(lab.curator, asked, turn.id))
+}
+
+test "an approval checks a confirmed name before an undecided one that's listed ahead of it" {
+  with_lab(lab => {
+    (ids, reply) = approve_turn(lab, [("A3", "--------TTTTTTTT"), ("A4", "AAAAAAAAGGGGGGGG")])
+    expect label_of(lab, ids[1]) == "a verified" and label_of(lab, ids[0]) == "a quarantined"
+    expect reply.text_at("changes.0.file") == ids[1]
+  })
+}
+
+test "of two confirmed files that disagree, an approval releases the one uploaded first" {
+  with_lab(lab => {
+    [first, second] = each(["A3", "A4"], ["A4", "A3"])
+    (ids, _) = approve_turn(lab, [(first, "AAAAAAAATTTTTTTT"), (second, "AAAAAAAAGGGGGGGG")])
+    expect label_of(lab, ids[0]) == "a verified" and label_of(lab, ids[1]) == "a quarantined"
+  })
+}
+
+test "an approval is refused once an upload or a correction has changed the suggestion" {
+  with_known_samples(lab => {
+    ids = fill(lab, "second", "abcdef", "fedcb", rows: 2)
+    incomplete = suggestions_for(lab, ids[1])[0].id
+    expect incomplete.starts_with("turn-180.")
+    last = upload_calls(lab, "second", "B3", "f", calls_of('a'))
+    expect send_approval(lab.curator, ids[1], incomplete).text_at("error") == "stale"
+
+    whole = suggestions_for(lab, ids[1])[0].id
+    _ = relabel(lab.curator, [(last, "f", "g")])
+    expect send_approval(lab.curator, ids[1], whole).text_at("error") == "stale"
+    expect send_approval(lab.curator, ids[1], "nonsense").status() == 409
+    expect label_of(lab, ids[1]) == "b quarantined"
+  })
+}
+
+test "a swap that's approved twice at the same time isn't swapped back" {
+  with_known_samples(lab => {
+    ids = fill(lab, "second", "abcdef", "ba", rows: 2)
+    suggestion = suggestions_for(lab, ids[0])[0].id
+    statuses = simulate(only: [], () => {
+      tasks.map_index(2, i => send_approval(lab.curator, ids[i], suggestion).status())
+    })
+
+    expect statuses.sorted() == [201, 409] and seen(lab) == "ba"
   })
 }
