@@ -1,11 +1,10 @@
 // Checks that a change of tolerance that's too large for 30 s gets 503 and saves nothing, and that
 // its preview gets the same. It takes two minutes, so the gate doesn't run it. Use `stet run` in an
 // empty folder, with the built server's path in PROGRAM, a free PORT, and its address in URL.
-import exec
 import json { Json }
 import tasks
 import web
-import /test/lab { add_plate, count_with, log_in, start, upload_with, wells }
+import /test/lab { add_plate, count_with, log_in, start, stop_cleanly, upload, wells }
 
 data Tolerances is Json { lab: Int }
 
@@ -14,10 +13,10 @@ fn markers_with(first: Str) -> Text {
 }
 
 fn main() {
-  var server = start()
+  server = start()
   api = log_in()
   add_plate(api, "first")
-  _ = upload_with(api, "first", 0, "Col", markers_with("A"), "reads")
+  _ = upload(api, "first", 0, "Col", markers_with("A"), "reads")
 
   // Releasing these would compare each with all of those before it.
   for number in 0..20 {
@@ -25,7 +24,7 @@ fn main() {
     _ = tasks.map_index(
       wells,
       max_tasks: 8,
-      i => upload_with(api, "P{number}", i, "Col", markers_with("G"), "reads"),
+      i => upload(api, "P{number}", i, "Col", markers_with("G"), "reads"),
     )
   }
 
@@ -41,5 +40,5 @@ fn main() {
     panic("some of the change was saved")
   }
 
-  if exec.stop(server, :term, 10s) is not :exited(0) { panic("the server didn't stop cleanly") }
+  stop_cleanly(server)
 }

@@ -2,6 +2,7 @@
 import exec
 import json { Json }
 import settings
+import tasks
 import web
 
 const rows = 32
@@ -31,6 +32,16 @@ pub fn start(folder: Str = "data") -> exec.Child {
   server
 }
 
+// Kills the server and starts it again, so that it only has what was really on the disk.
+pub fn crash_and_restart(edit server: exec.Child, folder: Str = "data") {
+  _ = exec.stop(server, :kill, 0s)
+  server = start(folder)
+}
+
+pub fn stop_cleanly(server: exec.Child) {
+  if exec.stop(server, :term, 10s) is not :exited(0) { panic("the server didn't stop cleanly") }
+}
+
 pub fn log_in() -> web.Client {
   url = settings.url("URL") else panic("URL isn't set")
   var api = web.Client { site: web.site(url) }
@@ -58,13 +69,12 @@ pub fn longest_markers(last_allele: fn(Int) -> Int) -> Text {
     .join(",")
 }
 
-// The file's markers spell the plant's number.
-pub fn upload(api: web.Client, plate: Str, index: Int, plant: Int, contents: [u8]) -> File {
-  markers = longest_markers(marker => if (plant >> (marker % 11)) & 1 == 1 { 1008 } else { 1009 })
-  upload_with(api, plate, index, "S{index}", markers, contents)
+// These spell the plant's number.
+pub fn markers_of(plant: Int) -> Text {
+  longest_markers(marker => if (plant >> (marker % 11)) & 1 == 1 { 1008 } else { 1009 })
 }
 
-pub fn upload_with(
+pub fn upload(
   api: web.Client,
   plate: Str,
   index: Int,
@@ -74,6 +84,55 @@ pub fn upload_with(
 ) -> File {
   path: Url = "/files?plate={plate}&well={well_name(index)}&sample={sample}&markers={markers}"
   json.decode<File>(api.post(path, :bytes("application/octet-stream", contents)).body)
+}
+
+// The well that a half turn exchanges with this one.
+pub fn opposite(index: Int) -> Int { wells - 1 - index }
+
+// How a plate's files are made and sent. With one task, they're uploaded in the order of its wells.
+pub data Filling {
+  markers: fn(Int) -> Text = markers_of(_),
+  first_contents: List<u8>? = none,
+  max_tasks: Int = 8,
+}
+
+// Adds a plate with a file in each well, named S0, S1 and so on, that holds the plant of that
+// number.
+pub fn add_right_plate(api: web.Client, plate: Str, filling: Filling = Filling {}) -> List<File> {
+  add_full_plate(api, plate, filling, is_turned: false)
+}
+
+// The same, but each file holds the plant of the opposite well.
+pub fn add_turned_plate(api: web.Client, plate: Str, filling: Filling = Filling {}) -> List<File> {
+  add_full_plate(api, plate, filling, is_turned: true)
+}
+
+fn add_full_plate(api: web.Client, plate: Str, filling: Filling, is_turned: Bool) -> List<File> {
+  add_plate(api, plate)
+  tasks.map_index(wells, max_tasks: filling.max_tasks, i => {
+    markers = filling.markers(if is_turned { opposite(i) } else { i })
+    contents: [u8] = if i == 0 and filling.first_contents is some(given) { given } else { "reads" }
+    upload(api, plate, i, "S{i}", markers, contents)
+  })
+}
+
+pub data Suggestion {
+  id: Text,
+  kind: Text,
+  confirmed: Int,
+  contradicted: Int,
+  tied: Bool,
+  opposed: Int,
+}
+
+data Suggestions is Json { suggestions: List<Suggestion> }
+
+pub fn suggestions_for(api: web.Client, file: File) -> List<Suggestion> {
+  api.get_json<Suggestions>("/files/{file.id}/suggestions").suggestions
+}
+
+pub fn approve(api: web.Client, file: File, suggestion: Suggestion) {
+  _ = api.post("/files/{file.id}/suggestions/{suggestion.id}/approve", :empty)
 }
 
 pub fn count_verified(api: web.Client, plate: Str) -> Int { count_with(api, plate, "verified") }

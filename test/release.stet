@@ -1,10 +1,11 @@
 // Runs the built server on a turned plate of 1,536 wells that came first, so that it put the right
 // plates in quarantine. One correction by hand has to release them all.
-import exec
 import json { Json }
-import tasks
 import web
-import ./lab { add_plate, count_verified, log_in, start, upload, wells }
+import ./lab {
+  Filling, add_right_plate, add_turned_plate, count_verified, crash_and_restart, log_in, opposite,
+  start, stop_cleanly, wells,
+}
 
 data Change is Json { file: Text, from: Text, to: Text }
 data Correction is Json { id: Text, changes: List<Change> }
@@ -19,17 +20,12 @@ fn main() {
 fn correct_turned_plate(folder: Str, right_plates: [Text]) {
   var server = start(folder)
   api = log_in()
-  plates = right_plates + ["turned"]
-  for name in plates { add_plate(api, name) }
-
-  turned =
-    tasks.map_index(wells, max_tasks: 8, i => upload(api, "turned", i, wells - 1 - i, "reads"))
-  right =
-    right_plates.flat_map(plate => List.filled_by(wells, i => upload(api, plate, i, i, "reads")))
+  turned = add_turned_plate(api, "turned")
+  right = right_plates.flat_map(plate => add_right_plate(api, plate, Filling { max_tasks: 1 }))
   if right.any(file => file.status != "quarantined") { panic("the disagreement wasn't caught") }
 
   renames = List.filled_by(wells, i => {
-    Change { file: turned[i].id, from: "S{i}", to: "S{wells - 1 - i}" }
+    Change { file: turned[i].id, from: "S{i}", to: "S{opposite(i)}" }
   })
 
   body = json.object().put("reason", "turned").put("changes", renames).finish()
@@ -40,11 +36,11 @@ fn correct_turned_plate(folder: Str, right_plates: [Text]) {
     panic("the changes aren't the renames and then the releases")
   }
 
+  plates = right_plates + ["turned"]
   check_saved(api, correction, plates)
-  _ = exec.stop(server, :kill, 0s)
-  server = start(folder)
+  crash_and_restart(edit server, folder)
   check_saved(api, correction, plates)
-  if exec.stop(server, :term, 10s) is not :exited(0) { panic("the server didn't stop cleanly") }
+  stop_cleanly(server)
 }
 
 fn check_saved(api: web.Client, correction: Correction, plates: [Text]) {

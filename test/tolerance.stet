@@ -1,20 +1,19 @@
 // Runs the built server on a turned plate of 1,536 wells whose files each have 3 of 128 markers
 // miscalled, which a tolerance of 3 allows and one of 2 doesn't.
-import exec
 import json { Json }
-import tasks
 import web
-import ./lab { add_plate, count_with, log_in, longest_markers, start, upload_with, wells }
+import ./lab {
+  Filling, add_right_plate, add_turned_plate, approve, count_with, crash_and_restart, log_in,
+  longest_markers, opposite, start, stop_cleanly, suggestions_for, wells,
+}
 
-data Suggestion is Json { id: Text, confirmed: Int }
-data Suggestions is Json { suggestions: List<Suggestion> }
 data Change is Json { file: Text, from: Text, to: Text, released: Bool }
 data Changes is Json { changes: List<Change> }
 data NewTolerance { sample: Text?, from: Int, to: Int, reason: Text }
 NewTolerance is Json { writes_null = true }
 
 // The markers repeat the plant's 11 bits and their parity, so two plants differ in at least 20.
-fn markers_of(plant: Int, miscalls: Int) -> Text {
+fn miscalled(plant: Int, miscalls: Int) -> Text {
   bits = List.filled_by(11, bit => (plant >> bit) & 1)
   code = bits + [bits.sum() % 2]
   longest_markers(marker => if (marker + plant) % 128 < miscalls {
@@ -42,36 +41,27 @@ fn main() {
   var server = start()
   api = log_in()
   set_labs(api, 0, 3, [])
-  for name in ["right", "turned"] { add_plate(api, name) }
-  _ = tasks.map_index(
-    wells,
-    max_tasks: 8,
-    i => upload_with(api, "right", i, "S{i}", markers_of(i, 0), "reads"),
-  )
-  turned = List.filled_by(
-    wells,
-    i => upload_with(api, "turned", i, "S{i}", markers_of(wells - 1 - i, 3), "reads"),
-  )
+  _ = add_right_plate(api, "right", Filling { markers: miscalled(_, 0) })
+  turned = add_turned_plate(api, "turned", Filling { markers: miscalled(_, 3), max_tasks: 1 })
 
-  best = copy api.get_json<Suggestions>("/files/{turned[0].id}/suggestions").suggestions[0]
+  best = suggestions_for(api, turned[0])[0]
   if not best.id.starts_with("turn-180.") or best.confirmed != wells {
     panic("the turn wasn't found")
   }
 
-  _ = api.post("/files/{turned[0].id}/suggestions/{best.id}/approve", :empty)
+  approve(api, turned[0], best)
   check_counts(api, "verified", "verified")
 
   quarantines = List.filled_by(wells, i => {
-    sample = "S{wells - 1 - i}"
+    sample = "S{opposite(i)}"
     Change { file: turned[i].id, from: sample, to: sample, released: false }
   })
 
   set_labs(api, 3, 2, quarantines)
-  _ = exec.stop(server, :kill, 0s)
-  server = start()
+  crash_and_restart(edit server)
   check_counts(api, "unverified", "quarantined")
 
   set_labs(api, 2, 3, quarantines.map(change => Change { ..change, released: true }))
   check_counts(api, "verified", "verified")
-  if exec.stop(server, :term, 10s) is not :exited(0) { panic("the server didn't stop cleanly") }
+  stop_cleanly(server)
 }

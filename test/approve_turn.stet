@@ -1,13 +1,14 @@
-// Runs the built server at its largest sizes: a rotated plate of 1,536 wells, each with the longest
-// list of markers, and a file that's larger than a request's usual limit.
-import exec
+// Approves the turn of a plate of 1,536 wells on the built server, and checks the labels, the bytes
+// and the wrong downloads after a crash. Each file has the longest list of markers, and one is
+// larger than a request's usual limit.
 import json { Json }
 import tasks
 import web
-import ./lab { add_plate, count_verified, log_in, start, upload, wells }
+import ./lab {
+  Filling, add_right_plate, add_turned_plate, approve, count_verified, crash_and_restart, log_in,
+  opposite, start, stop_cleanly, suggestions_for, wells,
+}
 
-data Suggestion is Json { id: Text, kind: Text, confirmed: Int }
-data Suggestions is Json { suggestions: List<Suggestion> }
 data WrongDownload is Json { file: Text, downloaded_as: Text, released_as: Text }
 data WrongDownloads is Json { items: List<WrongDownload>, next: Text? }
 
@@ -23,28 +24,20 @@ fn wrong_downloads(api: web.Client) -> List<WrongDownload> {
 fn main() {
   var server = start()
   api = log_in()
-  for name in ["right", "turned"] { add_plate(api, name) }
-
   large = List.filled_by(64 << 20, i => u8(i % 251))
-  _ = tasks.map_index(wells, max_tasks: 8, i => upload(api, "right", i, i, "reads"))
-  first = upload(api, "turned", 0, wells - 1, large)
-  others = tasks.map_index(
-    wells - 1,
-    max_tasks: 8,
-    i => upload(api, "turned", i + 1, wells - 2 - i, "reads"),
-  )
+  _ = add_right_plate(api, "right")
+  turned = add_turned_plate(api, "turned", Filling { first_contents: large })
+  first = turned[0]
   if first.status != "quarantined" { panic("the wrong label wasn't caught") }
   download = web.Request { max_body: large.size }
   _ = api.request("/files/{first.id}/content", download)
-  _ = tasks.map(others, max_tasks: 8, file => api.get("/files/{file.id}/content"))
+  _ = tasks.map(turned[1..], max_tasks: 8, file => api.get("/files/{file.id}/content"))
 
-  best = copy api.get_json<Suggestions>("/files/{first.id}/suggestions").suggestions[0]
+  best = suggestions_for(api, first)[0]
   if best.kind != "rotated_plate" or best.confirmed != wells { panic("the rotation wasn't found") }
-  _ = api.post("/files/{first.id}/suggestions/{best.id}/approve", :empty)
+  approve(api, first, best)
 
-  // It's all really on the disk.
-  _ = exec.stop(server, :kill, 0s)
-  server = start()
+  crash_and_restart(edit server)
   if count_verified(api, "turned") != wells { panic("some labels weren't corrected") }
   whole = api.request("/files/{first.id}/content", download)
   if whole.body != large { panic("the bytes changed") }
@@ -55,14 +48,14 @@ fn main() {
   }
 
   wrong = List.filled_by(wells, i => WrongDownload {
-    file: if i == 0 { first.id } else { others[i - 1].id },
+    file: turned[i].id,
     downloaded_as: "S{i}",
-    released_as: "S{wells - 1 - i}",
+    released_as: "S{opposite(i)}",
   })
 
   if wrong_downloads(api) != wrong.sorted_by(item => item.file[..]) {
     panic("the list isn't exactly the wrong downloads")
   }
 
-  if exec.stop(server, :term, 10s) is not :exited(0) { panic("the server didn't stop cleanly") }
+  stop_cleanly(server)
 }
