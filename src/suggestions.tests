@@ -1,6 +1,6 @@
 // Tests of suggesting a mistake and approving it, through the server.
 import tasks
-import server/scenarios { Reply, TestClient }
+import server/scenarios { Reply }
 import ./grid { Well }
 import ./lab {
   Lab, add_plate, changes_in, label_of, read_all, relabel, send_approval, set_tolerance,
